@@ -1,0 +1,95 @@
+// Reads the cutting list, and says where a piece's labels go.
+import csv
+import ./units { Millimeters, counts, counts_per_mm }
+
+const character_width = 2 * counts_per_mm
+
+// The bare insulation that's left between a label and a stripped end, or another label.
+const label_margin = 5 * counts_per_mm
+
+// One row of the list, with its lengths in counts. The lead is the end that's fed first.
+pub data Row { label: Text, length: Int, quantity: Size, lead_strip: Int, tail_strip: Int }
+
+pub data InvalidList { message: Text }
+
+data Columns {
+  label: Text,
+  length_mm: Millimeters,
+  quantity: u32,
+  lead_strip_mm: Millimeters?,
+  tail_strip_mm: Millimeters?,
+}
+
+Columns is csv.Csv
+
+pub fn label_width(label: Str) -> Int { label.char_count() * character_width }
+
+// The length of insulation between the stripped ends.
+fn Row.insulated_length(self) -> Int { @length - @lead_strip - @tail_strip }
+
+// Returns how far from the lead end each label begins. A piece has one beside each stripped end, or
+// one in the middle if there's no room for two.
+pub fn Row.label_offsets(self) -> (Int, Int?) {
+  width = label_width(@label)
+  if @insulated_length() < 2 * width + 3 * label_margin {
+    return (@lead_strip + (@insulated_length() - width) / 2, none)
+  }
+
+  (@lead_strip + label_margin, @length - @tail_strip - label_margin - width)
+}
+
+fn Row.problem(self) -> Text? {
+  if @label.is_blank() { return "the label is blank" }
+  if @label.char_list().any(c => c.is_unsafe_to_print() or c is '\t' | '\n') {
+    return "the label has a character that can't be printed"
+  }
+
+  shortest = @lead_strip + @tail_strip + label_width(@label) + 2 * label_margin
+  if @length < shortest {
+    return "the label and stripped ends need a length of at least {units.mm_text(shortest)} mm"
+  }
+
+  none
+}
+
+fn read_rows(text: Str) -> List<Row> {
+  var reader = csv.named_reader(text, ','), rows = List<Row>()
+  reader.rename_columns(name => name.trim().lower_ascii())
+
+  // A misspelled strip column would otherwise be ignored, and leave every end unstripped.
+  for name in csv.column_names<Columns>() {
+    if not reader.names.has(name) {
+      fail InvalidList { message: "there's no column named {name}" }
+    }
+  }
+
+  while reader.next() {
+    if reader.row.all(cell => cell.is_blank()) { continue }
+    columns = reader.decode<Columns>(csv.RecordOptions { trim_cells: true })
+    row = Row {
+      label: columns.label,
+      length: counts(columns.length_mm),
+      quantity: columns.quantity,
+      lead_strip: counts(columns.lead_strip_mm else 0),
+      tail_strip: counts(columns.tail_strip_mm else 0),
+    }
+
+    if row.problem() is some(problem) {
+      fail InvalidList { message: "line {reader.line}: {problem}" }
+    }
+
+    rows.push(row)
+  }
+
+  rows
+}
+
+pub fn parse(text: Str) -> List<Row> {
+  read_rows(text) catch e {
+    fail match e {
+      InvalidList(invalid) => invalid
+      csv.ParseError(error) => InvalidList { message: "{error}" }
+      csv.RecordError(error) => InvalidList { message: "{error}" }
+    }
+  }
+}

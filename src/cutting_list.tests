@@ -1,0 +1,46 @@
+const header: Str = "label,length_mm,quantity,lead_strip_mm,tail_strip_mm\n"
+
+fn refusal(text: Str) -> Text {
+  _ = parse(text) catch e { return e.message }
+  "accepted"
+}
+
+test "lengths are read as whole counts, and an empty strip cell means no strip" {
+  expect parse("{header}GND,250.5,3,6,\n,,,,\n\"A,1\", 90 ,0,,4.5\n") == [
+    Row { label: "GND", length: 2505, quantity: 3, lead_strip: 60, tail_strip: 0 },
+    Row { label: "A,1", length: 900, quantity: 0, lead_strip: 0, tail_strip: 45 },
+  ]
+}
+
+test "columns may come in any order and case, beside others" {
+  expect parse("Quantity, Label,note,tail_strip_mm,lead_strip_mm,length_mm\r\n2,A,red,1,2,50\r\n")
+    == [Row { label: "A", length: 500, quantity: 2, lead_strip: 20, tail_strip: 10 }]
+}
+
+test "a piece must have room for its label and stripped ends" {
+  expect refusal("{header}GND,28,1,6,6") == "accepted"
+  expect refusal("{header}GND,27.9,1,6,6")
+    == "line 2: the label and stripped ends need a length of at least 28 mm"
+}
+
+test "a list that can't be cut as written is refused" {
+  expect refusal("") == "there's no column named label"
+  expect refusal("label,length_mm,quantity,lead_strip,tail_strip_mm\n")
+    == "there's no column named lead_strip_mm"
+  expect refusal("{header} ,100,1,,") == "line 2: the label is blank"
+  expect refusal("{header}A{each("\u{1b}", "\t")}B,100,1,,")
+    == "line 2: the label has a character that can't be printed"
+
+  row = each("A,100.05,1,,", "A,-100,1,,", "A,100,-1,,", "A,100,1,-1,", "A,100000001,1,,", "A,100")
+  expect refusal("{header}{row}").contains("line 2")
+}
+
+test "labels stay clear of the stripped ends and of each other" (length: u16, lead: u8, tail: u8) {
+  row = Row { label: "W12", length, quantity: 1, lead_strip: lead, tail_strip: tail }
+  if row.problem() is not none { return }
+
+  (first, second) = row.label_offsets()
+  expect first >= row.lead_strip + 50
+  expect (second else first) + 60 + 50 <= row.length - row.tail_strip
+  if second is some(offset) { expect offset >= first + 60 + 50 }
+}
