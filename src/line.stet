@@ -1,0 +1,44 @@
+// The machine, as the driver sees it. Wire passes the stations in this order, except that the
+// detector may also come after the marker:
+//
+//     spool --> rollers and wheel --> splice detector --> marker --> blades --> bins
+import ./units { counts_per_mm }
+
+// A speed is in counts per cycle, and a cycle is a millisecond, so this is 3 m/s. The rollers'
+// stepper motor stalls if its speed changes by more than 1 from one cycle to the next.
+pub const top_speed = 30
+
+pub type Speed = Int where 0 <= it <= top_speed
+
+// The line needs this much wire to brake from top speed for an action that has only just been
+// planned at the wheel.
+pub const min_distance = 50 * counts_per_mm
+pub const max_distance = 10_000 * counts_per_mm
+
+pub type Distance = Int where min_distance <= it <= max_distance
+
+// How far past the wheel each station is.
+pub data Geometry { detector: Distance, marker: Distance, blades: Distance }
+  where detector < blades, marker < blades
+
+pub data Reading {
+  wheel: u16,      // the encoder's counter, which starts anywhere and wraps around
+  is_still: Bool,  // the drive reports that the rollers have come to rest
+}
+
+pub type Bin = good | scrap
+
+// A strip stroke cuts only the insulation. A cut drops the wire that's past the blades in a bin.
+pub type Stroke = strip | cut(Bin)
+
+pub port Line {
+  // Turns the rollers by `speed` counts in one cycle, and then reads the sensors. Nothing else
+  // moves the wire.
+  feed(speed: Speed) -> Reading
+
+  // Prints a label on the wire that has just passed the marker, so that it ends at the marker.
+  stamp(label: Str)
+
+  // Closes the blades and opens them again.
+  close_blades(stroke: Stroke)
+}

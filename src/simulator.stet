@@ -1,0 +1,84 @@
+// A simulated line. It keeps its own record of what's on the wire, and knows nothing of the
+// driver's plan, so tests can judge the driver by what falls in the bins. It panics if the driver
+// does something that would damage a real machine.
+import ./cutting_list { label_width }
+import ./line { Bin, Geometry, Line, Reading, Speed, Stroke }
+import ./units { Span }
+
+// These times are in cycles.
+const settling_time = 10
+const stamp_time = 40
+const stroke_time = 60
+
+// The wheel's counter starts just short of wrapping, so that every run crosses that point.
+const first_count = 65_000
+
+pub type Mark = label(Text) | strip
+pub data Feature { span: Span, mark: Mark }
+
+// A length of wire in a bin. Its features' positions are from its own lead end.
+pub data Offcut { bin: Bin, length: Int, features: List<Feature> }
+
+pub type Simulator {
+  geometry: Geometry,
+  pub readonly cycles: Int = 0,
+  pub readonly fed: Int = 0,
+  pub readonly lead_end: Int = 0,
+  pub readonly last_offcut: Offcut? = none,
+  features: List<Feature> = [],
+  speed: Speed = 0,
+  still_from: Int = 0,
+}
+
+pub fn Simulator.new(geometry: Geometry) -> Simulator { Simulator { geometry } }
+
+fn Simulator.is_still(self) -> Bool { @speed == 0 and @cycles >= @still_from }
+
+// Leaves a mark on the `width` counts of wire that have just passed a station.
+fn Simulator.leave_mark(edit self, station: Int, width: Int, take mark: Mark) {
+  end = @fed - station
+  if end - width < @lead_end { panic("a tool was used where there's no wire") }
+  @features.push(Feature { span: Span { start: end - width, end }, mark })
+}
+
+fn Simulator.cut(edit self, bin: Bin) {
+  span = Span { start: @lead_end, end: @fed - @geometry.blades }
+  if span.length() <= 0 { panic("the blades cut where there's no wire") }
+
+  features = @features.filter(feature => feature.span.start < span.end).map(feature => {
+    start = feature.span.start - span.start
+    Feature { ..feature, span: Span { start, end: start + feature.span.length() } }
+  })
+
+  // A feature that the blades went through is on both sides of the cut.
+  @features.retain(feature => feature.span.end > span.end)
+  @last_offcut = Offcut { bin, length: span.length(), features }
+  @lead_end = span.end
+}
+
+pub Simulator is Line {
+  fn feed(edit self, speed: Speed) -> Reading {
+    if (speed - @speed).abs() > 1 { panic("the motor stalled on a sudden change of speed") }
+    @speed = speed
+    @cycles += 1
+    if speed > 0 { @still_from = @cycles + settling_time }
+    @fed += speed
+
+    Reading { wheel: u16.wrap(first_count + @fed), is_still: @is_still() }
+  }
+
+  fn stamp(edit self, label: Str) {
+    if not @is_still() { panic("the marker stamped moving wire") }
+    @cycles += stamp_time
+    @leave_mark(@geometry.marker, label_width(label), :label(label))
+  }
+
+  fn close_blades(edit self, stroke: Stroke) {
+    if not @is_still() { panic("the blades closed on moving wire") }
+    @cycles += stroke_time
+    match stroke {
+      :strip => @leave_mark(@geometry.blades, 0, :strip)
+      :cut(bin) => @cut(bin)
+    }
+  }
+}

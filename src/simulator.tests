@@ -1,0 +1,65 @@
+import sim
+import tasks
+
+const geometry = Geometry { detector: 500, marker: 600, blades: 1000 }
+
+// Turns the rollers a count at a time, and waits for them to settle.
+fn creep(counts: Int) -> Reading {
+  for _ in 0..counts { _ = Line.feed(1) }
+  loop {
+    reading = Line.feed(0)
+    if reading.is_still { return reading }
+  }
+}
+
+fn feature(start: Int, end: Int, take mark: Mark) -> Feature {
+  Feature { span: Span { start, end }, mark }
+}
+
+test "an offcut carries what the tools did to it" with Line = Simulator.new(geometry) {
+  _ = creep(700)
+  Line.stamp("AB")
+  _ = creep(330)
+  Line.close_blades(:strip)
+  expect creep(170).wheel == 664
+  Line.close_blades(:cut(:good))
+
+  features: List<Feature> = [feature(60, 100, :label("AB")), feature(30, 30, :strip)]
+  expect Line.last_offcut == Offcut { bin: :good, length: 200, features }
+}
+
+test "a label that's cut through shows on both offcuts" with Line = Simulator.new(geometry) {
+  _ = creep(700)
+  Line.stamp("AB")
+  _ = creep(380)
+  Line.close_blades(:cut(:scrap))
+  expect Line.last_offcut?.features == [feature(60, 100, :label("AB"))]
+
+  _ = creep(100)
+  Line.close_blades(:cut(:good))
+  expect Line.last_offcut?.features == [feature(-20, 20, :label("AB"))]
+}
+
+type Abuse = cut_while_feeding | cut_while_settling | stamp_while_feeding | jump_in_speed
+
+fn commit(abuse: Abuse) {
+  with Line = Simulator.new(geometry) {
+    _ = creep(2000)
+    _ = Line.feed(1)
+    match abuse {
+      :cut_while_feeding => Line.close_blades(:cut(:good))
+      :cut_while_settling => {
+        _ = Line.feed(0)
+        Line.close_blades(:cut(:good))
+      }
+      :stamp_while_feeding => Line.stamp("A")
+      :jump_in_speed => _ = Line.feed(3)
+    }
+  }
+}
+
+test "the simulator panics at what would damage a machine" {
+  abuse = each(Abuse.all)
+  sim.allow_panics(1)
+  expect tasks.isolated(() => commit(abuse)) fails tasks.StopReport { .. }
+}
