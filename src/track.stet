@@ -1,0 +1,116 @@
+// Knows which stretch of the wire in the machine belongs to which piece, and accounts for every
+// count that's measured. Only `cut` can accept a piece. Wire that's in no piece is scrap.
+import ./job { Ticket }
+import ./units { Span }
+
+pub data Piece { span: Span, ticket: Ticket }
+
+pub type Offcut = good(Piece) | scrap(Span)
+
+// A label that was printed, and the piece that it was printed for.
+data Label { span: Span, owner: Piece }
+
+pub type Track {
+  pub readonly fed: Int = 0,
+  pub readonly good: Int = 0,
+  pub readonly scrap: Int = 0,
+  pub readonly in_machine: Int = 0,
+  // The pieces in the making, from the blades back to the wheel.
+  pub readonly pieces: Deque<Piece> = Deque(),
+  // No new piece may start before this position.
+  clean_from: Int = 0,
+  labels: ProofOnly<List<Label>> = proof_only([]),
+}
+  // **The ledger balances.**
+  claim @fed == @good + @scrap + @in_machine
+  claim @good >= 0 and @scrap >= 0 and @in_machine >= 0
+
+  // **A piece carries no other piece's label.**
+  claim every piece in @pieces {
+    every label in @labels {
+      if label.span.overlaps(piece.span) { label.owner == piece }
+    }
+  }
+
+  // These say why a new piece can't land on an old piece or label.
+  claim every piece in @pieces { @good + @scrap <= piece.span.start < piece.span.end }
+  claim every i in 0..@pieces.size {
+    every j in i + 1..@pieces.size { @pieces[i].span.end <= @pieces[j].span.start }
+  }
+
+  claim every label in @labels {
+    label.span.end <= @fed and label.span.end <= free_from(@pieces, @clean_from)
+  }
+
+  claim @good + @scrap <= free_from(@pieces, @clean_from)
+
+fn free_from(pieces: Deque<Piece>, clean_from: Int) -> Int {
+  if pieces.last() is some(last) { max(last.span.end, clean_from) } else { clean_from }
+}
+
+pub fn Track.new() -> Track { Track {} }
+
+// The position of the wire's free end, where it was last cut.
+pub fn Track.lead_end(self) -> Int { @good + @scrap }
+
+// Where the next piece would start.
+pub fn Track.next_start(self) -> Int { free_from(@pieces, @clean_from) }
+
+pub fn Track.advance(edit self, measured: Size) {
+  claim @fed == old @fed + measured and @good == old @good and @scrap == old @scrap
+
+  @fed += measured
+  @in_machine += measured
+}
+
+// Sets aside the next free stretch of wire for a piece.
+pub fn Track.lay_out(edit self, ticket: Ticket, length: Int) -> Piece {
+  require length > 0
+  claim result.span.length() == length and result.ticket == ticket
+
+  start = @next_start()
+  piece = Piece { span: Span { start, end: start + length }, ticket }
+  @pieces.push_back(piece)
+  piece
+}
+
+// Call this before a label is printed. It panics unless the label lies on its own piece.
+pub fn Track.note_label(edit self, owner: Piece, span: Span) {
+  require @pieces.has(owner), owner.span.contains(span), span.end <= @fed
+  claim @labels == old @labels + [Label { span, owner }]
+
+  @labels = proof_only(@labels + [Label { span, owner }])
+}
+
+// Accounts for a cut at a position, and says whether the wire that drops is a good piece.
+pub fn Track.cut(edit self, position: Int) -> Offcut {
+  require @lead_end() < position <= @fed
+  claim @fed == old @fed and @lead_end() == position
+
+  // A piece is accepted if and only if the wire that drops is exactly that piece.
+  claim (result is :good(_))
+    == (old @pieces).any(piece => { piece.span == Span { start: old @lead_end(), end: position } })
+
+  claim if result is :good(piece) {
+    (old @pieces).has(piece) and @good == old @good + piece.span.length() and @scrap == old @scrap
+  }
+
+  claim if result is :good(piece) {
+    every label in @labels {
+      if label.span.overlaps(piece.span) { label.owner == piece }
+    }
+  }
+
+  span = Span { start: @lead_end(), end: position }
+  @in_machine -= span.length()
+  @clean_from = max(@clean_from, position)
+  if @pieces.first() is some(piece) and piece.span.overlaps(span) {
+    if piece.span != span { panic("the blades missed the end of a piece") }
+    @pieces.pop_front()
+    @good += span.length()
+    return :good(piece)
+  }
+
+  @scrap += span.length()
+  :scrap(span)
+}
