@@ -1,0 +1,71 @@
+// The queue of things to do to the wire, in the order that they come due. The marker is well ahead
+// of the blades, so later pieces are labeled before earlier ones are cut.
+import ./cutting_list { Row, label_width }
+import ./line { Geometry }
+import ./track { Piece }
+
+pub type Step = trim | stamp | strip | cut
+
+// `due` is how much wire has been fed when the right point of the piece is at the right station.
+pub data Action { due: Int, step: Step, piece: Piece }
+
+pub type Queue { pub readonly actions: Deque<Action> = Deque() }
+  claim every i in 0..@actions.size {
+    every j in i..@actions.size { @actions[i].due <= @actions[j].due }
+  }
+
+pub fn Queue.new() -> Queue { Queue {} }
+
+// Actions that are due at the same position are done in the order that they were added.
+fn Queue.add(edit self, action: Action) {
+  claim @actions.size == old @actions.size + 1
+
+  var at = @actions.size
+  while at > 0 and @actions[at - 1].due > action.due { at -= 1 }
+  @actions.insert(at, action)
+}
+
+// Adds everything that has to be done to a piece.
+pub fn Queue.plan(edit self, piece: Piece, row: Row, geometry: Geometry) {
+  (first_label, second_label) = row.label_offsets()
+  at_marker = piece.span.start + label_width(row.label) + geometry.marker
+  @add(Action { due: at_marker + first_label, step: :stamp, piece })
+  if second_label is some(offset) {
+    @add(Action { due: at_marker + offset, step: :stamp, piece })
+  }
+
+  // Every piece gets a trim, since the wire ahead of it may turn into scrap later. It follows the
+  // cut of the piece ahead, which is due at the same position and leaves nothing to trim.
+  lead = piece.span.start + geometry.blades
+  tail = piece.span.end + geometry.blades
+  @add(Action { due: lead, step: :trim, piece })
+  if row.lead_strip > 0 {
+    @add(Action { due: lead + row.lead_strip, step: :strip, piece })
+  }
+
+  if row.tail_strip > 0 {
+    @add(Action { due: tail - row.tail_strip, step: :strip, piece })
+  }
+
+  @add(Action { due: tail, step: :cut, piece })
+}
+
+pub fn Queue.next_due(self) -> Int? {
+  claim (result is none) == @actions.is_empty()
+  claim if result is some(due) {
+    every action in @actions { due <= action.due }
+  }
+
+  @actions.first()?.due
+}
+
+// Removes and returns the next action, if it's due at exactly this position.
+pub fn Queue.take_due(edit self, fed: Int) -> Action? {
+  claim if result is some(action) { action.due == fed }
+
+  if @next_due() != fed { return none }
+
+  action = @actions.pop_front()
+  prove every i in 0..@actions.size { @actions[i] == (old @actions)[i + 1] }
+  action
+}
