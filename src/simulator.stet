@@ -57,7 +57,7 @@ fn Simulator.cut(edit self, bin: Bin) {
 }
 
 pub Simulator is Line {
-  fn feed(edit self, speed: Speed) -> Reading {
+  pub fn feed(edit self, speed: Speed) -> Reading {
     if (speed - @speed).abs() > 1 { panic("the motor stalled on a sudden change of speed") }
     @speed = speed
     @cycles += 1
@@ -67,13 +67,13 @@ pub Simulator is Line {
     Reading { wheel: u16.wrap(first_count + @fed), is_still: @is_still() }
   }
 
-  fn stamp(edit self, label: Str) {
+  pub fn stamp(edit self, label: Str) {
     if not @is_still() { panic("the marker stamped moving wire") }
     @cycles += stamp_time
     @leave_mark(@geometry.marker, label_width(label), :label(label))
   }
 
-  fn close_blades(edit self, stroke: Stroke) {
+  pub fn close_blades(edit self, stroke: Stroke) {
     if not @is_still() { panic("the blades closed on moving wire") }
     @cycles += stroke_time
     match stroke {

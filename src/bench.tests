@@ -1,0 +1,85 @@
+// Runs the driver on the simulator, and inspects the bins as a person at the line would. The
+// inspection is written from the README's words, and calls none of the driver's code.
+import ./cutting_list { Row }
+import ./driver { Outcome }
+import ./job { Job }
+import ./line { Geometry, Line, Reading, Speed, Stroke }
+import ./simulator { Offcut, Simulator }
+
+// A simulator whose bins keep what falls in them.
+pub data Bench { machine: Simulator, offcuts: List<Offcut> = [] }
+
+pub Bench is Line {
+  fn feed(edit self, speed: Speed) -> Reading { @machine.feed(speed) }
+
+  fn stamp(edit self, label: Str) { @machine.stamp(label) }
+
+  fn close_blades(edit self, stroke: Stroke) {
+    @machine.close_blades(stroke)
+    if stroke is :cut(_) {
+      @offcuts.push(@machine.last_offcut else panic("a cut drops wire"))
+    }
+  }
+}
+
+// Where each label on a good piece begins and ends.
+fn label_spans(row: Row) -> List<(Int, Int)> {
+  width = 20 * row.label.size
+  from = row.lead_strip + 50
+  to = row.length - row.tail_strip - 50
+  if from + width + 50 + width <= to { return [(from, from + width), (to - width, to)] }
+  start = (from + to - width) / 2
+  [(start, start + width)]
+}
+
+// Returns the row that a piece in the good bin was made for. Tests give each row its own label.
+fn inspect(offcut: Offcut, rows: [Row]) -> Int {
+  var texts = Set<Text>(), labels = List<(Int, Int)>(), strips = List<Int>()
+  for feature in offcut.features {
+    match feature.mark {
+      :label(text) => {
+        texts.add(text)
+        labels.push((feature.span.start, feature.span.end))
+      }
+      :strip => strips.push(feature.span.start)
+    }
+  }
+
+  expect texts.size == 1
+  index = rows.find_where(row => texts.has(row.label)) else panic("the label isn't in the list")
+  row = rows[index]
+  expect offcut.length == row.length
+  expect labels == label_spans(row)
+  expect strips == [row.lead_strip, row.length - row.tail_strip].filter(at => 0 < at < row.length)
+  index
+}
+
+pub data Run { outcome: Outcome, offcuts: List<Offcut>, made: List<Int> }
+
+// Runs a job, and checks every rule that has to hold whatever goes wrong.
+pub fn run_checked(rows: [Row], geometry: Geometry) -> Run {
+  var bench = Bench { machine: Simulator.new(geometry) }
+  outcome = with Line = edit bench { driver.run(Job.new(rows), geometry) }
+
+  var made = List.filled(rows.size, 0), good = 0, scrap = 0
+  for offcut in bench.offcuts {
+    match offcut.bin {
+      :good => {
+        made[inspect(offcut, rows)] += 1
+        good += offcut.length
+      }
+      :scrap => scrap += offcut.length
+    }
+  }
+
+  for index, row in rows {
+    expect outcome.job.rows[index].made == made[index]
+    expect made[index] <= row.quantity
+  }
+
+  track = outcome.track
+  machine = bench.machine
+  expect (track.fed, track.good, track.scrap) == (machine.fed, good, scrap)
+  expect track.in_machine == machine.fed - machine.lead_end
+  Run { outcome, offcuts: bench.offcuts, made }
+}

@@ -1,0 +1,97 @@
+// Runs the line. Each cycle it turns the rollers, reads the sensors and updates its plan, and once
+// the wire is at rest it does whatever is due there.
+import ./actions { Action, Queue }
+import ./cutting_list { label_width }
+import ./job { Job }
+import ./line { Geometry, Line, Reading, Speed }
+import ./motion
+import ./track { Track }
+import ./units { Span }
+
+pub data Outcome { job: Job, track: Track }
+
+type Driver {
+  geometry: Geometry,
+  job: Job,
+  track: Track = Track.new(),
+  queue: Queue = Queue.new(),
+  wheel: u16,
+}
+
+// A piece is planned as its lead end reaches the wheel, so the queue covers only the wire that's in
+// the machine.
+fn Driver.plan_pieces(edit self) {
+  while @job.has_tickets() and @track.next_start() <= @track.fed {
+    ticket = @job.next_ticket() else panic("the job has tickets")
+    row = @job.row_of(ticket)
+    @queue.plan(@track.lay_out(ticket, row.length), row, @geometry)
+  }
+}
+
+fn Driver.observe(edit self, reading: Reading) {
+  @track.advance(reading.wheel -% @wheel)
+  @wheel = reading.wheel
+  @plan_pieces()
+}
+
+fn Driver.stamp(edit self, action: Action) {
+  label = @job.row_of(action.piece.ticket).label
+  end = @track.fed - @geometry.marker
+
+  // allow(slow-guard): it looks only at the pieces in the machine, once for each label
+  @track.note_label(action.piece, Span { start: end - label_width(label), end })
+  Line.stamp(label)
+}
+
+fn Driver.at_blades(self) -> Int { @track.fed - @geometry.blades }
+
+fn Driver.cut(edit self) {
+  match @track.cut(@at_blades()) {
+    :good(piece) => {
+      Line.close_blades(:cut(:good))
+      @job.finish(piece.ticket)
+    }
+    :scrap(_) => Line.close_blades(:cut(:scrap))
+  }
+}
+
+fn Driver.do_due_actions(edit self) {
+  while @queue.take_due(@track.fed) is some(action) {
+    match action.step {
+      :stamp => @stamp(action)
+      :trim => if @track.lead_end() < @at_blades() { @cut() }
+      :strip => Line.close_blades(:strip)
+      :cut => @cut()
+    }
+  }
+}
+
+fn Driver.is_finished(self) -> Bool { @queue.actions.is_empty() and not @job.has_tickets() }
+
+fn Driver.next_speed(self, speed: Speed) -> Speed {
+  if @queue.next_due() is some(due) { return motion.approach(speed, due - @track.fed) }
+  if @job.has_tickets() { motion.faster(speed) } else { motion.slower(speed) }
+}
+
+pub fn run(take job: Job, geometry: Geometry) -> Outcome {
+  // **The blades close only while the feed is stopped,** and the same goes for the marker.
+  claim before Line.close_blades(_) {
+    last Line.feed(speed) returned reading and speed == 0 and reading.is_still
+  }
+
+  claim before Line.stamp(_) {
+    last Line.feed(speed) returned reading and speed == 0 and reading.is_still
+  }
+
+  var driver = Driver { geometry, job, wheel: Line.feed(0).wheel }, speed: Speed = 0
+  loop {
+    reading = Line.feed(speed)
+    driver.observe(reading)
+    if speed == 0 and reading.is_still {
+      driver.do_due_actions()
+      if driver.is_finished() { return Outcome { job: driver.job, track: driver.track } }
+    }
+
+    speed = driver.next_speed(speed)
+  }
+}
