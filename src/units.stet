@@ -4,6 +4,7 @@
 pub const counts_per_mm = 10
 
 pub type Tenths = Decimal(1)
+type Meters = Decimal(4)
 
 // The upper limit, 100 km, is only there to keep sums of lengths far from overflow.
 pub type Millimeters = Tenths where 0 <= it <= 100_000_000
@@ -11,6 +12,8 @@ pub type Millimeters = Tenths where 0 <= it <= 100_000_000
 pub fn counts(length: Millimeters) -> Int { length.units }
 
 pub fn mm_text(length: Int) -> Text { Tenths.units(length).text().without_trailing_zeros() }
+
+pub fn meters_text(length: Int) -> Text { Meters.units(length).text() }
 
 // A stretch of wire, from `start` up to but not including `end`. A position along the wire is the
 // number of counts that the wheel had measured when that point passed under it.
@@ -24,6 +27,7 @@ pub fn Span.contains(self, other: Span) -> Bool { @start <= other.start and othe
 
 expect counts(12.5) == 125
 expect mm_text(125) == "12.5" and mm_text(1000) == "100" and mm_text(0) == "0"
+expect meters_text(12_345) == "1.2345"
 
 test "two spans overlap when they share a count, and not when they only meet" (a: u8, b: u8) {
   first = Span { start: a, end: Int(a) + 3 }

@@ -1,0 +1,43 @@
+// Words the result of a run.
+import unicode
+import ./driver { Outcome }
+import ./job { Job }
+import ./track { Track }
+import ./units { meters_text, mm_text }
+
+fn pieces_table(job: Job) -> Text {
+  var lines: List<List<Text>> = [["label", "length mm", "wanted", "made"]]
+  for progress in job.rows {
+    row = progress.row
+    lines.push([row.label, mm_text(row.length), "{row.quantity}", "{progress.made}"])
+  }
+
+  unicode.format_table(lines, [:left, :right, :right, :right])
+}
+
+fn ledger_line(name: Str, length: Int) -> List<Text> { [name, "{length}", meters_text(length)] }
+
+fn ledger_table(track: Track) -> Text {
+  lines: List<List<Text>> = [
+    ["wire", "counts", "meters"],
+    ledger_line("good pieces", track.good),
+    ledger_line("scrap", track.scrap),
+    ledger_line("in the machine", track.in_machine),
+    ledger_line("measured in all", track.fed),
+  ]
+
+  unicode.format_table(lines, [:left, :right, :right])
+}
+
+fn summary(job: Job, line_time: Duration) -> Text {
+  made = job.rows.sum(progress => progress.made)
+  wanted = job.rows.sum(progress => progress.row.quantity)
+  seconds = line_time.seconds()
+  clock = "{seconds / 3600}:{(seconds / 60 % 60).zero_pad(2)}:{(seconds % 60).zero_pad(2)}"
+  "Made {made} of {wanted.with_noun("piece", "pieces")} in {clock} of line time.\n"
+}
+
+pub fn text(outcome: Outcome, line_time: Duration) -> Text {
+  job = outcome.job
+  "{pieces_table(job)}\n{ledger_table(outcome.track)}\n{summary(job, line_time)}"
+}
