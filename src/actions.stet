@@ -1,6 +1,7 @@
 // The queue of things to do to the wire, in the order that they come due. The marker is well ahead
 // of the blades, so later pieces are labeled before earlier ones are cut.
 import ./cutting_list { Row, label_width }
+import ./lemmas { filter_keeps_order }
 import ./line { Geometry }
 import ./track { Piece }
 
@@ -11,7 +12,7 @@ pub data Action { due: Int, step: Step, piece: Piece }
 
 pub type Queue { pub readonly actions: Deque<Action> = Deque() }
   claim every i in 0..@actions.size {
-    every j in i..@actions.size { @actions[i].due <= @actions[j].due }
+    every j in i + 1..@actions.size { @actions[i].due <= @actions[j].due }
   }
 
 pub fn Queue.new() -> Queue { Queue {} }
@@ -48,6 +49,18 @@ pub fn Queue.plan(edit self, piece: Piece, row: Row, geometry: Geometry) {
   }
 
   @add(Action { due: tail, step: :cut, piece })
+}
+
+// Drops what's still to be done to a piece that has been spoiled.
+pub fn Queue.cancel(edit self, piece: Piece) {
+  claim every action in @actions { action.piece != piece }
+
+  proof filter_keeps_order(
+    @actions.items(),
+    action => action.piece != piece,
+    (a, b) => a.due <= b.due,
+  )
+  @actions.retain(action => action.piece != piece)
 }
 
 pub fn Queue.next_due(self) -> Int? {

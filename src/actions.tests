@@ -47,3 +47,11 @@ test "a long piece has its lead stripped before its tail is labeled" {
     (7000, :cut, 0),
   ]
 }
+
+test "canceling a piece leaves the others' actions in order" {
+  var queue = Queue.new()
+  queue.plan_at(0, 200)
+  queue.plan_at(200, 200)
+  queue.cancel(queue.actions[0].piece)
+  expect queue.drain() == [(920, :stamp, 200), (2200, :trim, 200), (2400, :cut, 200)]
+}

@@ -59,7 +59,7 @@ pub data Run { outcome: Outcome, offcuts: List<Offcut>, made: List<Int> }
 // Runs a job, and checks every rule that has to hold whatever goes wrong.
 pub fn run_checked(rows: [Row], geometry: Geometry) -> Run {
   var bench = Bench { machine: Simulator.new(geometry) }
-  outcome = with Line = edit bench { driver.run(Job.new(rows), geometry) }
+  outcome = with Line = edit bench { driver.run(Job.new(rows, 10), geometry) }
 
   var made = List.filled(rows.size, 0), good = 0, scrap = 0
   for offcut in bench.offcuts {

@@ -1,7 +1,9 @@
 fn job_of(quantities: [Size]) -> Job {
-  Job.new(quantities.map(quantity => {
+  rows = quantities.map(quantity => {
     Row { label: "A", length: 1000, quantity, lead_strip: 0, tail_strip: 0 }
-  }))
+  })
+
+  Job.new(rows, max_tries: 2)
 }
 
 fn Job.next(edit self) -> Ticket { @next_ticket() else panic("a piece is still owed") }
@@ -18,4 +20,26 @@ test "pieces are started in the list's order, skipping rows that want none" {
   }
 
   expect job.is_complete()
+}
+
+test "a spoiled piece is remade before anything else is started" {
+  var job = job_of([1, 1])
+  job.spoil(job.next(), :splice)
+  expect [job.next(), job.next()] == [Ticket { row: 0, failed_tries: 1 }, Ticket { row: 1 }]
+  expect not job.has_tickets()
+}
+
+test "a row is given up when one piece has had all its tries, and the next row goes on" {
+  var job = job_of([9, 1])
+  (unlucky, waiting, late, sound) = (job.next(), job.next(), job.next(), job.next())
+  job.spoil(unlucky, :splice)
+  again = job.next()
+  job.spoil(waiting, :splice)
+  expect not job.rows[0].is_given_up
+
+  job.spoil(again, :splice)
+  job.spoil(late, :splice)
+  job.finish(sound)
+  expect job.next() == Ticket { row: 1 } and not job.has_tickets()
+  expect job.rows[0].is_given_up and job.rows[0].made == 1 and job.rows[0].spoiled == 4
 }

@@ -53,7 +53,7 @@ fn main() -> u8 {
   }
 
   var machine = Simulator.new(options.geometry())
-  outcome = with Line = edit machine { driver.run(Job.new(rows), options.geometry()) }
+  outcome = with Line = edit machine { driver.run(Job.new(rows, 10), options.geometry()) }
   io.write_stdout(report.text(outcome, Duration.from_ms(machine.cycles))) catch e {
     return io.report(3, "wirecut: the report was lost: {e}")
   }

@@ -1,6 +1,7 @@
 // Knows which stretch of the wire in the machine belongs to which piece, and accounts for every
 // count that's measured. Only `cut` can accept a piece. Wire that's in no piece is scrap.
 import ./job { Ticket }
+import ./lemmas { filter_keeps_order }
 import ./units { Span }
 
 pub data Piece { span: Span, ticket: Ticket }
@@ -20,10 +21,16 @@ pub type Track {
   // No new piece may start before this position.
   clean_from: Int = 0,
   labels: ProofOnly<List<Label>> = proof_only([]),
+  flaws: ProofOnly<List<Span>> = proof_only([]),
 }
   // **The ledger balances.**
   claim @fed == @good + @scrap + @in_machine
   claim @good >= 0 and @scrap >= 0 and @in_machine >= 0
+
+  // **A piece contains no flaw that has been reported.**
+  claim every piece in @pieces {
+    every flaw in @flaws { not flaw.overlaps(piece.span) }
+  }
 
   // **A piece carries no other piece's label.**
   claim every piece in @pieces {
@@ -32,7 +39,8 @@ pub type Track {
     }
   }
 
-  // These say why a new piece can't land on an old piece or label.
+  // These say why a new piece can't land on an old piece, flaw or label.
+  claim every flaw in @flaws { flaw.end <= @clean_from }
   claim every piece in @pieces { @good + @scrap <= piece.span.start < piece.span.end }
   claim every i in 0..@pieces.size {
     every j in i + 1..@pieces.size { @pieces[i].span.end <= @pieces[j].span.start }
@@ -82,6 +90,30 @@ pub fn Track.note_label(edit self, owner: Piece, span: Span) {
   @labels = proof_only(@labels + [Label { span, owner }])
 }
 
+// Turns every piece that a flaw touches into scrap, and returns those pieces. The others keep their
+// places, since they may be labeled already.
+pub fn Track.spoil(edit self, flaw: Span) -> List<Piece> {
+  claim @flaws == old @flaws + [flaw]
+  claim every piece in old @pieces {
+    if flaw.overlaps(piece.span) { result.has(piece) } else { @pieces.has(piece) }
+  }
+
+  proof filter_keeps_order(
+    @pieces.items(),
+    piece => not flaw.overlaps(piece.span),
+    (a, b) => a.span.end <= b.span.start,
+  )
+
+  spoiled = @pieces.filter(piece => flaw.overlaps(piece.span)).into_list()
+  @pieces.retain(piece => not flaw.overlaps(piece.span))
+  @flaws = proof_only(@flaws + [flaw])
+
+  // What's left of a long piece needn't be wasted, but any wire that has been measured may carry
+  // that piece's label.
+  @clean_from = max(@clean_from, max(flaw.end, @fed))
+  spoiled
+}
+
 // Accounts for a cut at a position, and says whether the wire that drops is a good piece.
 pub fn Track.cut(edit self, position: Int) -> Offcut {
   require @lead_end() < position <= @fed
@@ -93,6 +125,10 @@ pub fn Track.cut(edit self, position: Int) -> Offcut {
 
   claim if result is :good(piece) {
     (old @pieces).has(piece) and @good == old @good + piece.span.length() and @scrap == old @scrap
+  }
+
+  claim if result is :good(piece) {
+    every flaw in @flaws { not flaw.overlaps(piece.span) }
   }
 
   claim if result is :good(piece) {

@@ -19,6 +19,30 @@ test "pieces are laid end to end, and accepted as they're cut off" {
   expect track.next_start() == 540
 }
 
+test "a flaw spoils the pieces that it touches, and no others" {
+  var track = Track.new()
+  pieces = List.filled_by(4, _ => track.lay_out(ticket, 100))
+  track.advance(350)
+  expect track.spoil(Span { start: 100, end: 201 }) == [pieces[1], pieces[2]]
+  expect track.next_start() == 400
+
+  track.advance(650)
+  expect track.cut(100) == :good(pieces[0])
+  expect track.cut(300) == :scrap(Span { start: 100, end: 300 })
+  expect track.cut(400) == :good(pieces[3])
+}
+
+test "after a long piece is spoiled, the next starts on wire that can't have been labeled" {
+  var track = Track.new()
+  piece = track.lay_out(ticket, 50_000)
+  track.advance(900)
+  expect track.spoil(Span { start: 10, end: 20 }) == [piece]
+  expect track.next_start() == 900
+
+  expect track.spoil(Span { start: 890, end: 950 }) == []
+  expect track.next_start() == 950
+}
+
 type Mistake = short_cut | long_cut | stray_label
 
 fn make(mistake: Mistake) {
