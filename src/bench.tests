@@ -1,8 +1,9 @@
 // Runs the driver on the simulator, and inspects the bins as a person at the line would. The
 // inspection is written from the README's words, and calls none of the driver's code.
 import ./cutting_list { Row }
+import ./defects { Defect, Defects }
 import ./driver { Outcome }
-import ./job { Job }
+import ./job { Job, Tries }
 import ./line { Geometry, Line, Reading, Speed, Stroke }
 import ./simulator { Offcut, Simulator }
 
@@ -42,6 +43,7 @@ fn inspect(offcut: Offcut, rows: [Row]) -> Int {
         labels.push((feature.span.start, feature.span.end))
       }
       :strip => strips.push(feature.span.start)
+      :splice => panic("a splice is in the good bin")
     }
   }
 
@@ -57,9 +59,14 @@ fn inspect(offcut: Offcut, rows: [Row]) -> Int {
 pub data Run { outcome: Outcome, offcuts: List<Offcut>, made: List<Int> }
 
 // Runs a job, and checks every rule that has to hold whatever goes wrong.
-pub fn run_checked(rows: [Row], geometry: Geometry) -> Run {
-  var bench = Bench { machine: Simulator.new(geometry) }
-  outcome = with Line = edit bench { driver.run(Job.new(rows, 10), geometry) }
+pub fn run_checked(
+  rows: [Row],
+  geometry: Geometry,
+  defects: [Defect] = [],
+  tries: Tries = 10,
+) -> Run {
+  var bench = Bench { machine: Simulator.new(geometry, Defects.new(defects)) }
+  outcome = with Line = edit bench { driver.run(Job.new(rows, tries), geometry) }
 
   var made = List.filled(rows.size, 0), good = 0, scrap = 0
   for offcut in bench.offcuts {
@@ -75,6 +82,7 @@ pub fn run_checked(rows: [Row], geometry: Geometry) -> Run {
   for index, row in rows {
     expect outcome.job.rows[index].made == made[index]
     expect made[index] <= row.quantity
+    expect (made[index] < row.quantity) == outcome.job.rows[index].is_given_up
   }
 
   track = outcome.track

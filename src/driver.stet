@@ -2,11 +2,14 @@
 // the wire is at rest it does whatever is due there.
 import ./actions { Action, Queue }
 import ./cutting_list { label_width }
-import ./job { Job }
+import ./job { Cause, Job }
 import ./line { Geometry, Line, Reading, Speed }
 import ./motion
 import ./track { Track }
-import ./units { Span }
+import ./units { Span, counts_per_mm }
+
+// The wire on either side of a flaw that's scrapped along with it.
+const flaw_margin = 5 * counts_per_mm
 
 pub data Outcome { job: Job, track: Track }
 
@@ -28,10 +31,25 @@ fn Driver.plan_pieces(edit self) {
   }
 }
 
+// Scraps the pieces on or near a stretch of bad wire, and has them made again.
+fn Driver.spoil(edit self, flaw: Span, cause: Cause) {
+  for piece in @track.spoil(Span { start: flaw.start - flaw_margin, end: flaw.end + flaw_margin }) {
+    @queue.cancel(piece)
+    @job.spoil(piece.ticket, cause)
+  }
+}
+
 fn Driver.observe(edit self, reading: Reading) {
+  fed_before = @track.fed
   @track.advance(reading.wheel -% @wheel)
   @wheel = reading.wheel
   @plan_pieces()
+
+  // The detector doesn't say when in the cycle it saw the splice, so all that passed it is suspect.
+  if reading.saw_splice {
+    detector = @geometry.detector
+    @spoil(Span { start: fed_before - detector, end: @track.fed - detector }, :splice)
+  }
 }
 
 fn Driver.stamp(edit self, action: Action) {

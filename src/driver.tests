@@ -1,5 +1,6 @@
 import ./bench { Run, run_checked }
 import ./cutting_list { Row }
+import ./defects { Defect }
 
 const short_line = Geometry { detector: 500, marker: 1000, blades: 3000 }
 
@@ -16,6 +17,40 @@ test "flawless wire is cut in the list's order, with no scrap" {
 }
 
 test "an empty list feeds no wire" { expect run_checked([], short_line).outcome.track.fed == 0 }
+
+fn splice(position: Int) -> Defect { Defect { position, kind: :splice } }
+
+test "a splice in a long piece wastes only the wire up to the wheel" {
+  run = run_checked([row("A", 50_000)], short_line, [splice(1000)])
+  expect run.offcuts.size == 2 and run.made == [1]
+  expect 1500 < run.outcome.track.scrap <= 1500 + line.top_speed
+}
+
+test "labeled pieces behind a late splice keep their places" {
+  late_detector = Geometry { detector: 2900, marker: 500, blades: 3000 }
+  run = run_checked([row("A", 600), row("B", 700), row("C", 800)], late_detector, [splice(200)])
+  expect run.offcuts.map(offcut => offcut.bin) == [:scrap, :good, :good, :scrap, :good]
+  expect run.lengths()[..3] == [600, 700, 800] and run.made == [1, 1, 1]
+}
+
+test "a splice across the join of two pieces spoils both" {
+  run = run_checked([row("A", 2000), row("B", 2000)], short_line, [splice(1900)])
+  expect run.outcome.job.rows.map(progress => progress.spoiled) == [1, 1] and run.made == [1, 1]
+}
+
+test "a splice at any count, before or after the marker, stays out of the good bin" {
+  geometry = Geometry { detector: each(500, 1499), marker: 1000, blades: 1500 }
+  for position in 0..1300 {
+    expect run_checked([row("A", 300, 2), row("B", 500)], geometry, [splice(position)]).made
+      == [2, 1]
+  }
+}
+
+test "a piece that never fits between splices is given up, and the rest are made" {
+  splices = List.filled_by(40, i => splice(5000 * (i + 1)))
+  run = run_checked([row("A", 6000, 5), row("B", 1000, 2)], short_line, splices, tries: 3)
+  expect run.made == [0, 2] and run.outcome.job.rows[0].spoiled == 3
+}
 
 // Generated jobs are small, so that pieces, stations and faults often meet at the same count.
 type Extra = Int where 0 <= it <= 2500
@@ -42,9 +77,29 @@ fn Layout.geometry(self) -> Geometry {
   Geometry { detector: 500 + @detector, marker: 500 + @marker, blades }
 }
 
-test "any list is made in full on any line" (orders: [Order], layout: Layout) {
+type Position = Int where 0 <= it <= 20_000
+data Trouble { position: Position, kind: defects.Kind }
+
+fn defects_of(troubles: [Trouble]) -> List<Defect> {
+  troubles.map(trouble => Defect { position: trouble.position, kind: trouble.kind })
+}
+
+test "with enough tries, any list is made in full on any line" (
+  orders: [Order],
+  layout: Layout,
+  troubles: [Trouble],
+) {
   rows = rows_of(orders)
-  run = run_checked(rows, layout.geometry())
+  run = run_checked(rows, layout.geometry(), defects_of(troubles), tries: 1_000_000)
   expect run.made == rows.map(row => Int(row.quantity))
   expect run.outcome.job.is_complete()
+}
+
+test "with few tries, what's made is sound and what's missing is reported" (
+  orders: [Order],
+  layout: Layout,
+  troubles: [Trouble],
+  retries: Few,
+) {
+  _ = run_checked(rows_of(orders), layout.geometry(), defects_of(troubles), tries: 1 + retries)
 }

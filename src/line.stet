@@ -22,8 +22,9 @@ pub data Geometry { detector: Distance, marker: Distance, blades: Distance }
   where detector < blades, marker < blades
 
 pub data Reading {
-  wheel: u16,      // the encoder's counter, which starts anywhere and wraps around
-  is_still: Bool,  // the drive reports that the rollers have come to rest
+  wheel: u16,        // the encoder's counter, which starts anywhere and wraps around
+  is_still: Bool,    // the drive reports that the rollers have come to rest
+  saw_splice: Bool,  // some of a splice passed the detector in this cycle
 }
 
 pub type Bin = good | scrap

@@ -5,12 +5,13 @@ import cli
 import io
 import system
 import ./cutting_list { Row }
+import ./defects { Defect, Defects }
 import ./driver
-import ./job { Job }
+import ./job { Job, Tries }
 import ./line { Geometry, Line }
 import ./report
 import ./simulator { Simulator }
-import ./units { counts_per_mm }
+import ./units { Millimeters, counts, counts_per_mm }
 
 type StationMm = Int
   where line.min_distance / counts_per_mm <= it <= line.max_distance / counts_per_mm
@@ -18,10 +19,12 @@ type StationMm = Int
 // Cuts, labels and strips the wires in a cutting list, on a simulated line. LIST is a CSV file with
 // the columns label, length_mm, quantity, lead_strip_mm and tail_strip_mm.
 data Options {
-  list: cli.FileOrDash?,         // the cutting list, or standard input if there's none
-  detector_mm: StationMm = 150,  // distance from the wheel to the splice detector
-  marker_mm: StationMm = 400,    // distance from the wheel to the marker
-  blades_mm: StationMm = 1500,   // distance from the wheel to the blades
+  list: cli.FileOrDash?,            // the cutting list, or standard input if there's none
+  detector_mm: StationMm = 150,     // distance from the wheel to the splice detector
+  marker_mm: StationMm = 400,       // distance from the wheel to the marker
+  blades_mm: StationMm = 1500,      // distance from the wheel to the blades
+  tries: Tries = 10,                // give up on a row when one piece is spoiled this often
+  splice_at_mm: List<Millimeters>,  // put a splice this far along the wire
 }
   where detector_mm < blades_mm, "the splice detector must come before the blades",
     marker_mm < blades_mm, "the marker must come before the blades"
@@ -34,6 +37,10 @@ fn Options.geometry(self) -> Geometry {
     marker: @marker_mm * counts_per_mm,
     blades: @blades_mm * counts_per_mm,
   }
+}
+
+fn Options.defects(self) -> Defects {
+  Defects.new(@splice_at_mm.map(at => Defect { position: counts(at), kind: :splice }))
 }
 
 fn read_list(file: cli.FileOrDash?) -> List<Row> {
@@ -52,8 +59,11 @@ fn main() -> u8 {
     }
   }
 
-  var machine = Simulator.new(options.geometry())
-  outcome = with Line = edit machine { driver.run(Job.new(rows, 10), options.geometry()) }
+  var machine = Simulator.new(options.geometry(), options.defects())
+  outcome = with Line = edit machine {
+    driver.run(Job.new(rows, options.tries), options.geometry())
+  }
+
   io.write_stdout(report.text(outcome, Duration.from_ms(machine.cycles))) catch e {
     return io.report(3, "wirecut: the report was lost: {e}")
   }

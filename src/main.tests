@@ -16,9 +16,9 @@ fn refused(message: Str) -> CommandResult {
 
 test "a list is read from a file or standard input, and reported" with scenarios {
   expected = """
-    label  length mm  wanted  made
-    GND       1200.5       3     3
-    K1-4          80      10    10
+    label  length mm  wanted  made  spoiled
+    GND       1200.5       3     3        0
+    K1-4          80      10    10        0
 
     wire             counts  meters
     good pieces       44015  4.4015
@@ -33,6 +33,20 @@ test "a list is read from a file or standard input, and reported" with scenarios
   with_tool(() => {
     expect run_command("list.csv") == CommandResult { stdout: expected }
     expect run_command("", input: list) == CommandResult { stdout: expected }
+  })
+}
+
+test "a spliced piece is remade, or reported missing once it's out of tries" with scenarios {
+  with_tool(() => {
+    remade = run_command("list.csv --splice-at-mm 500")
+    expect remade.exit_code == 0
+    expect remade.stdout.contains("Pieces spoiled by splices: 1\nMade 13 of 13")
+
+    short = run_command("list.csv --splice-at-mm 1500 --tries 1")
+    expect short.exit_code == 1
+    expect short.stdout.contains(
+      "Gave up on GND after 1 try at one piece: 2 missing\nMade 11 of 13"
+    )
   })
 }
 

@@ -1,18 +1,24 @@
 // Words the result of a run.
 import unicode
 import ./driver { Outcome }
-import ./job { Job }
+import ./job { Cause, Job }
 import ./track { Track }
 import ./units { meters_text, mm_text }
 
 fn pieces_table(job: Job) -> Text {
-  var lines: List<List<Text>> = [["label", "length mm", "wanted", "made"]]
+  var lines: List<List<Text>> = [["label", "length mm", "wanted", "made", "spoiled"]]
   for progress in job.rows {
     row = progress.row
-    lines.push([row.label, mm_text(row.length), "{row.quantity}", "{progress.made}"])
+    lines.push([
+      row.label,
+      mm_text(row.length),
+      "{row.quantity}",
+      "{progress.made}",
+      "{progress.spoiled}",
+    ])
   }
 
-  unicode.format_table(lines, [:left, :right, :right, :right])
+  unicode.format_table(lines, [:left, :right, :right, :right, :right])
 }
 
 fn ledger_line(name: Str, length: Int) -> List<Text> { [name, "{length}", meters_text(length)] }
@@ -37,7 +43,28 @@ fn summary(job: Job, line_time: Duration) -> Text {
   "Made {made} of {wanted.with_noun("piece", "pieces")} in {clock} of line time.\n"
 }
 
+table cause_text(cause: Cause) -> Str { :splice => "splices" }
+
+fn troubles(job: Job) -> Text {
+  var lines = ""
+  for cause in Cause.all {
+    if job.spoiled_by.get(cause) is some(count) {
+      lines.add("Pieces spoiled by {cause_text(cause)}: {count}\n")
+    }
+  }
+
+  tries = job.max_tries.with_noun("try", "tries")
+  for progress in job.rows {
+    if progress.is_given_up {
+      missing = progress.row.quantity - progress.made
+      lines.add("Gave up on {progress.row.label} after {tries} at one piece: {missing} missing\n")
+    }
+  }
+
+  lines
+}
+
 pub fn text(outcome: Outcome, line_time: Duration) -> Text {
   job = outcome.job
-  "{pieces_table(job)}\n{ledger_table(outcome.track)}\n{summary(job, line_time)}"
+  "{pieces_table(job)}\n{ledger_table(outcome.track)}\n{troubles(job)}{summary(job, line_time)}"
 }

@@ -2,18 +2,21 @@
 // driver's plan, so tests can judge the driver by what falls in the bins. It panics if the driver
 // does something that would damage a real machine.
 import ./cutting_list { label_width }
+import ./defects { Defects }
 import ./line { Bin, Geometry, Line, Reading, Speed, Stroke }
-import ./units { Span }
+import ./units { Span, counts_per_mm }
 
 // These times are in cycles.
 const settling_time = 10
 const stamp_time = 40
 const stroke_time = 60
 
+const splice_length = 20 * counts_per_mm
+
 // The wheel's counter starts just short of wrapping, so that every run crosses that point.
 const first_count = 65_000
 
-pub type Mark = label(Text) | strip
+pub type Mark = label(Text) | strip | splice
 pub data Feature { span: Span, mark: Mark }
 
 // A length of wire in a bin. Its features' positions are from its own lead end.
@@ -21,18 +24,54 @@ pub data Offcut { bin: Bin, length: Int, features: List<Feature> }
 
 pub type Simulator {
   geometry: Geometry,
+  defects: Defects,
   pub readonly cycles: Int = 0,
   pub readonly fed: Int = 0,
   pub readonly lead_end: Int = 0,
   pub readonly last_offcut: Offcut? = none,
   features: List<Feature> = [],
+  undetected: Deque<Span> = Deque(),  // splices that haven't wholly passed the detector
   speed: Speed = 0,
   still_from: Int = 0,
 }
 
-pub fn Simulator.new(geometry: Geometry) -> Simulator { Simulator { geometry } }
+pub fn Simulator.new(geometry: Geometry, take defects: Defects) -> Simulator {
+  Simulator { geometry, defects }
+}
 
 fn Simulator.is_still(self) -> Bool { @speed == 0 and @cycles >= @still_from }
+
+fn Simulator.meet_defects(edit self) {
+  while @defects.take_at(@fed) is some(kind) {
+    match kind {
+      :splice => {
+        span = Span { start: @fed, end: @fed + splice_length }
+        @features.push(Feature { span, mark: :splice })
+        @undetected.push_back(span)
+      }
+    }
+  }
+}
+
+fn Simulator.turn_rollers(edit self, counts: Int) {
+  var left = counts
+  while left > 0 {
+    @meet_defects()
+    moved = if @defects.next_position() is some(next) { min(left, next - @fed) } else { left }
+    @fed += moved
+    left -= moved
+  }
+}
+
+// Returns whether some of a splice has passed the detector since `fed_before`.
+fn Simulator.detect_splice(edit self, fed_before: Int) -> Bool {
+  passed = Span { start: fed_before - @geometry.detector, end: @fed - @geometry.detector }
+  while @undetected.first() is some(splice) and splice.end <= passed.start {
+    @undetected.pop_front()
+  }
+
+  passed.length() > 0 and @undetected.first() is some(splice) and splice.overlaps(passed)
+}
 
 // Leaves a mark on the `width` counts of wire that have just passed a station.
 fn Simulator.leave_mark(edit self, station: Int, width: Int, take mark: Mark) {
@@ -62,9 +101,14 @@ pub Simulator is Line {
     @speed = speed
     @cycles += 1
     if speed > 0 { @still_from = @cycles + settling_time }
-    @fed += speed
 
-    Reading { wheel: u16.wrap(first_count + @fed), is_still: @is_still() }
+    fed_before = @fed
+    @turn_rollers(speed)
+    Reading {
+      wheel: u16.wrap(first_count + @fed),
+      is_still: @is_still(),
+      saw_splice: @detect_splice(fed_before),
+    }
   }
 
   pub fn stamp(edit self, label: Str) {

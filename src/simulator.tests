@@ -1,7 +1,10 @@
 import sim
 import tasks
+import ./defects { Defect }
 
 const geometry = Geometry { detector: 500, marker: 600, blades: 1000 }
+
+fn machine(listed: [Defect] = []) -> Simulator { Simulator.new(geometry, Defects.new(listed)) }
 
 // Turns the rollers a count at a time, and waits for them to settle.
 fn creep(counts: Int) -> Reading {
@@ -16,7 +19,7 @@ fn feature(start: Int, end: Int, take mark: Mark) -> Feature {
   Feature { span: Span { start, end }, mark }
 }
 
-test "an offcut carries what the tools did to it" with Line = Simulator.new(geometry) {
+test "an offcut carries what the tools did to it" with Line = machine() {
   _ = creep(700)
   Line.stamp("AB")
   _ = creep(330)
@@ -28,7 +31,7 @@ test "an offcut carries what the tools did to it" with Line = Simulator.new(geom
   expect Line.last_offcut == Offcut { bin: :good, length: 200, features }
 }
 
-test "a label that's cut through shows on both offcuts" with Line = Simulator.new(geometry) {
+test "a label that's cut through shows on both offcuts" with Line = machine() {
   _ = creep(700)
   Line.stamp("AB")
   _ = creep(380)
@@ -40,10 +43,17 @@ test "a label that's cut through shows on both offcuts" with Line = Simulator.ne
   expect Line.last_offcut?.features == [feature(-20, 20, :label("AB"))]
 }
 
+test "the detector sees each count of a splice as it passes" {
+  with Line = machine([Defect { position: 30, kind: :splice }]) {
+    seen = List.filled_by(1000, _ => Line.feed(1).saw_splice)
+    expect seen.find(true) == 530 and seen.count(saw => saw) == 200
+  }
+}
+
 type Abuse = cut_while_feeding | cut_while_settling | stamp_while_feeding | jump_in_speed
 
 fn commit(abuse: Abuse) {
-  with Line = Simulator.new(geometry) {
+  with Line = machine() {
     _ = creep(2000)
     _ = Line.feed(1)
     match abuse {
