@@ -44,6 +44,7 @@ fn inspect(offcut: Offcut, rows: [Row]) -> Int {
       }
       :strip => strips.push(feature.span.start)
       :splice => panic("a splice is in the good bin")
+      :scuff => panic("scuffed wire is in the good bin")
     }
   }
 
@@ -82,7 +83,9 @@ pub fn run_checked(
   for index, row in rows {
     expect outcome.job.rows[index].made == made[index]
     expect made[index] <= row.quantity
-    expect (made[index] < row.quantity) == outcome.job.rows[index].is_given_up
+    if outcome.fault is none {
+      expect (made[index] < row.quantity) == outcome.job.rows[index].is_given_up
+    }
   }
 
   track = outcome.track

@@ -1,6 +1,8 @@
 // What the simulated wire has in store for the driver.
 
-pub type Kind = splice
+// At a slip, the wire stands still while the rollers turn that many counts. At a jam it never
+// moves again.
+pub type Kind = splice | slip(u16) | jam
 
 pub data Defect { position: Int, kind: Kind }
 

@@ -4,6 +4,7 @@ import ./actions { Action, Queue }
 import ./cutting_list { label_width }
 import ./job { Cause, Job }
 import ./line { Geometry, Line, Reading, Speed }
+import ./monitor { Fault, Monitor }
 import ./motion
 import ./track { Track }
 import ./units { Span, counts_per_mm }
@@ -11,14 +12,16 @@ import ./units { Span, counts_per_mm }
 // The wire on either side of a flaw that's scrapped along with it.
 const flaw_margin = 5 * counts_per_mm
 
-pub data Outcome { job: Job, track: Track }
+// `fault` is what stopped the line early, if anything did.
+pub data Outcome { job: Job, track: Track, fault: Fault? }
 
 type Driver {
   geometry: Geometry,
   job: Job,
   track: Track = Track.new(),
   queue: Queue = Queue.new(),
-  wheel: u16,
+  monitor: Monitor,
+  fault: Fault? = none,
 }
 
 // A piece is planned as its lead end reaches the wheel, so the queue covers only the wire that's in
@@ -39,11 +42,14 @@ fn Driver.spoil(edit self, flaw: Span, cause: Cause) {
   }
 }
 
-fn Driver.observe(edit self, reading: Reading) {
+fn Driver.observe(edit self, speed: Speed, reading: Reading) {
   fed_before = @track.fed
-  @track.advance(reading.wheel -% @wheel)
-  @wheel = reading.wheel
+  measurement = @monitor.measure(speed, reading)
+  @track.advance(measurement.counts)
+  if @fault is none { @fault = measurement.fault }
   @plan_pieces()
+
+  if measurement.is_scuffed { @spoil(Span { start: fed_before, end: @track.fed }, :slip) }
 
   // The detector doesn't say when in the cycle it saw the splice, so all that passed it is suspect.
   if reading.saw_splice {
@@ -87,6 +93,7 @@ fn Driver.do_due_actions(edit self) {
 fn Driver.is_finished(self) -> Bool { @queue.actions.is_empty() and not @job.has_tickets() }
 
 fn Driver.next_speed(self, speed: Speed) -> Speed {
+  if @fault is not none { return motion.slower(speed) }
   if @queue.next_due() is some(due) { return motion.approach(speed, due - @track.fed) }
   if @job.has_tickets() { motion.faster(speed) } else { motion.slower(speed) }
 }
@@ -101,15 +108,20 @@ pub fn run(take job: Job, geometry: Geometry) -> Outcome {
     last Line.feed(speed) returned reading and speed == 0 and reading.is_still
   }
 
-  var driver = Driver { geometry, job, wheel: Line.feed(0).wheel }, speed: Speed = 0
+  var driver = Driver { geometry, job, monitor: Monitor.new(Line.feed(0).wheel) }, speed: Speed = 0
   loop {
     reading = Line.feed(speed)
-    driver.observe(reading)
+    driver.observe(speed, reading)
+
+    // After a fault the wire may not be where the driver thinks, so no tool is used again.
+    if speed == 0 and driver.fault is not none { break }
     if speed == 0 and reading.is_still {
       driver.do_due_actions()
-      if driver.is_finished() { return Outcome { job: driver.job, track: driver.track } }
+      if driver.is_finished() { break }
     }
 
     speed = driver.next_speed(speed)
   }
+
+  Outcome { job: driver.job, track: driver.track, fault: driver.fault }
 }

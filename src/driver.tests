@@ -52,6 +52,55 @@ test "a piece that never fits between splices is given up, and the rest are made
   expect run.made == [0, 2] and run.outcome.job.rows[0].spoiled == 3
 }
 
+fn slip(position: Int, counts: u16) -> Defect { Defect { position, kind: :slip(counts) } }
+
+test "a short slip at any count is made up, with no scrap" {
+  for position in 0..3600 by 7 {
+    run = run_checked([row("A", 300, 2)], short_line, [slip(position, 20)])
+    expect run.lengths() == [300, 300] and run.made == [2]
+  }
+}
+
+test "a long slip at any count spoils the pieces under the rollers, once each" {
+  geometry = Geometry { detector: 500, marker: 500, blades: 600 }
+  counts = each(u16(21), 900)
+  for position in 0..1300 {
+    run = run_checked([row("A", 300, 3)], geometry, [slip(position, counts)], tries: 2)
+    expect run.made == [3] and run.outcome.job.rows[0].spoiled <= 2
+  }
+}
+
+test "a jam stops the line, with the pieces so far in the bin" {
+  run = run_checked([row("A", 1000, 9)], short_line, [Defect { position: 5500, kind: :jam }])
+  expect run.outcome.fault == :jammed and run.made == [2]
+  expect run.outcome.track.fed == 5500 and run.outcome.track.in_machine == 3500
+}
+
+// A line whose sensors always say the same, apart from a wheel that turns by `drift` each cycle.
+type BrokenLine { drift: u16, is_still: Bool, wheel: u16 = 0 }
+
+BrokenLine is Line {
+  fn feed(edit self, speed: Speed) -> Reading {
+    @wheel = @wheel +% @drift +% u16(speed)
+    Reading { wheel: @wheel, is_still: @is_still, saw_splice: false }
+  }
+
+  fn stamp(self, _label: Str) {}
+  fn close_blades(self, _stroke: line.Stroke) {}
+}
+
+test "a wheel that runs ahead or a drive that won't settle stops the line, with no tool used" {
+  (broken, fault) = each(
+    (BrokenLine { drift: 1, is_still: true }, Fault.wheel_disagrees),
+    (BrokenLine { drift: 0, is_still: false }, Fault.never_settled),
+  )
+
+  with Line = take broken {
+    expect run(Job.new([row("A", 300)], 10), short_line).fault == fault
+    expect Line.close_blades never called and Line.stamp never called
+  }
+}
+
 // Generated jobs are small, so that pieces, stations and faults often meet at the same count.
 type Extra = Int where 0 <= it <= 2500
 type Few = Int where 0 <= it <= 4
@@ -78,10 +127,24 @@ fn Layout.geometry(self) -> Geometry {
 }
 
 type Position = Int where 0 <= it <= 20_000
-data Trouble { position: Position, kind: defects.Kind }
+type Mishap = splice | slip(u8)
+data Trouble { position: Position, mishap: Mishap }
 
 fn defects_of(troubles: [Trouble]) -> List<Defect> {
-  troubles.map(trouble => Defect { position: trouble.position, kind: trouble.kind })
+  var defects = List<Defect>()
+  for trouble in troubles {
+    // Several slips in one place would add up to a jam.
+    if defects.any(defect => defect.position == trouble.position) and trouble.mishap is :slip(_) {
+      continue
+    }
+
+    defects.push(match trouble.mishap {
+      :splice => splice(trouble.position)
+      :slip(counts) => slip(trouble.position, counts)
+    })
+  }
+
+  defects
 }
 
 test "with enough tries, any list is made in full on any line" (
@@ -100,6 +163,10 @@ test "with few tries, what's made is sound and what's missing is reported" (
   layout: Layout,
   troubles: [Trouble],
   retries: Few,
+  jam_at: Position?,
 ) {
-  _ = run_checked(rows_of(orders), layout.geometry(), defects_of(troubles), tries: 1 + retries)
+  var defects = defects_of(troubles)
+  if jam_at is some(position) { defects.push(Defect { position, kind: :jam }) }
+  run = run_checked(rows_of(orders), layout.geometry(), defects, tries: 1 + retries)
+  expect run.outcome.fault is none or run.outcome.track.fed == jam_at
 }

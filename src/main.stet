@@ -25,6 +25,8 @@ data Options {
   blades_mm: StationMm = 1500,      // distance from the wheel to the blades
   tries: Tries = 10,                // give up on a row when one piece is spoiled this often
   splice_at_mm: List<Millimeters>,  // put a splice this far along the wire
+  slip_at_mm: List<Millimeters>,    // make the rollers slip by 10 mm there
+  jam_at_mm: Millimeters?,          // jam the wire there
 }
   where detector_mm < blades_mm, "the splice detector must come before the blades",
     marker_mm < blades_mm, "the marker must come before the blades"
@@ -40,7 +42,13 @@ fn Options.geometry(self) -> Geometry {
 }
 
 fn Options.defects(self) -> Defects {
-  Defects.new(@splice_at_mm.map(at => Defect { position: counts(at), kind: :splice }))
+  var listed = @splice_at_mm.map(at => Defect { position: counts(at), kind: :splice })
+  for at in @slip_at_mm {
+    listed.push(Defect { position: counts(at), kind: :slip(10 * counts_per_mm) })
+  }
+
+  if @jam_at_mm is some(at) { listed.push(Defect { position: counts(at), kind: :jam }) }
+  Defects.new(listed)
 }
 
 fn read_list(file: cli.FileOrDash?) -> List<Row> {

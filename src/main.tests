@@ -50,6 +50,18 @@ test "a spliced piece is remade, or reported missing once it's out of tries" wit
   })
 }
 
+test "a slip is recovered from, and a jam is reported" with scenarios {
+  with_tool(() => {
+    slipped = run_command("list.csv --slip-at-mm 500")
+    expect slipped.exit_code == 0
+    expect slipped.stdout.contains("Pieces spoiled by slips: 1\nMade 13 of 13")
+
+    jammed = run_command("list.csv --jam-at-mm 3000")
+    expect jammed.exit_code == 1
+    expect jammed.stdout.contains("the rollers turn but the wire doesn't move\nMade 1 of 13")
+  })
+}
+
 test "a wrong list or option is refused before any wire is fed" with scenarios {
   with_tool(() => {
     expect run_command("x") == refused("\"x\": no such file or folder")

@@ -2,6 +2,7 @@
 import unicode
 import ./driver { Outcome }
 import ./job { Cause, Job }
+import ./monitor { Fault }
 import ./track { Track }
 import ./units { meters_text, mm_text }
 
@@ -43,9 +44,18 @@ fn summary(job: Job, line_time: Duration) -> Text {
   "Made {made} of {wanted.with_noun("piece", "pieces")} in {clock} of line time.\n"
 }
 
-table cause_text(cause: Cause) -> Str { :splice => "splices" }
+table cause_text(cause: Cause) -> Str {
+  :splice => "splices"
+  :slip   => "slips"
+}
 
-fn troubles(job: Job) -> Text {
+table fault_text(fault: Fault) -> Str {
+  :jammed          => "the rollers turn but the wire doesn't move"
+  :wheel_disagrees => "the wheel moved in a way that the rollers didn't"
+  :never_settled   => "the rollers didn't come to rest"
+}
+
+fn troubles(job: Job, fault: Fault?) -> Text {
   var lines = ""
   for cause in Cause.all {
     if job.spoiled_by.get(cause) is some(count) {
@@ -61,10 +71,11 @@ fn troubles(job: Job) -> Text {
     }
   }
 
+  if fault is some(reason) { lines.add("Stopped early: {fault_text(reason)}\n") }
   lines
 }
 
 pub fn text(outcome: Outcome, line_time: Duration) -> Text {
   job = outcome.job
-  "{pieces_table(job)}\n{ledger_table(outcome.track)}\n{troubles(job)}{summary(job, line_time)}"
+  "{pieces_table(job)}\n{ledger_table(outcome.track)}\n{troubles(job, outcome.fault)}{summary(job, line_time)}"
 }

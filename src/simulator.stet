@@ -13,10 +13,14 @@ const stroke_time = 60
 
 const splice_length = 20 * counts_per_mm
 
+// A slip that's longer than `scuffing_slip` damages the insulation this far either side of it.
+const scuffing_slip = 2 * counts_per_mm
+const scuff_reach = 2 * counts_per_mm
+
 // The wheel's counter starts just short of wrapping, so that every run crosses that point.
 const first_count = 65_000
 
-pub type Mark = label(Text) | strip | splice
+pub type Mark = label(Text) | strip | splice | scuff
 pub data Feature { span: Span, mark: Mark }
 
 // A length of wire in a bin. Its features' positions are from its own lead end.
@@ -31,6 +35,8 @@ pub type Simulator {
   pub readonly last_offcut: Offcut? = none,
   features: List<Feature> = [],
   undetected: Deque<Span> = Deque(),  // splices that haven't wholly passed the detector
+  slip_left: Int = 0,
+  is_jammed: Bool = false,
   speed: Speed = 0,
   still_from: Int = 0,
 }
@@ -49,6 +55,12 @@ fn Simulator.meet_defects(edit self) {
         @features.push(Feature { span, mark: :splice })
         @undetected.push_back(span)
       }
+      :slip(counts) => {
+        @slip_left += counts
+        span = Span { start: @fed - scuff_reach, end: @fed + scuff_reach }
+        if counts > scuffing_slip { @features.push(Feature { span, mark: :scuff }) }
+      }
+      :jam => @is_jammed = true
     }
   }
 }
@@ -57,6 +69,12 @@ fn Simulator.turn_rollers(edit self, counts: Int) {
   var left = counts
   while left > 0 {
     @meet_defects()
+    if @is_jammed { return }
+
+    slipped = min(left, @slip_left)
+    @slip_left -= slipped
+    left -= slipped
+
     moved = if @defects.next_position() is some(next) { min(left, next - @fed) } else { left }
     @fed += moved
     left -= moved
