@@ -5,7 +5,7 @@ import ./defects { Defect, Defects }
 import ./driver { Outcome }
 import ./job { Job, Tries }
 import ./line { Geometry, Line, Reading, Speed, Stroke }
-import ./simulator { Offcut, Simulator }
+import ./simulator { Offcut, Simulator, Spools }
 
 // A simulator whose bins keep what falls in them.
 pub data Bench { machine: Simulator, offcuts: List<Offcut> = [] }
@@ -20,6 +20,15 @@ pub Bench is Line {
     if stroke is :cut(_) {
       @offcuts.push(@machine.last_offcut else panic("a cut drops wire"))
     }
+  }
+
+  fn change_spool(edit self) -> Line.change_spool {
+    answer = @machine.change_spool()
+    if answer is :loaded {
+      @offcuts.push(@machine.last_offcut else panic("the old wire came out"))
+    }
+
+    answer
   }
 }
 
@@ -65,8 +74,9 @@ pub fn run_checked(
   geometry: Geometry,
   defects: [Defect] = [],
   tries: Tries = 10,
+  spools: Spools = Spools { length: 1_000_000_000 },
 ) -> Run {
-  var bench = Bench { machine: Simulator.new(geometry, Defects.new(defects)) }
+  var bench = Bench { machine: Simulator.new(geometry, Defects.new(defects), spools) }
   outcome = with Line = edit bench { driver.run(Job.new(rows, tries), geometry) }
 
   var made = List.filled(rows.size, 0), good = 0, scrap = 0

@@ -3,8 +3,8 @@
 import ./actions { Action, Queue }
 import ./cutting_list { label_width }
 import ./job { Cause, Job }
-import ./line { Geometry, Line, Reading, Speed }
-import ./monitor { Fault, Monitor }
+import ./line { Fault, Geometry, Line, Reading, Speed }
+import ./monitor { Monitor }
 import ./motion
 import ./track { Track }
 import ./units { Span, counts_per_mm }
@@ -90,21 +90,38 @@ fn Driver.do_due_actions(edit self) {
   }
 }
 
+// The rollers can't push the last of a spool to the blades, so every piece that's still in the
+// machine is lost. The margin around that wire has the new spool's rough end trimmed off.
+fn Driver.change_spool(edit self) {
+  match Line.change_spool() {
+    :none_left => @fault = :out_of_wire
+    :loaded => {
+      @spoil(Span { start: @track.lead_end(), end: @track.fed }, :spool_change)
+      if @track.in_machine > 0 { _ = @track.cut(@track.fed) }
+    }
+  }
+}
+
 fn Driver.is_finished(self) -> Bool { @queue.actions.is_empty() and not @job.has_tickets() }
 
-fn Driver.next_speed(self, speed: Speed) -> Speed {
-  if @fault is not none { return motion.slower(speed) }
+fn Driver.next_speed(self, speed: Speed, has_wire: Bool) -> Speed {
+  if @fault is not none or not has_wire { return motion.slower(speed) }
   if @queue.next_due() is some(due) { return motion.approach(speed, due - @track.fed) }
   if @job.has_tickets() { motion.faster(speed) } else { motion.slower(speed) }
 }
 
 pub fn run(take job: Job, geometry: Geometry) -> Outcome {
-  // **The blades close only while the feed is stopped,** and the same goes for the marker.
+  // **The blades close only while the feed is stopped,** and the same goes for the marker
+  // and for a spool change.
   claim before Line.close_blades(_) {
     last Line.feed(speed) returned reading and speed == 0 and reading.is_still
   }
 
   claim before Line.stamp(_) {
+    last Line.feed(speed) returned reading and speed == 0 and reading.is_still
+  }
+
+  claim before Line.change_spool() {
     last Line.feed(speed) returned reading and speed == 0 and reading.is_still
   }
 
@@ -118,9 +135,10 @@ pub fn run(take job: Job, geometry: Geometry) -> Outcome {
     if speed == 0 and reading.is_still {
       driver.do_due_actions()
       if driver.is_finished() { break }
+      if not reading.has_wire { driver.change_spool() }
     }
 
-    speed = driver.next_speed(speed)
+    speed = driver.next_speed(speed, reading.has_wire)
   }
 
   Outcome { job: driver.job, track: driver.track, fault: driver.fault }

@@ -1,6 +1,7 @@
 import ./bench { Run, run_checked }
 import ./cutting_list { Row }
 import ./defects { Defect }
+import ./simulator { Spools }
 
 const short_line = Geometry { detector: 500, marker: 1000, blades: 3000 }
 
@@ -76,17 +77,46 @@ test "a jam stops the line, with the pieces so far in the bin" {
   expect run.outcome.track.fed == 5500 and run.outcome.track.in_machine == 3500
 }
 
+test "a spool change scraps what's in the machine, and those pieces are remade" {
+  run = run_checked([row("A", 1000, 9)], short_line, spools: Spools { length: 8500 })
+  expect run.lengths() == [1000, 1000, 1000, 1000, 1000, 3500, 50, 1000, 1000, 1000, 1000]
+  expect run.made == [9] and run.outcome.job.spoiled_by.get(:spool_change) == 4
+}
+
+test "a spool may end at any count" {
+  for length in 3551..4700 {
+    run = run_checked([row("A", 300, 2), row("B", 500)], short_line, spools: Spools { length })
+    expect run.made == [2, 1]
+  }
+}
+
+test "a spool that's just long enough isn't changed, and one count less loses a piece" {
+  rows = [row("A", 1000, 3)]
+  exact = run_checked(rows, short_line, spools: Spools { length: 6000, count: 1 })
+  expect exact.made == [3] and exact.outcome.fault is none
+
+  short = run_checked(rows, short_line, spools: Spools { length: 5999, count: 1 })
+  expect short.made == [2] and short.outcome.fault == :out_of_wire
+  expect short.outcome.track.in_machine == 3999
+}
+
+test "a piece that's longer than a spool is given up" {
+  run = run_checked([row("A", 9000, 5), row("B", 500)], short_line, spools: Spools { length: 8000 })
+  expect run.made == [0, 1] and run.outcome.job.rows[0].spoiled == 10
+}
+
 // A line whose sensors always say the same, apart from a wheel that turns by `drift` each cycle.
 type BrokenLine { drift: u16, is_still: Bool, wheel: u16 = 0 }
 
 BrokenLine is Line {
   fn feed(edit self, speed: Speed) -> Reading {
     @wheel = @wheel +% @drift +% u16(speed)
-    Reading { wheel: @wheel, is_still: @is_still, saw_splice: false }
+    Reading { wheel: @wheel, is_still: @is_still, saw_splice: false, has_wire: true }
   }
 
   fn stamp(self, _label: Str) {}
   fn close_blades(self, _stroke: line.Stroke) {}
+  fn change_spool(self) -> Line.change_spool { :none_left }
 }
 
 test "a wheel that runs ahead or a drive that won't settle stops the line, with no tool used" {
@@ -151,9 +181,13 @@ test "with enough tries, any list is made in full on any line" (
   orders: [Order],
   layout: Layout,
   troubles: [Trouble],
+  spool_spare: Position,
 ) {
   rows = rows_of(orders)
-  run = run_checked(rows, layout.geometry(), defects_of(troubles), tries: 1_000_000)
+
+  // A spool has to hold the longest piece, and enough more to push it to the blades.
+  spools = Spools { length: layout.geometry().blades + 3000 + spool_spare }
+  run = run_checked(rows, layout.geometry(), defects_of(troubles), tries: 1_000_000, spools: spools)
   expect run.made == rows.map(row => Int(row.quantity))
   expect run.outcome.job.is_complete()
 }
@@ -164,9 +198,17 @@ test "with few tries, what's made is sound and what's missing is reported" (
   troubles: [Trouble],
   retries: Few,
   jam_at: Position?,
+  spool_length: Position,
+  spare_spools: Few,
 ) {
   var defects = defects_of(troubles)
   if jam_at is some(position) { defects.push(Defect { position, kind: :jam }) }
-  run = run_checked(rows_of(orders), layout.geometry(), defects, tries: 1 + retries)
-  expect run.outcome.fault is none or run.outcome.track.fed == jam_at
+  spools = Spools { length: 1 + spool_length, count: 1 + spare_spools }
+  run = run_checked(rows_of(orders), layout.geometry(), defects, tries: 1 + retries, spools: spools)
+  fed = run.outcome.track.fed
+  match run.outcome.fault {
+    none => {}
+    some(:jammed) => expect fed == jam_at
+    some(fault) => expect fault == :out_of_wire and fed == spools.length * (1 + spare_spools)
+  }
 }

@@ -5,7 +5,7 @@ import ./cutting_list { Row }
 pub data Ticket { row: Size, failed_tries: Size = 0 }
 
 // Why a piece was spoiled.
-pub type Cause = splice | slip
+pub type Cause = splice | slip | spool_change
 
 pub data Progress {
   row: Row,

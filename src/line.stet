@@ -25,6 +25,7 @@ pub data Reading {
   wheel: u16,        // the encoder's counter, which starts anywhere and wraps around
   is_still: Bool,    // the drive reports that the rollers have come to rest
   saw_splice: Bool,  // some of a splice passed the detector in this cycle
+  has_wire: Bool,    // false once the spool's tail has reached the wheel
 }
 
 pub type Bin = good | scrap
@@ -32,9 +33,12 @@ pub type Bin = good | scrap
 // A strip stroke cuts only the insulation. A cut drops the wire that's past the blades in a bin.
 pub type Stroke = strip | cut(Bin)
 
+// What can stop the line before its job is done.
+pub type Fault = jammed | wheel_disagrees | never_settled | out_of_wire
+
 pub port Line {
   // Turns the rollers by `speed` counts in one cycle, and then reads the sensors. Nothing else
-  // moves the wire.
+  // runs the feed.
   feed(speed: Speed) -> Reading
 
   // Prints a label on the wire that has just passed the marker, so that it ends at the marker.
@@ -42,4 +46,8 @@ pub port Line {
 
   // Closes the blades and opens them again.
   close_blades(stroke: Stroke)
+
+  // Has the operator pull the old wire out of the machine, and put a new spool's end at the wheel.
+  // If there's no new spool, the old wire stays.
+  change_spool() -> loaded | none_left
 }

@@ -10,11 +10,14 @@ import ./driver
 import ./job { Job, Tries }
 import ./line { Geometry, Line }
 import ./report
-import ./simulator { Simulator }
-import ./units { Millimeters, counts, counts_per_mm }
+import ./simulator { Simulator, Spools }
+import ./units { Millimeters, counts, counts_per_meter, counts_per_mm }
 
 type StationMm = Int
   where line.min_distance / counts_per_mm <= it <= line.max_distance / counts_per_mm
+
+type SpoolMeters = Int where 1 <= it <= 100_000
+type SpoolCount = Int where it >= 1
 
 // Cuts, labels and strips the wires in a cutting list, on a simulated line. LIST is a CSV file with
 // the columns label, length_mm, quantity, lead_strip_mm and tail_strip_mm.
@@ -24,6 +27,8 @@ data Options {
   marker_mm: StationMm = 400,       // distance from the wheel to the marker
   blades_mm: StationMm = 1500,      // distance from the wheel to the blades
   tries: Tries = 10,                // give up on a row when one piece is spoiled this often
+  spool_m: SpoolMeters = 1000,      // meters of wire on each spool
+  spools: SpoolCount?,              // how many spools are in stock, if they can run out
   splice_at_mm: List<Millimeters>,  // put a splice this far along the wire
   slip_at_mm: List<Millimeters>,    // make the rollers slip by 10 mm there
   jam_at_mm: Millimeters?,          // jam the wire there
@@ -67,14 +72,14 @@ fn main() -> u8 {
     }
   }
 
-  var machine = Simulator.new(options.geometry(), options.defects())
+  spools = Spools { length: options.spool_m * counts_per_meter, count: options.spools }
+  var machine = Simulator.new(options.geometry(), options.defects(), spools)
   outcome = with Line = edit machine {
     driver.run(Job.new(rows, options.tries), options.geometry())
   }
 
-  io.write_stdout(report.text(outcome, Duration.from_ms(machine.cycles))) catch e {
-    return io.report(3, "wirecut: the report was lost: {e}")
-  }
+  text = report.text(outcome, Duration.from_ms(machine.cycles), machine.spools_used)
+  io.write_stdout(text) catch e { return io.report(3, "wirecut: the report was lost: {e}") }
 
   if outcome.job.is_complete() { 0 } else { 1 }
 }

@@ -26,7 +26,7 @@ test "a list is read from a file or standard input, and reported" with scenarios
     in the machine    15000  1.5000
     measured in all   59015  5.9015
 
-    Made 13 of 13 pieces in 0:00:06 of line time.
+    Made 13 of 13 pieces from 1 spool in 0:00:06 of line time.
 
     """
 
@@ -59,6 +59,18 @@ test "a slip is recovered from, and a jam is reported" with scenarios {
     jammed = run_command("list.csv --jam-at-mm 3000")
     expect jammed.exit_code == 1
     expect jammed.stdout.contains("the rollers turn but the wire doesn't move\nMade 1 of 13")
+  })
+}
+
+test "spools are changed until the stock runs out" with scenarios {
+  with_tool(() => {
+    changed = run_command("list.csv --spool-m 4")
+    expect changed.exit_code == 0
+    expect changed.stdout.contains("by spool changes: 6\nMade 13 of 13 pieces from 2 spools")
+
+    short = run_command("list.csv --spool-m 4 --spools 1")
+    expect short.exit_code == 1
+    expect short.stdout.contains("Stopped early: the last spool ran out\nMade 2 of 13")
   })
 }
 

@@ -1,6 +1,6 @@
 // Checks the rollers against the measuring wheel. The wheel says how much wire was fed, and the
 // difference is slip.
-import ./line { Reading, Speed }
+import ./line { Fault, Reading, Speed }
 import ./units { counts_per_mm }
 
 // Rollers that slip by more than this in one go may have scuffed the insulation.
@@ -10,8 +10,6 @@ const max_harmless_slip = 2 * counts_per_mm
 const max_stall = 100 * counts_per_mm
 
 const max_settling_cycles = 1000
-
-pub type Fault = jammed | wheel_disagrees | never_settled
 
 pub data Measurement { counts: Size, is_scuffed: Bool = false, fault: Fault? = none }
 
@@ -39,6 +37,13 @@ pub fn Monitor.measure(edit self, speed: Speed, reading: Reading) -> Measurement
 
   @settling = if speed == 0 and not reading.is_still { @settling + 1 } else { 0 }
   if @settling > max_settling_cycles { return Measurement { counts, fault: :never_settled } }
+
+  // Rollers with no wire between them aren't slipping.
+  if not reading.has_wire {
+    @slip = 0
+    @stall = 0
+    return Measurement { counts }
+  }
 
   // A pause says nothing about grip, so a slip is added up across it.
   if speed == 0 { return Measurement { counts } }

@@ -1,6 +1,11 @@
 // Measures a cycle in which the wheel moved by `counts`.
 fn Monitor.cycle(edit self, speed: Speed, counts: Int, is_still: Bool = false) -> Measurement {
-  @measure(speed, Reading { wheel: u16.wrap(@wheel + counts), is_still, saw_splice: false })
+  @measure(speed, Reading {
+    wheel: u16.wrap(@wheel + counts),
+    is_still,
+    saw_splice: false,
+    has_wire: true,
+  })
 }
 
 test "the wheel's count is followed as it wraps" {
@@ -23,6 +28,14 @@ test "rollers that turn more than 100 mm with no wire moving are jammed" {
   var monitor = Monitor.new(0)
   for _ in 0..50 { expect monitor.cycle(20, 0).fault is none }
   expect monitor.cycle(each(1, 20), 0).fault == :jammed
+}
+
+test "rollers that have run out of wire are neither slipping nor jammed" {
+  var monitor = Monitor.new(0)
+  empty = Reading { wheel: 0, is_still: false, saw_splice: false, has_wire: false }
+  for _ in 0..100 {
+    expect monitor.measure(30, empty) == Measurement { counts: 0 }
+  }
 }
 
 test "a wheel that outruns the rollers or turns backward is a fault" {

@@ -2,7 +2,7 @@
 import unicode
 import ./driver { Outcome }
 import ./job { Cause, Job }
-import ./monitor { Fault }
+import ./line { Fault }
 import ./track { Track }
 import ./units { meters_text, mm_text }
 
@@ -36,23 +36,26 @@ fn ledger_table(track: Track) -> Text {
   unicode.format_table(lines, [:left, :right, :right])
 }
 
-fn summary(job: Job, line_time: Duration) -> Text {
+fn summary(job: Job, line_time: Duration, spools_used: Int) -> Text {
   made = job.rows.sum(progress => progress.made)
   wanted = job.rows.sum(progress => progress.row.quantity)
   seconds = line_time.seconds()
   clock = "{seconds / 3600}:{(seconds / 60 % 60).zero_pad(2)}:{(seconds % 60).zero_pad(2)}"
-  "Made {made} of {wanted.with_noun("piece", "pieces")} in {clock} of line time.\n"
+  spools = spools_used.with_noun("spool", "spools")
+  "Made {made} of {wanted.with_noun("piece", "pieces")} from {spools} in {clock} of line time.\n"
 }
 
 table cause_text(cause: Cause) -> Str {
-  :splice => "splices"
-  :slip   => "slips"
+  :splice       => "splices"
+  :slip         => "slips"
+  :spool_change => "spool changes"
 }
 
 table fault_text(fault: Fault) -> Str {
   :jammed          => "the rollers turn but the wire doesn't move"
   :wheel_disagrees => "the wheel moved in a way that the rollers didn't"
   :never_settled   => "the rollers didn't come to rest"
+  :out_of_wire     => "the last spool ran out"
 }
 
 fn troubles(job: Job, fault: Fault?) -> Text {
@@ -75,7 +78,7 @@ fn troubles(job: Job, fault: Fault?) -> Text {
   lines
 }
 
-pub fn text(outcome: Outcome, line_time: Duration) -> Text {
+pub fn text(outcome: Outcome, line_time: Duration, spools_used: Int) -> Text {
   job = outcome.job
-  "{pieces_table(job)}\n{ledger_table(outcome.track)}\n{troubles(job, outcome.fault)}{summary(job, line_time)}"
+  "{pieces_table(job)}\n{ledger_table(outcome.track)}\n{troubles(job, outcome.fault)}{summary(job, line_time, spools_used)}"
 }

@@ -10,6 +10,7 @@ import ./units { Span, counts_per_mm }
 const settling_time = 10
 const stamp_time = 40
 const stroke_time = 60
+const spool_change_time = 90_000
 
 const splice_length = 20 * counts_per_mm
 
@@ -26,9 +27,14 @@ pub data Feature { span: Span, mark: Mark }
 // A length of wire in a bin. Its features' positions are from its own lead end.
 pub data Offcut { bin: Bin, length: Int, features: List<Feature> }
 
+// The wire in stock. With no `count`, the spools never run out.
+pub data Spools { length: Int, count: Int? = none }
+
 pub type Simulator {
   geometry: Geometry,
   defects: Defects,
+  spools: Spools,
+  pub readonly spools_used: Int = 1,
   pub readonly cycles: Int = 0,
   pub readonly fed: Int = 0,
   pub readonly lead_end: Int = 0,
@@ -41,11 +47,13 @@ pub type Simulator {
   still_from: Int = 0,
 }
 
-pub fn Simulator.new(geometry: Geometry, take defects: Defects) -> Simulator {
-  Simulator { geometry, defects }
+pub fn Simulator.new(geometry: Geometry, take defects: Defects, spools: Spools) -> Simulator {
+  Simulator { geometry, defects, spools }
 }
 
 fn Simulator.is_still(self) -> Bool { @speed == 0 and @cycles >= @still_from }
+
+fn Simulator.left_on_spool(self) -> Int { @spools_used * @spools.length - @fed }
 
 fn Simulator.meet_defects(edit self) {
   while @defects.take_at(@fed) is some(kind) {
@@ -67,7 +75,7 @@ fn Simulator.meet_defects(edit self) {
 
 fn Simulator.turn_rollers(edit self, counts: Int) {
   var left = counts
-  while left > 0 {
+  while left > 0 and @left_on_spool() > 0 {
     @meet_defects()
     if @is_jammed { return }
 
@@ -75,7 +83,8 @@ fn Simulator.turn_rollers(edit self, counts: Int) {
     @slip_left -= slipped
     left -= slipped
 
-    moved = if @defects.next_position() is some(next) { min(left, next - @fed) } else { left }
+    var moved = min(left, @left_on_spool())
+    if @defects.next_position() is some(next) { moved = min(moved, next - @fed) }
     @fed += moved
     left -= moved
   }
@@ -98,9 +107,10 @@ fn Simulator.leave_mark(edit self, station: Int, width: Int, take mark: Mark) {
   @features.push(Feature { span: Span { start: end - width, end }, mark })
 }
 
-fn Simulator.cut(edit self, bin: Bin) {
-  span = Span { start: @lead_end, end: @fed - @geometry.blades }
-  if span.length() <= 0 { panic("the blades cut where there's no wire") }
+// Puts the wire up to a position in a bin.
+fn Simulator.drop_wire(edit self, end: Int, bin: Bin) {
+  span = Span { start: @lead_end, end }
+  if span.length() <= 0 { panic("there's no wire to take off") }
 
   features = @features.filter(feature => feature.span.start < span.end).map(feature => {
     start = feature.span.start - span.start
@@ -126,6 +136,7 @@ pub Simulator is Line {
       wheel: u16.wrap(first_count + @fed),
       is_still: @is_still(),
       saw_splice: @detect_splice(fed_before),
+      has_wire: @left_on_spool() > 0,
     }
   }
 
@@ -140,7 +151,20 @@ pub Simulator is Line {
     @cycles += stroke_time
     match stroke {
       :strip => @leave_mark(@geometry.blades, 0, :strip)
-      :cut(bin) => @cut(bin)
+      :cut(bin) => @drop_wire(@fed - @geometry.blades, bin)
     }
+  }
+
+  pub fn change_spool(edit self) -> Line.change_spool {
+    if not @is_still() { panic("the operator reached into a running feed") }
+    if @left_on_spool() > 0 { panic("a spool was changed before it ran out") }
+    if @spools_used == @spools.count { return :none_left }
+
+    @cycles += spool_change_time
+    @drop_wire(@fed, :scrap)
+    @features.clear()
+    @undetected.clear()
+    @spools_used += 1
+    :loaded
   }
 }

@@ -4,7 +4,9 @@ import ./defects { Defect }
 
 const geometry = Geometry { detector: 500, marker: 600, blades: 1000 }
 
-fn machine(listed: [Defect] = []) -> Simulator { Simulator.new(geometry, Defects.new(listed)) }
+fn machine(listed: [Defect] = []) -> Simulator {
+  Simulator.new(geometry, Defects.new(listed), Spools { length: 5000, count: 2 })
+}
 
 // Turns the rollers a count at a time, and waits for them to settle.
 fn creep(counts: Int) -> Reading {
@@ -48,6 +50,13 @@ test "the detector sees each count of a splice as it passes" {
     seen = List.filled_by(1000, _ => Line.feed(1).saw_splice)
     expect seen.find(true) == 530 and seen.count(saw => saw) == 200
   }
+}
+
+test "each spool runs out at its length, until none is left" with Line = machine() {
+  expect creep(4999).has_wire and not creep(50).has_wire and Line.fed == 5000
+  expect Line.change_spool() is :loaded and Line.last_offcut?.length == 5000
+  expect creep(0).has_wire and not creep(6000).has_wire and Line.fed == 10_000
+  expect Line.change_spool() is :none_left and Line.lead_end == 5000
 }
 
 type Abuse = cut_while_feeding | cut_while_settling | stamp_while_feeding | jump_in_speed

@@ -2,6 +2,7 @@
 // millimeters to one decimal place, which is exactly one count, so nothing is ever rounded.
 
 pub const counts_per_mm = 10
+pub const counts_per_meter = 1000 * counts_per_mm
 
 pub type Tenths = Decimal(1)
 type Meters = Decimal(4)
