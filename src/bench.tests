@@ -1,7 +1,7 @@
 // Runs the driver on the simulator, and inspects the bins as a person at the line would. The
 // inspection is written from the README's words, and calls none of the driver's code.
 import ./cutting_list { Row }
-import ./defects { Defect, Defects }
+import ./defects { Defect, Defects, Scatter }
 import ./driver { Outcome }
 import ./job { Job, Tries }
 import ./line { Geometry, Line, Reading, Speed, Stroke }
@@ -75,8 +75,9 @@ pub fn run_checked(
   defects: [Defect] = [],
   tries: Tries = 10,
   spools: Spools = Spools { length: 1_000_000_000 },
+  scatter: Scatter = Scatter {},
 ) -> Run {
-  var bench = Bench { machine: Simulator.new(geometry, Defects.new(defects), spools) }
+  var bench = Bench { machine: Simulator.new(geometry, Defects.new(defects, scatter), spools) }
   outcome = with Line = edit bench { driver.run(Job.new(rows, tries), geometry) }
 
   var made = List.filled(rows.size, 0), good = 0, scrap = 0

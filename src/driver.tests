@@ -1,6 +1,6 @@
 import ./bench { Run, run_checked }
 import ./cutting_list { Row }
-import ./defects { Defect }
+import ./defects { Defect, Scatter }
 import ./simulator { Spools }
 
 const short_line = Geometry { detector: 500, marker: 1000, blades: 3000 }
@@ -129,6 +129,15 @@ test "a wheel that runs ahead or a drive that won't settle stops the line, with 
     expect run(Job.new([row("A", 300)], 10), short_line).fault == fault
     expect Line.close_blades never called and Line.stamp never called
   }
+}
+
+test "a long job on bad wire is made in full, with the detector on either side of the marker" {
+  geometry = Geometry { detector: each(1500, 9000), marker: 4000, blades: 15_000 }
+  rows = [row("SHORT", 300, 600), row("MID", 2505, 300), row("LONG", 20_000, 60)]
+  scatter = Scatter { seed: each(0..3), splice_gap: 60_000, slip_gap: 40_000 }
+  run = run_checked(rows, geometry, tries: 99, spools: Spools { length: 300_000 }, scatter: scatter)
+  expect run.made == [600, 300, 60]
+  expect Cause.all.all(cause => run.outcome.job.spoiled_by.has(cause))
 }
 
 // Generated jobs are small, so that pieces, stations and faults often meet at the same count.

@@ -5,7 +5,7 @@ import cli
 import io
 import system
 import ./cutting_list { Row }
-import ./defects { Defect, Defects }
+import ./defects { Defect, Defects, Scatter }
 import ./driver
 import ./job { Job, Tries }
 import ./line { Geometry, Line }
@@ -17,6 +17,7 @@ type StationMm = Int
   where line.min_distance / counts_per_mm <= it <= line.max_distance / counts_per_mm
 
 type SpoolMeters = Int where 1 <= it <= 100_000
+type GapMeters = Int where 0 <= it <= 100_000
 type SpoolCount = Int where it >= 1
 
 // Cuts, labels and strips the wires in a cutting list, on a simulated line. LIST is a CSV file with
@@ -29,6 +30,9 @@ data Options {
   tries: Tries = 10,                // give up on a row when one piece is spoiled this often
   spool_m: SpoolMeters = 1000,      // meters of wire on each spool
   spools: SpoolCount?,              // how many spools are in stock, if they can run out
+  splice_every_m: GapMeters = 250,  // average meters between random splices, or 0 for none
+  slip_every_m: GapMeters = 100,    // average meters between random slips, or 0 for none
+  seed: Int = 1,                    // chooses the random splices and slips
   splice_at_mm: List<Millimeters>,  // put a splice this far along the wire
   slip_at_mm: List<Millimeters>,    // make the rollers slip by 10 mm there
   jam_at_mm: Millimeters?,          // jam the wire there
@@ -53,7 +57,13 @@ fn Options.defects(self) -> Defects {
   }
 
   if @jam_at_mm is some(at) { listed.push(Defect { position: counts(at), kind: :jam }) }
-  Defects.new(listed)
+  scatter = Scatter {
+    seed: @seed,
+    splice_gap: @splice_every_m * counts_per_meter,
+    slip_gap: @slip_every_m * counts_per_meter,
+  }
+
+  Defects.new(listed, scatter)
 }
 
 fn read_list(file: cli.FileOrDash?) -> List<Row> {

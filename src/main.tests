@@ -6,6 +6,8 @@ const header: Str = "label,length_mm,quantity,lead_strip_mm,tail_strip_mm\n"
 const list: Str =
   "label,length_mm,quantity,lead_strip_mm,tail_strip_mm\nGND,1200.5,3,6,6\nK1-4,80,10,4,\n"
 
+const flawless: Str = "--splice-every-m 0 --slip-every-m 0"
+
 fn with_tool(scene: fn()) {
   scenarios.run(main, autostart: false, files: [("list.csv", list)], scene)
 }
@@ -31,18 +33,18 @@ test "a list is read from a file or standard input, and reported" with scenarios
     """
 
   with_tool(() => {
-    expect run_command("list.csv") == CommandResult { stdout: expected }
-    expect run_command("", input: list) == CommandResult { stdout: expected }
+    expect run_command("list.csv {flawless}") == CommandResult { stdout: expected }
+    expect run_command(flawless, input: list) == CommandResult { stdout: expected }
   })
 }
 
 test "a spliced piece is remade, or reported missing once it's out of tries" with scenarios {
   with_tool(() => {
-    remade = run_command("list.csv --splice-at-mm 500")
+    remade = run_command("list.csv {flawless} --splice-at-mm 500")
     expect remade.exit_code == 0
     expect remade.stdout.contains("Pieces spoiled by splices: 1\nMade 13 of 13")
 
-    short = run_command("list.csv --splice-at-mm 1500 --tries 1")
+    short = run_command("list.csv {flawless} --splice-at-mm 1500 --tries 1")
     expect short.exit_code == 1
     expect short.stdout.contains(
       "Gave up on GND after 1 try at one piece: 2 missing\nMade 11 of 13"
@@ -52,11 +54,11 @@ test "a spliced piece is remade, or reported missing once it's out of tries" wit
 
 test "a slip is recovered from, and a jam is reported" with scenarios {
   with_tool(() => {
-    slipped = run_command("list.csv --slip-at-mm 500")
+    slipped = run_command("list.csv {flawless} --slip-at-mm 500")
     expect slipped.exit_code == 0
     expect slipped.stdout.contains("Pieces spoiled by slips: 1\nMade 13 of 13")
 
-    jammed = run_command("list.csv --jam-at-mm 3000")
+    jammed = run_command("list.csv {flawless} --jam-at-mm 3000")
     expect jammed.exit_code == 1
     expect jammed.stdout.contains("the rollers turn but the wire doesn't move\nMade 1 of 13")
   })
@@ -64,13 +66,22 @@ test "a slip is recovered from, and a jam is reported" with scenarios {
 
 test "spools are changed until the stock runs out" with scenarios {
   with_tool(() => {
-    changed = run_command("list.csv --spool-m 4")
+    changed = run_command("list.csv {flawless} --spool-m 4")
     expect changed.exit_code == 0
     expect changed.stdout.contains("by spool changes: 6\nMade 13 of 13 pieces from 2 spools")
 
-    short = run_command("list.csv --spool-m 4 --spools 1")
+    short = run_command("list.csv {flawless} --spool-m 4 --spools 1")
     expect short.exit_code == 1
     expect short.stdout.contains("Stopped early: the last spool ran out\nMade 2 of 13")
+  })
+}
+
+test "a seed repeats a run on bad wire" with scenarios {
+  with_tool(() => {
+    command = "list.csv --splice-every-m 3 --slip-every-m 2 --seed"
+    first = run_command("{command} 1")
+    expect first.stdout.contains("by splices") and first.stdout.contains("by slips")
+    expect run_command("{command} 1") == first and run_command("{command} 2") != first
   })
 }
 
