@@ -4,6 +4,7 @@ import ./cutting_list { Row }
 import ./defects { Defect, Defects, Scatter }
 import ./driver { Outcome }
 import ./job { Job, Tries }
+import ./journal { Event, Journal }
 import ./line { Geometry, Line, Reading, Speed, Stroke }
 import ./simulator { Offcut, Simulator, Spools }
 
@@ -29,6 +30,16 @@ pub Bench is Line {
     }
 
     answer
+  }
+}
+
+// Adds up the wire that the driver says it has put in each bin.
+pub data Tally { good: Int = 0, scrap: Int = 0 }
+
+pub Tally is Journal {
+  fn note(edit self, _fed: Int, event: Event) {
+    if event is :accepted(piece) { @good += piece.span.length() }
+    if event is :scrapped(span) { @scrap += span.length() }
   }
 }
 
@@ -78,7 +89,10 @@ pub fn run_checked(
   scatter: Scatter = Scatter {},
 ) -> Run {
   var bench = Bench { machine: Simulator.new(geometry, Defects.new(defects, scatter), spools) }
-  outcome = with Line = edit bench { driver.run(Job.new(rows, tries), geometry) }
+  var tally = Tally {}
+  outcome = with Line = edit bench, Journal = edit tally {
+    driver.run(Job.new(rows, tries), geometry)
+  }
 
   var made = List.filled(rows.size, 0), good = 0, scrap = 0
   for offcut in bench.offcuts {
@@ -102,6 +116,7 @@ pub fn run_checked(
   track = outcome.track
   machine = bench.machine
   expect (track.fed, track.good, track.scrap) == (machine.fed, good, scrap)
+  expect tally == Tally { good, scrap }
   expect track.in_machine == machine.fed - machine.lead_end
   Run { outcome, offcuts: bench.offcuts, made }
 }

@@ -3,6 +3,7 @@
 import ./actions { Action, Queue }
 import ./cutting_list { label_width }
 import ./job { Cause, Job }
+import ./journal { Event, Journal }
 import ./line { Fault, Geometry, Line, Reading, Speed }
 import ./monitor { Monitor }
 import ./motion
@@ -24,6 +25,8 @@ type Driver {
   fault: Fault? = none,
 }
 
+fn Driver.note(self, event: Event) { Journal.note(@track.fed, event) }
+
 // A piece is planned as its lead end reaches the wheel, so the queue covers only the wire that's in
 // the machine.
 fn Driver.plan_pieces(edit self) {
@@ -39,6 +42,7 @@ fn Driver.spoil(edit self, flaw: Span, cause: Cause) {
   for piece in @track.spoil(Span { start: flaw.start - flaw_margin, end: flaw.end + flaw_margin }) {
     @queue.cancel(piece)
     @job.spoil(piece.ticket, cause)
+    @note(:spoiled(piece, cause))
   }
 }
 
@@ -65,6 +69,12 @@ fn Driver.stamp(edit self, action: Action) {
   // allow(slow-guard): it looks only at the pieces in the machine, once for each label
   @track.note_label(action.piece, Span { start: end - label_width(label), end })
   Line.stamp(label)
+  @note(:labeled(action.piece))
+}
+
+fn Driver.strip(self, action: Action) {
+  Line.close_blades(:strip)
+  @note(:stripped(action.piece))
 }
 
 fn Driver.at_blades(self) -> Int { @track.fed - @geometry.blades }
@@ -74,8 +84,12 @@ fn Driver.cut(edit self) {
     :good(piece) => {
       Line.close_blades(:cut(:good))
       @job.finish(piece.ticket)
+      @note(:accepted(piece))
     }
-    :scrap(_) => Line.close_blades(:cut(:scrap))
+    :scrap(span) => {
+      Line.close_blades(:cut(:scrap))
+      @note(:scrapped(span))
+    }
   }
 }
 
@@ -84,7 +98,7 @@ fn Driver.do_due_actions(edit self) {
     match action.step {
       :stamp => @stamp(action)
       :trim => if @track.lead_end() < @at_blades() { @cut() }
-      :strip => Line.close_blades(:strip)
+      :strip => @strip(action)
       :cut => @cut()
     }
   }
@@ -97,7 +111,12 @@ fn Driver.change_spool(edit self) {
     :none_left => @fault = :out_of_wire
     :loaded => {
       @spoil(Span { start: @track.lead_end(), end: @track.fed }, :spool_change)
-      if @track.in_machine > 0 { _ = @track.cut(@track.fed) }
+      if @track.in_machine > 0 {
+        :scrap(span) = @track.cut(@track.fed) else panic("every piece in the machine was spoiled")
+        @note(:scrapped(span))
+      }
+
+      @note(:spool_changed)
     }
   }
 }

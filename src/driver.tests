@@ -1,4 +1,4 @@
-import ./bench { Run, run_checked }
+import ./bench { Run, Tally, run_checked }
 import ./cutting_list { Row }
 import ./defects { Defect, Scatter }
 import ./simulator { Spools }
@@ -125,7 +125,7 @@ test "a wheel that runs ahead or a drive that won't settle stops the line, with 
     (BrokenLine { drift: 0, is_still: false }, Fault.never_settled),
   )
 
-  with Line = take broken {
+  with Line = take broken, Journal = (Tally {}) {
     expect run(Job.new([row("A", 300)], 10), short_line).fault == fault
     expect Line.close_blades never called and Line.stamp never called
   }

@@ -8,6 +8,7 @@ import ./cutting_list { Row }
 import ./defects { Defect, Defects, Scatter }
 import ./driver
 import ./job { Job, Tries }
+import ./journal { Event, Journal }
 import ./line { Geometry, Line }
 import ./report
 import ./simulator { Simulator, Spools }
@@ -24,6 +25,7 @@ type SpoolCount = Int where it >= 1
 // the columns label, length_mm, quantity, lead_strip_mm and tail_strip_mm.
 data Options {
   list: cli.FileOrDash?,            // the cutting list, or standard input if there's none
+  log: Bool,                        // print each action as it happens, before the report
   detector_mm: StationMm = 150,     // distance from the wheel to the splice detector
   marker_mm: StationMm = 400,       // distance from the wheel to the marker
   blades_mm: StationMm = 1500,      // distance from the wheel to the blades
@@ -66,6 +68,14 @@ fn Options.defects(self) -> Defects {
   Defects.new(listed, scatter)
 }
 
+type Printer { is_on: Bool, rows: List<Row> }
+
+Printer is Journal {
+  fn note(self, fed: Int, event: Event) {
+    if @is_on { Console.print(report.event_line(fed, event, @rows)) }
+  }
+}
+
 fn read_list(file: cli.FileOrDash?) -> List<Row> {
   bytes = io.reader_or_stdin(file?.path()).read_all()
   text = bytes.utf8() else fail cutting_list.InvalidList { message: "the list isn't UTF-8" }
@@ -84,10 +94,11 @@ fn main() -> u8 {
 
   spools = Spools { length: options.spool_m * counts_per_meter, count: options.spools }
   var machine = Simulator.new(options.geometry(), options.defects(), spools)
-  outcome = with Line = edit machine {
+  outcome = with Line = edit machine, Journal = (Printer { is_on: options.log, rows }) {
     driver.run(Job.new(rows, options.tries), options.geometry())
   }
 
+  if options.log { Console.print("") }
   text = report.text(outcome, Duration.from_ms(machine.cycles), machine.spools_used)
   io.write_stdout(text) catch e { return io.report(3, "wirecut: the report was lost: {e}") }
 

@@ -85,6 +85,32 @@ test "a seed repeats a run on bad wire" with scenarios {
   })
 }
 
+test "the log shows each action at the length fed so far" with scenarios {
+  // The splice reaches the detector at 250 mm, and the first spool ends 50.5 mm too soon.
+  expected = [
+    "    0.2505 m  spoil   A at 0.0000 m (splice)",
+    "    0.6625 m  label   A at 0.2505 m",
+    "    0.9455 m  label   A at 0.2505 m",
+    "    1.7505 m  scrap   250.5 mm at 0.0000 m",
+    "    1.7555 m  strip   A at 0.2505 m",
+    "    2.0000 m  spoil   A at 0.2505 m (spool change)",
+    "    2.0000 m  scrap   1749.5 mm at 0.2505 m",
+    "    2.0000 m  load    a new spool",
+    "    2.4170 m  label   A at 2.0050 m",
+    "    2.7000 m  label   A at 2.0050 m",
+    "    3.5050 m  scrap   5 mm at 2.0000 m",
+    "    3.5100 m  strip   A at 2.0050 m",
+    "    3.8050 m  accept  A at 2.0050 m",
+  ]
+
+  with_tool(() => {
+    options = "{flawless} --splice-at-mm 100 --spool-m 2"
+    report = run_command(options, input: "{header}A,300,1,5,\n").stdout
+    expect run_command("--log {options}", input: "{header}A,300,1,5,\n")
+      == CommandResult { stdout: "{expected.join("\n")}\n\n{report}" }
+  })
+}
+
 test "a wrong list or option is refused before any wire is fed" with scenarios {
   with_tool(() => {
     expect run_command("x") == refused("\"x\": no such file or folder")

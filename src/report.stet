@@ -1,9 +1,11 @@
-// Words the result of a run.
+// Words the events and the result of a run.
 import unicode
+import ./cutting_list { Row }
 import ./driver { Outcome }
 import ./job { Cause, Job }
+import ./journal { Event }
 import ./line { Fault }
-import ./track { Track }
+import ./track { Piece, Track }
 import ./units { meters_text, mm_text }
 
 fn pieces_table(job: Job) -> Text {
@@ -81,4 +83,22 @@ fn troubles(job: Job, fault: Fault?) -> Text {
 pub fn text(outcome: Outcome, line_time: Duration, spools_used: Int) -> Text {
   job = outcome.job
   "{pieces_table(job)}\n{ledger_table(outcome.track)}\n{troubles(job, outcome.fault)}{summary(job, line_time, spools_used)}"
+}
+
+// A piece is told from others in its row by where it starts along the wire.
+fn piece_text(piece: Piece, rows: [Row]) -> Text {
+  "{rows[piece.ticket.row].label} at {meters_text(piece.span.start)} m"
+}
+
+pub fn event_line(fed: Int, event: Event, rows: [Row]) -> Text {
+  what = match event {
+    :labeled(piece) => "label   {piece_text(piece, rows)}"
+    :stripped(piece) => "strip   {piece_text(piece, rows)}"
+    :accepted(piece) => "accept  {piece_text(piece, rows)}"
+    :spoiled(piece, cause) => "spoil   {piece_text(piece, rows)} ({cause.name.replace("_", " ")})"
+    :scrapped(span) => "scrap   {mm_text(span.length())} mm at {meters_text(span.start)} m"
+    :spool_changed => "load    a new spool"
+  }
+
+  "{meters_text(fed).pad_start(10)} m  {what}"
 }

@@ -1,0 +1,17 @@
+// Tells whoever is watching what the driver does, as it does it.
+import ./job { Cause }
+import ./track { Piece }
+import ./units { Span }
+
+pub type Event =
+  | labeled(Piece)
+  | stripped(Piece)
+  | accepted(Piece)
+  | spoiled(Piece, Cause)
+  | scrapped(Span)
+  | spool_changed
+
+pub port Journal {
+  // `fed` is the wire that had been measured by then.
+  note(fed: Int, event: Event)
+}
