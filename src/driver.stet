@@ -47,6 +47,14 @@ fn Driver.spoil(edit self, flaw: Span, cause: Cause) {
 }
 
 fn Driver.observe(edit self, speed: Speed, reading: Reading) {
+  // When the detector sees a splice, all the wire that passed it in that cycle is reported.
+  claim if reading.saw_splice {
+    any Track.spoil(_, flaw) returned _ {
+      flaw.start <= old @track.fed - @geometry.detector
+        and @track.fed - @geometry.detector <= flaw.end
+    }
+  }
+
   fed_before = @track.fed
   measurement = @monitor.measure(speed, reading)
   @track.advance(measurement.counts)
@@ -134,6 +142,11 @@ pub fn run(take job: Job, geometry: Geometry) -> Outcome {
   // and for a spool change.
   claim before Line.close_blades(_) {
     last Line.feed(speed) returned reading and speed == 0 and reading.is_still
+  }
+
+  // Nothing goes in the good bin unless the track accepted it.
+  claim before Line.close_blades(stroke) {
+    if stroke == :cut(:good) { last Track.cut returned :good(_) }
   }
 
   claim before Line.stamp(_) {

@@ -119,6 +119,8 @@ pub fn Track.cut(edit self, position: Int) -> Offcut {
   require @lead_end() < position <= @fed
   claim @fed == old @fed and @lead_end() == position
 
+  claim if result is :scrap(span) { @good == old @good and @scrap == old @scrap + span.length() }
+
   // A piece is accepted if and only if the wire that drops is exactly that piece.
   claim (result is :good(_))
     == (old @pieces).any(piece => { piece.span == Span { start: old @lead_end(), end: position } })

@@ -22,7 +22,19 @@ pub data Span { start: Int, end: Int }
 
 pub fn Span.length(self) -> Int { @end - @start }
 
-pub fn Span.overlaps(self, other: Span) -> Bool { @start < other.end and other.start < @end }
+pub fn Span.overlaps(self, other: Span) -> Bool {
+  // The track's claims rest on this test, so it's proved to mean that a count is in both spans.
+  claim if @start < @end and other.start < other.end {
+    result == any at in @start..@end { other.start <= at < other.end }
+  }
+
+  spec first = max(@start, other.start)
+  prove if @start < other.end and other.start < @end and @start < @end and other.start < other.end {
+    @start <= first < @end and other.start <= first < other.end
+  }
+
+  @start < other.end and other.start < @end
+}
 
 pub fn Span.contains(self, other: Span) -> Bool { @start <= other.start and other.end <= @end }
 
