@@ -44,7 +44,7 @@ fn summary(job: Job, line_time: Duration, spools_used: Int) -> Text {
   seconds = line_time.seconds()
   clock = "{seconds / 3600}:{(seconds / 60 % 60).zero_pad(2)}:{(seconds % 60).zero_pad(2)}"
   spools = spools_used.with_noun("spool", "spools")
-  "Made {made} of {wanted.with_noun("piece", "pieces")} from {spools} in {clock} of line time.\n"
+  "Made {made.with_commas()} of {wanted.with_noun("piece", "pieces")} from {spools} in {clock} of line time.\n"
 }
 
 table cause_text(cause: Cause) -> Str {
