@@ -17,3 +17,24 @@
 5. Every accepted piece has the length, label and stripped ends that the list asks for, however the
    rollers slip.
 6. I get as many pieces as I asked for and never more, or else I'm told which are missing and why.
+
+## Other rules
+- The wire within 5 mm of a splice or a scuff counts as part of it.
+- A slip of up to 2 mm is made up with no scrap. A longer one spoils the pieces under the rollers.
+- The line stops for good if the rollers turn more than 100 mm with no wire moving, if the wheel
+  outruns them or turns backward, or if they take over a second to come to rest. What's in the
+  machine stays there. A cycle in which the wheel can't be believed isn't counted as wire fed.
+- When a spool runs out, the wire in the machine is pulled out as scrap, its pieces are remade, and
+  5 mm is trimmed from the new spool. If there's no new spool, the line stops and the wire stays.
+- A spoiled piece is scrapped only up to the wheel, so the rest of a long piece isn't wasted.
+- Pieces are made in the list's order, except that remakes go ahead of pieces not yet started.
+- Every spoiling counts as a try, whatever its cause. After a piece's last try (10 by default), no
+  more of its row is started. The row's pieces in the machine are finished, and later rows go on.
+- A list with a mistake is refused whole, before any wire is fed. That includes a missing column, a
+  blank or unprintable label, and a piece too short for its stripped ends and one label with 5 mm
+  either side.
+- Column names may be in any order and case, other columns are ignored, a quantity may be 0, and
+  rows may share a label.
+- A length is at most 100 km, and a quantity fits in 32 bits. Stations are 50 mm to 10 m past the
+  wheel, with the blades last.
+- A run ends at its last cut, and the wire between the wheel and the blades stays in the machine.
