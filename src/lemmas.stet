@@ -17,10 +17,5 @@ pub proof fn filter_keeps_order<T: Exact>(
   if xs.last() is some(last) {
     spec rest = xs[..xs.size - 1]
     filter_keeps_order(rest, keep, precedes)
-    prove every x in rest.filter(keep) { precedes(x, last) }
-    prove identical(
-      xs.filter(keep),
-      if keep(last) { rest.filter(keep) + [last] } else { rest.filter(keep) },
-    )
   }
 }

@@ -28,11 +28,6 @@ pub fn Span.overlaps(self, other: Span) -> Bool {
     result == any at in @start..@end { other.start <= at < other.end }
   }
 
-  spec first = max(@start, other.start)
-  prove if @start < other.end and other.start < @end and @start < @end and other.start < other.end {
-    @start <= first < @end and other.start <= first < other.end
-  }
-
   @start < other.end and other.start < @end
 }
 
