@@ -1,6 +1,8 @@
 # Notes
 
 ## Open questions about the spec
+- **May the detector be right at the blades?** The spec gives no distances. One that's under 5 mm
+  ahead of them can't see the 5 mm behind a piece before it's cut, so such a line is refused.
 - **One kind of wire?** The spec names no gauges or colors, so a list is cut from one kind of wire,
   and a spool is changed only when it runs out.
 - **What does a slip spoil?** The spec says only that the line recovers. A short slip is made up by
@@ -36,5 +38,5 @@
 - Column names may be in any order and case, other columns are ignored, a quantity may be 0, and
   rows may share a label.
 - A length is at most 100 km, and a quantity fits in 32 bits. Stations are 50 mm to 10 m past the
-  wheel, with the blades last.
+  wheel, with the blades last, and the detector at least 5 mm ahead of them.
 - A run ends at its last cut, and the wire between the wheel and the blades stays in the machine.

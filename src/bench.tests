@@ -6,7 +6,8 @@ import ./driver { Outcome }
 import ./job { Job, Tries }
 import ./journal { Event, Journal }
 import ./line { Geometry, Line, Reading, Speed, Stroke }
-import ./simulator { Offcut, Simulator, Spools }
+import ./simulator { Mark, Offcut, Simulator, Spools }
+import ./units { Span }
 
 // A simulator whose bins keep what falls in them.
 pub data Bench { machine: Simulator, offcuts: List<Offcut> = [] }
@@ -77,6 +78,36 @@ fn inspect(offcut: Offcut, rows: [Row]) -> Int {
   index
 }
 
+// Joins the offcuts and the wire in the machine end to end again, and finds each mark of one kind.
+fn Bench.spans_of(self, mark: Mark) -> List<Span> {
+  var spans = List<Span>(), lead = 0
+  for offcut in @offcuts {
+    // A mark that was cut through is on both offcuts, and each has only its own part.
+    for feature in offcut.features.filter(feature => feature.mark == mark) {
+      start = lead + max(feature.span.start, 0)
+      spans.push(Span { start, end: lead + min(feature.span.end, offcut.length) })
+    }
+
+    lead += offcut.length
+  }
+
+  spans + @machine.features.filter(feature => feature.mark == mark).map(feature => feature.span)
+}
+
+// The wire within 5 mm of a flaw counts as part of it, even if the flaw is on another offcut.
+fn Bench.inspect_margins(self) {
+  flaws = @spans_of(:splice)
+  var lead = 0
+  for offcut in @offcuts {
+    tail = lead + offcut.length
+    if offcut.bin is :good {
+      for flaw in flaws { expect flaw.end + 50 <= lead or tail + 50 <= flaw.start }
+    }
+
+    lead = tail
+  }
+}
+
 pub data Run { outcome: Outcome, offcuts: List<Offcut>, made: List<Int> }
 
 // Runs a job, and checks every rule that has to hold whatever goes wrong.
@@ -93,6 +124,8 @@ pub fn run_checked(
   outcome = with Line = edit bench, Journal = edit tally {
     driver.run(Job.new(rows, tries), geometry)
   }
+
+  bench.inspect_margins()
 
   var made = List.filled(rows.size, 0), good = 0, scrap = 0
   for offcut in bench.offcuts {

@@ -4,14 +4,11 @@ import ./actions { Action, Queue }
 import ./cutting_list { label_width }
 import ./job { Cause, Job }
 import ./journal { Event, Journal }
-import ./line { Fault, Geometry, Line, Reading, Speed }
+import ./line { Fault, Geometry, Line, Reading, Speed, flaw_margin }
 import ./monitor { Monitor }
 import ./motion
 import ./track { Track }
-import ./units { Span, counts_per_mm }
-
-// The wire on either side of a flaw that's scrapped along with it.
-const flaw_margin = 5 * counts_per_mm
+import ./units { Span }
 
 // `fault` is what stopped the line early, if anything did.
 pub data Outcome { job: Job, track: Track, fault: Fault? }

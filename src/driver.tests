@@ -40,11 +40,21 @@ test "a splice across the join of two pieces spoils both" {
 }
 
 test "a splice at any count, before or after the marker, stays out of the good bin" {
-  geometry = Geometry { detector: each(500, 1499), marker: 1000, blades: 1500 }
+  geometry = Geometry { detector: each(500, 1450), marker: 1000, blades: 1500 }
   for position in 0..1300 {
     expect run_checked([row("A", 300, 2), row("B", 500)], geometry, [splice(position)]).made
       == [2, 1]
   }
+}
+
+test "a splice spoils a piece that's under 5 mm away, and not one that's further" {
+  // The second piece is from 1000 to 2000, and a splice is 200 long. The detector's answer is for a
+  // whole cycle, so it may be out by all that's fed in one.
+  (position, spoiled) =
+    each((751, 1), (750 - line.top_speed, 0), (2049, 1), (2050 + line.top_speed, 0))
+  geometry = Geometry { detector: each(500, 2950), marker: 1000, blades: 3000 }
+  run = run_checked([row("A", 1000), row("B", 1000), row("C", 1000)], geometry, [splice(position)])
+  expect run.outcome.job.rows[1].spoiled == spoiled
 }
 
 test "a piece that never fits between splices is given up, and the rest are made" {
@@ -161,7 +171,7 @@ fn rows_of(orders: [Order]) -> List<Row> {
 }
 
 fn Layout.geometry(self) -> Geometry {
-  blades = 501 + max(@detector, @marker) + @gap
+  blades = max(550 + @detector, 501 + @marker) + @gap
   Geometry { detector: 500 + @detector, marker: 500 + @marker, blades }
 }
 

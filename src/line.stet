@@ -17,9 +17,13 @@ pub const max_distance = 10_000 * counts_per_mm
 
 pub type Distance = Int where min_distance <= it <= max_distance
 
-// How far past the wheel each station is.
+// The wire on either side of a flaw that's scrapped along with it.
+pub const flaw_margin = 5 * counts_per_mm
+
+// How far past the wheel each station is. The detector has to have seen the margin behind a piece
+// by the time that the piece is cut.
 pub data Geometry { detector: Distance, marker: Distance, blades: Distance }
-  where detector < blades, marker < blades
+  where detector + flaw_margin <= blades, marker < blades
 
 pub data Reading {
   wheel: u16,        // the encoder's counter, which starts anywhere and wraps around

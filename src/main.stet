@@ -39,7 +39,8 @@ data Options {
   slip_at_mm: List<Millimeters>,    // make the rollers slip by 10 mm there
   jam_at_mm: Millimeters?,          // jam the wire there
 }
-  where detector_mm < blades_mm, "the splice detector must come before the blades",
+  where detector_mm + line.flaw_margin / counts_per_mm <= blades_mm,
+    "the splice detector must come at least 5 mm before the blades",
     marker_mm < blades_mm, "the marker must come before the blades"
 
 Options is cli.Cli { list as "LIST" }

@@ -111,6 +111,19 @@ test "the log shows each action at the length fed so far" with scenarios {
   })
 }
 
+test "a detector that's too near the blades to see a piece's margin is refused" with scenarios {
+  with_tool(() => {
+    // This run used to accept a piece that ended 1 mm from the splice.
+    command = "{flawless} --splice-at-mm 101 --detector-mm"
+    input = "{header}A,100,2,,\n"
+    result = run_command("{command} {each(1496, 1499)}", input: input)
+    expect result.exit_code == 2 and result.stdout == ""
+    expect result.stderr.contains("the splice detector must come at least 5 mm before the blades")
+
+    expect run_command("{command} 1495", input: input).stdout.contains("by splices: 2\nMade 2 of 2")
+  })
+}
+
 test "a wrong list or option is refused before any wire is fed" with scenarios {
   with_tool(() => {
     expect run_command("x") == refused("\"x\": no such file or folder")

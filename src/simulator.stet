@@ -39,8 +39,8 @@ pub type Simulator {
   pub readonly fed: Int = 0,
   pub readonly lead_end: Int = 0,
   pub readonly last_offcut: Offcut? = none,
-  features: List<Feature> = [],
-  undetected: Deque<Span> = Deque(),  // splices that haven't wholly passed the detector
+  pub readonly features: List<Feature> = [],  // on the wire that's in the machine
+  undetected: Deque<Span> = Deque(),          // splices that haven't wholly passed the detector
   slip_left: Int = 0,
   is_jammed: Bool = false,
   speed: Speed = 0,

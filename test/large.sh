@@ -44,5 +44,5 @@ check_job() {
 check_job 5000 100 2900
 
 # The longest queue: very short pieces on the longest line, with a late detector.
-check_job 2000 30 10 --marker-mm 50 --detector-mm 9999 --blades-mm 10000 --spool-m 100 \
+check_job 2000 30 10 --marker-mm 50 --detector-mm 9995 --blades-mm 10000 --spool-m 100 \
   --splice-every-m 10 --slip-every-m 5
