@@ -22,7 +22,8 @@
 
 ## Other rules
 - The wire within 5 mm of a splice or a scuff counts as part of it.
-- A slip of up to 2 mm is made up with no scrap. A longer one spoils the pieces under the rollers.
+- A slip of up to 2 mm is made up with no scrap. A longer one scuffs the wire under the rollers
+  and 2 mm either side, and spoils the pieces there.
 - The line stops for good if the rollers turn more than 100 mm with no wire moving, if the wheel
   outruns them or turns backward, or if they take over a second to come to rest. What's in the
   machine stays there. A cycle in which the wheel can't be believed isn't counted as wire fed.

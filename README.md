@@ -20,9 +20,9 @@ Build it with `stet build -o tmp/wirecut`, and then:
 
     wire               counts     meters
     good pieces      31780000  3178.0000
-    scrap              419169    41.9169
+    scrap              419189    41.9189
     in the machine      15000     1.5000
-    measured in all  32214169  3221.4169
+    measured in all  32214189  3221.4189
 
     Pieces spoiled by splices: 11
     Pieces spoiled by slips: 25

@@ -96,7 +96,7 @@ fn Bench.spans_of(self, mark: Mark) -> List<Span> {
 
 // The wire within 5 mm of a flaw counts as part of it, even if the flaw is on another offcut.
 fn Bench.inspect_margins(self) {
-  flaws = @spans_of(:splice)
+  flaws = @spans_of(:splice) + @spans_of(:scuff)
   var lead = 0
   for offcut in @offcuts {
     tail = lead + offcut.length

@@ -4,7 +4,7 @@ import ./actions { Action, Queue }
 import ./cutting_list { label_width }
 import ./job { Cause, Job }
 import ./journal { Event, Journal }
-import ./line { Fault, Geometry, Line, Reading, Speed, flaw_margin }
+import ./line { Fault, Geometry, Line, Reading, Speed, flaw_margin, scuff_reach }
 import ./monitor { Monitor }
 import ./motion
 import ./track { Track }
@@ -58,7 +58,9 @@ fn Driver.observe(edit self, speed: Speed, reading: Reading) {
   if @fault is none { @fault = measurement.fault }
   @plan_pieces()
 
-  if measurement.is_scuffed { @spoil(Span { start: fed_before, end: @track.fed }, :slip) }
+  if measurement.is_scuffed {
+    @spoil(Span { start: fed_before - scuff_reach, end: @track.fed + scuff_reach }, :slip)
+  }
 
   // The detector doesn't say when in the cycle it saw the splice, so all that passed it is suspect.
   if reading.saw_splice {

@@ -81,6 +81,13 @@ test "a long slip at any count spoils the pieces under the rollers, once each" {
   }
 }
 
+test "a long slip spoils a piece that's under 5 mm from the scuff, and not one that's further" {
+  // The first piece ends at 1000, and a scuff reaches 20 either side of the slip.
+  (position, spoiled) = each((1069, 1), (1070 + line.top_speed, 0))
+  run = run_checked([row("A", 1000), row("B", 1000)], short_line, [slip(position, 100)])
+  expect run.outcome.job.rows.map(progress => progress.spoiled) == [spoiled, 1]
+}
+
 test "a jam stops the line, with the pieces so far in the bin" {
   run = run_checked([row("A", 1000, 9)], short_line, [Defect { position: 5500, kind: :jam }])
   expect run.outcome.fault == :jammed and run.made == [2]

@@ -17,6 +17,9 @@ pub const max_distance = 10_000 * counts_per_mm
 
 pub type Distance = Int where min_distance <= it <= max_distance
 
+// Rollers that slip may scuff the insulation this far either side of them.
+pub const scuff_reach = 2 * counts_per_mm
+
 // The wire on either side of a flaw that's scrapped along with it.
 pub const flaw_margin = 5 * counts_per_mm
 
