@@ -21,13 +21,47 @@ pub fn Queue.new() -> Queue { Queue {} }
 fn Queue.add(edit self, action: Action) {
   claim @actions.size == old @actions.size + 1
 
+  // It goes in among the others, which all stay, and ahead of only those that are due later.
+  claim any at in 0..=old @actions.size {
+    @actions.items() == (old @actions).items()[..at] + [action] + (old @actions).items()[at..]
+      and every later in (old @actions).items()[at..] { action.due < later.due }
+  }
+
+  claim every other: Action {
+    @actions.has(other) == (other == action or (old @actions).has(other))
+  }
+
   var at = @actions.size
   while at > 0 and @actions[at - 1].due > action.due { at -= 1 }
   @actions.insert(at, action)
 }
 
+// Whether an action is one that its piece needs, if it's to be made as a row asks.
+pub spec fn is_needed(action: Action, row: Row, geometry: Geometry) -> Bool {
+  span = action.piece.span
+  at_blades = action.due - geometry.blades
+  match action.step {
+    :trim => at_blades == span.start
+    :cut => at_blades == span.end
+    :strip => (row.lead_strip > 0 and at_blades == span.start + row.lead_strip)
+      or (row.tail_strip > 0 and at_blades == span.end - row.tail_strip)
+    :stamp => {
+      offset = action.due - geometry.marker - label_width(row.label) - span.start
+      (first, second) = row.label_offsets()
+      offset == first or (second is some(other) and offset == other)
+    }
+  }
+}
+
 // Adds everything that has to be done to a piece.
 pub fn Queue.plan(edit self, piece: Piece, row: Row, geometry: Geometry) {
+  // The queue gains just what the piece needs, and loses nothing.
+  claim every action: Action {
+    @actions.has(action)
+      == ((old @actions).has(action)
+        or (action.piece == piece and is_needed(action, row, geometry)))
+  }
+
   (first_label, second_label) = row.label_offsets()
   at_marker = piece.span.start + label_width(row.label) + geometry.marker
   @add(Action { due: at_marker + first_label, step: :stamp, piece })
@@ -55,6 +89,9 @@ pub fn Queue.plan(edit self, piece: Piece, row: Row, geometry: Geometry) {
 pub fn Queue.cancel(edit self, piece: Piece) {
   claim every action in @actions { action.piece != piece }
 
+  // The other pieces keep all their actions, in the same order.
+  claim @actions.items() == (old @actions).items().filter(action => action.piece != piece)
+
   proof filter_keeps_order(
     @actions.items(),
     action => action.piece != piece,
@@ -75,6 +112,14 @@ pub fn Queue.next_due(self) -> Int? {
 // Removes and returns the next action, if it's due at exactly this position.
 pub fn Queue.take_due(edit self, fed: Int) -> Action? {
   claim if result is some(action) { action.due == fed }
+  claim (result is not none) == ((old @actions).first()?.due == fed)
+
+  // No other action leaves the queue.
+  claim if result is some(action) {
+    (old @actions).items() == [action] + @actions.items()
+  } else {
+    @actions == old @actions
+  }
 
   if @next_due() != fed { return none }
 
