@@ -10,6 +10,7 @@ pub type Cause = splice | slip | spool_change
 pub data Progress {
   row: Row,
   unstarted: Size,
+  in_making: Size = 0,  // tickets that have been handed out, and not yet finished or spoiled
   made: Size = 0,
   spoiled: Size = 0,
   is_given_up: Bool = false,
@@ -24,8 +25,52 @@ pub type Job {
   next_row: Size = 0,
   remakes: Deque<Ticket> = Deque(),
 }
+  // **Each piece that was asked for is made, in the making or waiting its turn,** and there are no
+  // others. Only a row that's given up is short of any.
+  claim every index, progress in @rows {
+    counted = progress.made + progress.in_making + waiting(progress, index, @remakes.items())
+    if progress.is_given_up {
+      counted < progress.row.quantity
+    } else {
+      counted == progress.row.quantity
+    }
+  }
+
+  // Nothing more of such a row is started.
+  claim every index, progress in @rows {
+    if progress.is_given_up { waiting(progress, index, @remakes.items()) == 0 }
+  }
+
+  // No row is passed over.
+  claim every index, progress in @rows {
+    if index < @next_row { progress.unstarted == 0 }
+  }
+
+  // Only a spoiled piece can end its row.
+  claim every method except [spoil] {
+    every index, progress in @rows { progress.is_given_up == (old @rows).get(index)?.is_given_up }
+  }
+
+  // The list itself never changes.
+  claim every method { has_same_list(old self, self) }
+
+// How many of a row's pieces are waiting to be started or remade.
+spec fn waiting(progress: Progress, index: Int, remakes: [Ticket]) -> Int {
+  progress.unstarted + remakes.count(remake => remake.row == index)
+}
+
+spec fn one_if(condition: Bool) -> Int {
+  if condition { 1 } else { 0 }
+}
+
+pub spec fn has_same_list(a: Job, b: Job) -> Bool {
+  a.rows.size == b.rows.size
+    and every index, progress in a.rows { b.rows[index].row == progress.row }
+}
 
 pub fn Job.new(rows: [Row], max_tries: Tries) -> Job {
+  claim result.rows == rows.map(row => Progress { row, unstarted: row.quantity })
+
   var job = Job { rows: rows.map(row => Progress { row, unstarted: row.quantity }), max_tries }
   job.skip_started_rows()
   job
@@ -37,25 +82,64 @@ fn Job.skip_started_rows(edit self) {
 
 pub fn Job.row_of(self, ticket: Ticket) -> read Row { @rows[ticket.row].row }
 
-pub fn Job.has_tickets(self) -> Bool { not @remakes.is_empty() or @next_row < @rows.size }
+pub fn Job.has_tickets(self) -> Bool {
+  // With no tickets left, no piece is waiting.
+  claim result or every progress in @rows {
+    progress.is_given_up or progress.made + progress.in_making == progress.row.quantity
+  }
+
+  not @remakes.is_empty() or @next_row < @rows.size
+}
 
 // Remakes come first, so that each is cut as near as it can be to the rest of its row.
 pub fn Job.next_ticket(edit self) -> Ticket? {
-  if @remakes.pop_front() is some(remake) { return remake }
+  claim (result is not none) == (old self).has_tickets()
+  claim every index, progress in @rows {
+    was = (old @rows)[index]
+    progress.made == was.made and progress.in_making == was.in_making + one_if(result?.row == index)
+  }
+
   if not @has_tickets() { return none }
+  if @remakes.pop_front() is some(remake) {
+    @rows[remake.row].in_making += 1
+    return remake
+  }
+
   ticket = Ticket { row: @next_row }
   @rows[ticket.row].unstarted -= 1
+  @rows[ticket.row].in_making += 1
   @skip_started_rows()
   ticket
 }
 
-pub fn Job.finish(edit self, ticket: Ticket) { @rows[ticket.row].made += 1 }
+pub fn Job.finish(edit self, ticket: Ticket) {
+  claim every index, progress in @rows {
+    was = (old @rows)[index]
+    progress.made == was.made + one_if(index == ticket.row)
+      and progress.in_making == was.in_making - one_if(index == ticket.row)
+  }
+
+  @rows[ticket.row].in_making -= 1
+  @rows[ticket.row].made += 1
+}
 
 // Has a spoiled piece made again. If it has had all its tries, the rest of its row would most
 // likely waste as much wire, so no more of that row is started.
 pub fn Job.spoil(edit self, ticket: Ticket, cause: Cause) {
+  claim every index, progress in @rows {
+    was = (old @rows)[index]
+    progress.made == was.made and progress.in_making == was.in_making - one_if(index == ticket.row)
+  }
+
+  // A row is given up when one of its pieces has had all its tries, and not before.
+  claim every index, progress in @rows {
+    is_last_try = index == ticket.row and ticket.failed_tries + 1 >= @max_tries
+    progress.is_given_up == ((old @rows)[index].is_given_up or is_last_try)
+  }
+
   @spoiled_by.increment(cause)
   edit progress = @rows[ticket.row]
+  progress.in_making -= 1
   progress.spoiled += 1
   if progress.is_given_up { return }
 
