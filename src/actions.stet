@@ -53,6 +53,12 @@ pub spec fn is_needed(action: Action, row: Row, geometry: Geometry) -> Bool {
   }
 }
 
+pub spec fn Queue.has_cut_of(self, piece: Piece, geometry: Geometry) -> Bool {
+  any action in @actions {
+    action.step == :cut and action.piece == piece and action.due == piece.span.end + geometry.blades
+  }
+}
+
 // Adds everything that has to be done to a piece.
 pub fn Queue.plan(edit self, piece: Piece, row: Row, geometry: Geometry) {
   // The queue gains just what the piece needs, and loses nothing.
@@ -60,6 +66,11 @@ pub fn Queue.plan(edit self, piece: Piece, row: Row, geometry: Geometry) {
     @actions.has(action)
       == ((old @actions).has(action)
         or (action.piece == piece and is_needed(action, row, geometry)))
+  }
+
+  claim @has_cut_of(piece, geometry)
+  claim every other: Piece {
+    if (old self).has_cut_of(other, geometry) { @has_cut_of(other, geometry) }
   }
 
   (first_label, second_label) = row.label_offsets()

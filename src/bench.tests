@@ -6,6 +6,7 @@ import ./driver { Outcome }
 import ./job { Job, Tries }
 import ./journal { Event, Journal }
 import ./line { Geometry, Line, Reading, Speed, Stroke }
+import ./report
 import ./simulator { Mark, Offcut, Simulator, Spools }
 import ./units { Span }
 
@@ -108,6 +109,24 @@ fn Bench.inspect_margins(self) {
   }
 }
 
+// The report has to give each row's count in the good bin, and a reason if that's short.
+fn inspect_report(outcome: Outcome, rows: [Row], made: [Int]) {
+  lines = report.text(outcome, 0s, 1).lines().map(line => line.words().list().join(" "))
+  is_stopped = lines.any(line => line.starts_with("Stopped early: "))
+  expect is_stopped == (outcome.fault is not none)
+
+  for index, row in rows {
+    expect lines[index + 1].starts_with("{row.label} ")
+    expect lines[index + 1].contains(" {row.quantity} {made[index]} ")
+
+    missing = row.quantity - made[index]
+    match lines.first_where(line => line.starts_with("Gave up on {row.label} ")) {
+      some(line) => expect missing > 0 and line.ends_with(": {missing} missing")
+      none => expect missing == 0 or is_stopped
+    }
+  }
+}
+
 pub data Run { outcome: Outcome, offcuts: List<Offcut>, made: List<Int> }
 
 // Runs a job, and checks every rule that has to hold whatever goes wrong.
@@ -145,6 +164,8 @@ pub fn run_checked(
       expect (made[index] < row.quantity) == outcome.job.rows[index].is_given_up
     }
   }
+
+  inspect_report(outcome, rows, made)
 
   track = outcome.track
   machine = bench.machine

@@ -2,12 +2,12 @@
 // the wire is at rest it does whatever is due there.
 import ./actions { Action, Queue }
 import ./cutting_list { label_width }
-import ./job { Cause, Job }
+import ./job { Cause, Job, has_same_list }
 import ./journal { Event, Journal }
 import ./line { Fault, Geometry, Line, Reading, Speed, flaw_margin, scuff_reach }
 import ./monitor { Monitor }
 import ./motion
-import ./track { Track }
+import ./track { Piece, Track }
 import ./units { Span }
 
 // `fault` is what stopped the line early, if anything did.
@@ -21,13 +21,32 @@ type Driver {
   monitor: Monitor,
   fault: Fault? = none,
 }
+  // The pieces that the job is waiting for are the ones on the track.
+  claim every index, progress in @job.rows {
+    progress.in_making == pieces_of(index, @track.pieces.items())
+  }
+
+  claim every method { has_same_list(old @job, @job) and @geometry == old @geometry }
+
+spec fn pieces_of(row: Int, pieces: [Piece]) -> Int {
+  pieces.count(piece => piece.ticket.row == row)
+}
+
+// No piece is forgotten: its cut is in the queue until it's accepted or spoiled.
+spec fn Driver.has_every_cut_queued(self) -> Bool {
+  every piece in @track.pieces { @queue.has_cut_of(piece, @geometry) }
+}
 
 fn Driver.note(self, event: Event) { Journal.note(@track.fed, event) }
 
 // A piece is planned as its lead end reaches the wheel, so the queue covers only the wire that's in
 // the machine.
 fn Driver.plan_pieces(edit self) {
+  claim if (old self).has_every_cut_queued() { @has_every_cut_queued() }
+
   while @job.has_tickets() and @track.next_start() <= @track.fed {
+    invariant if (old self).has_every_cut_queued() { @has_every_cut_queued() }
+
     ticket = @job.next_ticket() else panic("the job has tickets")
     row = @job.row_of(ticket)
     @queue.plan(@track.lay_out(ticket, row.length), row, @geometry)
@@ -36,10 +55,20 @@ fn Driver.plan_pieces(edit self) {
 
 // Scraps the pieces on or near a stretch of bad wire, and has them made again.
 fn Driver.spoil(edit self, flaw: Span, cause: Cause) {
-  for piece in @track.spoil(Span { start: flaw.start - flaw_margin, end: flaw.end + flaw_margin }) {
+  claim if (old self).has_every_cut_queued() { @has_every_cut_queued() }
+
+  spoiled = @track.spoil(Span { start: flaw.start - flaw_margin, end: flaw.end + flaw_margin })
+  for done, piece in spoiled {
+    invariant if (old self).has_every_cut_queued() { @has_every_cut_queued() }
+    invariant has_same_list(old @job, @job)
+    invariant every index, progress in @job.rows {
+      progress.in_making
+        == pieces_of(index, @track.pieces.items()) + pieces_of(index, spoiled[done..])
+    }
+
     @queue.cancel(piece)
     @job.spoil(piece.ticket, cause)
-    @note(:spoiled(piece, cause))
+    Journal.note(@track.fed, :spoiled(piece, cause))
   }
 }
 
@@ -101,7 +130,11 @@ fn Driver.cut(edit self) {
 }
 
 fn Driver.do_due_actions(edit self) {
+  claim if (old self).has_every_cut_queued() { @has_every_cut_queued() }
+
   while @queue.take_due(@track.fed) is some(action) {
+    invariant if (old self).has_every_cut_queued() { @has_every_cut_queued() }
+
     match action.step {
       :stamp => @stamp(action)
       :trim => if @track.lead_end() < @at_blades() { @cut() }
@@ -137,6 +170,17 @@ fn Driver.next_speed(self, speed: Speed, has_wire: Bool) -> Speed {
 }
 
 pub fn run(take job: Job, geometry: Geometry) -> Outcome {
+  proved require every progress in job.rows { progress.made == 0 and progress.in_making == 0 }
+
+  // **Each row gets as many pieces as it asks for and never more,** unless it was given up or a
+  // fault stopped the line.
+  claim has_same_list(job, result.job)
+  claim every progress in result.job.rows {
+    progress.made == progress.row.quantity
+      or (progress.made < progress.row.quantity
+        and (progress.is_given_up or result.fault is not none))
+  }
+
   // **The blades close only while the feed is stopped,** and the same goes for the marker
   // and for a spool change.
   claim before Line.close_blades(_) {
@@ -158,6 +202,8 @@ pub fn run(take job: Job, geometry: Geometry) -> Outcome {
 
   var driver = Driver { geometry, job, monitor: Monitor.new(Line.feed(0).wheel) }, speed: Speed = 0
   loop {
+    invariant driver.has_every_cut_queued() and has_same_list(old job, driver.job)
+
     reading = Line.feed(speed)
     driver.observe(speed, reading)
 

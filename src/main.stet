@@ -84,6 +84,24 @@ fn read_list(file: cli.FileOrDash?) -> List<Row> {
 }
 
 fn main() -> u8 {
+  // The line runs once, on the list that was read.
+  claim driver.run.calls.size <= 1
+  claim before driver.run(job, _) {
+    last read_list returned rows and job.rows.map(progress => progress.row) == rows
+  }
+
+  // **After a run, the exit code is 0 only if every piece was made,** and 1 only if some are
+  // missing.
+  claim if result == 0 and driver.run called {
+    last driver.run returned outcome
+      and every progress in outcome.job.rows { progress.made == progress.row.quantity }
+  }
+
+  claim if result == 1 and driver.run called {
+    last driver.run returned outcome
+      and any progress in outcome.job.rows { progress.made < progress.row.quantity }
+  }
+
   options = cli.read<Options>("wirecut") catch e { return cli.report(e) }
   rows = read_list(options.list) catch e {
     return match e {

@@ -98,6 +98,10 @@ pub fn Track.spoil(edit self, flaw: Span) -> List<Piece> {
     if flaw.overlaps(piece.span) { result.has(piece) } else { @pieces.has(piece) }
   }
 
+  // Each piece is in one place or the other, once.
+  claim result == (old @pieces).items().filter(piece => flaw.overlaps(piece.span))
+  claim @pieces.items() == (old @pieces).items().filter(piece => not flaw.overlaps(piece.span))
+
   proof filter_keeps_order(
     @pieces.items(),
     piece => not flaw.overlaps(piece.span),
