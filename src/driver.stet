@@ -7,6 +7,7 @@ import ./journal { Event, Journal }
 import ./line { Fault, Geometry, Line, Reading, Speed, flaw_margin, scuff_reach }
 import ./monitor { Monitor }
 import ./motion
+import ./readings { measured }
 import ./track { Piece, Track }
 import ./units { Span }
 
@@ -181,6 +182,9 @@ pub fn run(take job: Job, geometry: Geometry) -> Outcome {
         and (progress.is_given_up or result.fault is not none))
   }
 
+  // **The ledger's total is what the wheel measured.**
+  claim result.track.fed == measured(Line.feed.calls)
+
   // **The blades close only while the feed is stopped,** and the same goes for the marker
   // and for a spool change.
   claim before Line.close_blades(_) {
@@ -203,6 +207,9 @@ pub fn run(take job: Job, geometry: Geometry) -> Outcome {
   var driver = Driver { geometry, job, monitor: Monitor.new(Line.feed(0).wheel) }, speed: Speed = 0
   loop {
     invariant driver.has_every_cut_queued() and has_same_list(old job, driver.job)
+    invariant driver.track.fed == measured(Line.feed.calls)
+    invariant Line.feed.calls.last()?.result is some(latest)
+      and latest.wheel == driver.monitor.wheel
 
     reading = Line.feed(speed)
     driver.observe(speed, reading)

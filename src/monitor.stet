@@ -14,7 +14,7 @@ const max_settling_cycles = 1000
 pub data Measurement { counts: Size, is_scuffed: Bool = false, fault: Fault? = none }
 
 pub type Monitor {
-  wheel: u16,
+  pub readonly wheel: u16,
   slip: Size = 0,      // counts lost since the rollers last had a full grip
   stall: Size = 0,     // counts lost since the wheel last moved
   settling: Size = 0,  // cycles spent waiting for the rollers to come to rest
@@ -28,6 +28,11 @@ pub fn Monitor.measure(edit self, speed: Speed, reading: Reading) -> Measurement
   claim result.counts <= speed
   claim result.fault == :wheel_disagrees or reading.wheel == (old @wheel + result.counts) % 65_536
   claim @wheel == reading.wheel
+
+  // It's disbelieved only then, and that cycle counts for nothing.
+  claim (result.fault == :wheel_disagrees)
+    == ((65_536 + reading.wheel - old @wheel) % 65_536 > speed)
+  claim if result.fault == :wheel_disagrees { result.counts == 0 }
 
   counts = Int(reading.wheel -% @wheel)
   @wheel = reading.wheel
