@@ -2,7 +2,7 @@
 // the wire is at rest it does whatever is due there.
 import ./actions { Action, Queue }
 import ./cutting_list { label_width }
-import ./job { Cause, Job, has_same_list }
+import ./job { Cause, Job, has_same_list, length_made, pieces_made }
 import ./journal { Event, Journal }
 import ./line { Fault, Geometry, Line, Reading, Speed, flaw_margin, scuff_reach }
 import ./monitor { Monitor }
@@ -27,6 +27,17 @@ type Driver {
     progress.in_making == pieces_of(index, @track.pieces.items())
   }
 
+  // Each is as long as its row asks, so the good wire is just the pieces that were made.
+  claim every piece in @track.pieces {
+    @job.rows.get(piece.ticket.row)?.row.length == piece.span.end - piece.span.start
+  }
+
+  claim @track.good == length_made(@job)
+
+  claim every method except [cut, do_due_actions] { pieces_made(@job) == pieces_made(old @job) }
+  claim every method {
+    if (old self).has_every_cut_queued() { @has_every_cut_queued() }
+  }
   claim every method { has_same_list(old @job, @job) and @geometry == old @geometry }
 
 spec fn pieces_of(row: Int, pieces: [Piece]) -> Int {
@@ -43,8 +54,6 @@ fn Driver.note(self, event: Event) { Journal.note(@track.fed, event) }
 // A piece is planned as its lead end reaches the wheel, so the queue covers only the wire that's in
 // the machine.
 fn Driver.plan_pieces(edit self) {
-  claim if (old self).has_every_cut_queued() { @has_every_cut_queued() }
-
   while @job.has_tickets() and @track.next_start() <= @track.fed {
     invariant if (old self).has_every_cut_queued() { @has_every_cut_queued() }
 
@@ -56,8 +65,6 @@ fn Driver.plan_pieces(edit self) {
 
 // Scraps the pieces on or near a stretch of bad wire, and has them made again.
 fn Driver.spoil(edit self, flaw: Span, cause: Cause) {
-  claim if (old self).has_every_cut_queued() { @has_every_cut_queued() }
-
   spoiled = @track.spoil(Span { start: flaw.start - flaw_margin, end: flaw.end + flaw_margin })
   for done, piece in spoiled {
     invariant if (old self).has_every_cut_queued() { @has_every_cut_queued() }
@@ -110,6 +117,8 @@ fn Driver.stamp(edit self, action: Action) {
 }
 
 fn Driver.strip(self, action: Action) {
+  claim before Line.close_blades(stroke) { stroke == :strip }
+
   Line.close_blades(:strip)
   @note(:stripped(action.piece))
 }
@@ -117,6 +126,15 @@ fn Driver.strip(self, action: Action) {
 fn Driver.at_blades(self) -> Int { @track.fed - @geometry.blades }
 
 fn Driver.cut(edit self) {
+  // There's one stroke, and the ledger has the wire past the blades in the bin that it fell into.
+  spec dropped = old @track.fed - old @geometry.blades - (old @track.good + old @track.scrap)
+  claim Line.close_blades.calls.size == 1
+  claim last Line.close_blades(stroke) returned _ and match stroke {
+    :cut(:good) => @track.good == old @track.good + dropped and @track.scrap == old @track.scrap
+    :cut(:scrap) => @track.good == old @track.good and @track.scrap == old @track.scrap + dropped
+    :strip => false
+  }
+
   match @track.cut(@at_blades()) {
     :good(piece) => {
       Line.close_blades(:cut(:good))
@@ -131,9 +149,10 @@ fn Driver.cut(edit self) {
 }
 
 fn Driver.do_due_actions(edit self) {
-  claim if (old self).has_every_cut_queued() { @has_every_cut_queued() }
+  claim pieces_made(@job) == pieces_made(old @job) + good_cuts()
 
   while @queue.take_due(@track.fed) is some(action) {
+    invariant pieces_made(@job) == pieces_made(old @job) + good_cuts()
     invariant if (old self).has_every_cut_queued() { @has_every_cut_queued() }
 
     match action.step {
@@ -148,6 +167,13 @@ fn Driver.do_due_actions(edit self) {
 // The rollers can't push the last of a spool to the blades, so every piece that's still in the
 // machine is lost. The margin around that wire has the new spool's rough end trimmed off.
 fn Driver.change_spool(edit self) {
+  // The ledger has the wire in the machine as scrap if it was pulled out, and not otherwise.
+  claim Line.change_spool.calls.size == 1 and @track.good == old @track.good
+  claim last Line.change_spool() returned answer and match answer {
+    :loaded => @track.scrap == old @track.scrap + old @track.in_machine and @track.in_machine == 0
+    :none_left => @track.scrap == old @track.scrap and @fault == :out_of_wire
+  }
+
   match Line.change_spool() {
     :none_left => @fault = :out_of_wire
     :loaded => {
@@ -162,12 +188,25 @@ fn Driver.change_spool(edit self) {
   }
 }
 
-fn Driver.is_finished(self) -> Bool { @queue.actions.is_empty() and not @job.has_tickets() }
+fn Driver.is_finished(self) -> Bool {
+  claim if result and @has_every_cut_queued() {
+    every progress in @job.rows {
+      progress.is_given_up or progress.made == progress.row.quantity
+    }
+  }
+
+  prove if @queue.actions.is_empty() and @has_every_cut_queued() { @track.pieces.first() is none }
+  @queue.actions.is_empty() and not @job.has_tickets()
+}
 
 fn Driver.next_speed(self, speed: Speed, has_wire: Bool) -> Speed {
   if @fault is not none or not has_wire { return motion.slower(speed) }
   if @queue.next_due() is some(due) { return motion.approach(speed, due - @track.fed) }
   if @job.has_tickets() { motion.faster(speed) } else { motion.slower(speed) }
+}
+
+spec fn good_cuts() -> Int {
+  Line.close_blades.calls.count(call => call.args.stroke == :cut(:good))
 }
 
 pub fn run(take job: Job, geometry: Geometry) -> Outcome {
@@ -184,6 +223,16 @@ pub fn run(take job: Job, geometry: Geometry) -> Outcome {
 
   // **The ledger's total is what the wheel measured.**
   claim result.track.fed == measured(Line.feed.calls)
+
+  // **Each piece that's counted as made is one stroke into the good bin,** and the good wire is the
+  // lengths that the list gives for those.
+  claim pieces_made(result.job) == good_cuts()
+  claim result.track.good == length_made(result.job)
+
+  // Wire leaves the machine, or the ledger says that it did, only where a claim ties the two.
+  claim never uses Line.close_blades except [Driver.cut, Driver.strip]
+  claim never uses Line.change_spool except [Driver.change_spool]
+  claim never uses Track.cut except [Driver.cut, Driver.change_spool]
 
   // **The blades close only while the feed is stopped,** and the same goes for the marker
   // and for a spool change.
@@ -207,6 +256,7 @@ pub fn run(take job: Job, geometry: Geometry) -> Outcome {
   var driver = Driver { geometry, job, monitor: Monitor.new(Line.feed(0).wheel) }, speed: Speed = 0
   loop {
     invariant driver.has_every_cut_queued() and has_same_list(old job, driver.job)
+    invariant pieces_made(driver.job) == good_cuts()
     invariant driver.track.fed == measured(Line.feed.calls)
     invariant Line.feed.calls.last()?.result is some(latest)
       and latest.wheel == driver.monitor.wheel

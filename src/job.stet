@@ -51,12 +51,23 @@ pub type Job {
     every index, progress in @rows { progress.is_given_up == (old @rows).get(index)?.is_given_up }
   }
 
+  // Only a finished piece counts as made.
+  claim every method except [finish] {
+    pieces_made(self) == pieces_made(old self) and length_made(self) == length_made(old self)
+  }
+
   // The list itself never changes.
   claim every method { has_same_list(old self, self) }
 
 // How many of a row's pieces are waiting to be started or remade.
 spec fn waiting(progress: Progress, index: Int, remakes: [Ticket]) -> Int {
   progress.unstarted + remakes.count(remake => remake.row == index)
+}
+
+pub spec fn pieces_made(job: Job) -> Int { job.rows.sum(progress => progress.made) }
+
+pub spec fn length_made(job: Job) -> Int {
+  job.rows.sum(progress => progress.made * progress.row.length)
 }
 
 spec fn one_if(condition: Bool) -> Int {
@@ -118,6 +129,9 @@ pub fn Job.finish(edit self, ticket: Ticket) {
     progress.made == was.made + one_if(index == ticket.row)
       and progress.in_making == was.in_making - one_if(index == ticket.row)
   }
+
+  claim pieces_made(self) == pieces_made(old self) + 1
+  claim length_made(self) == length_made(old self) + @rows[ticket.row].row.length
 
   @rows[ticket.row].in_making -= 1
   @rows[ticket.row].made += 1

@@ -52,6 +52,9 @@ pub type Track {
 
   claim @good + @scrap <= free_from(@pieces, @clean_from)
 
+  // Only a cut moves wire into a bin.
+  claim every method except [cut] { @good == old @good and @scrap == old @scrap }
+
 fn free_from(pieces: Deque<Piece>, clean_from: Int) -> Int {
   if pieces.last() is some(last) { max(last.span.end, clean_from) } else { clean_from }
 }
@@ -75,6 +78,7 @@ pub fn Track.advance(edit self, measured: Size) {
 pub fn Track.lay_out(edit self, ticket: Ticket, length: Int) -> Piece {
   require length > 0
   claim result.span.length() == length and result.ticket == ticket
+  claim @pieces.items() == (old @pieces).items() + [result]
 
   start = @next_start()
   piece = Piece { span: Span { start, end: start + length }, ticket }
@@ -142,6 +146,10 @@ pub fn Track.cut(edit self, position: Int) -> Offcut {
       if label.span.overlaps(piece.span) { label.owner == piece }
     }
   }
+
+  // No other piece leaves the track.
+  claim (old @pieces).items()
+    == if result is :good(piece) { [piece] + @pieces.items() } else { @pieces.items() }
 
   span = Span { start: @lead_end(), end: position }
   @in_machine -= span.length()
