@@ -30,6 +30,14 @@ fn Row.insulated_length(self) -> Int { @length - @lead_strip - @tail_strip }
 // Returns how far from the lead end each label begins. A piece has one beside each stripped end, or
 // one in the middle if there's no room for two.
 pub fn Row.label_offsets(self) -> (Int, Int?) {
+  // On a piece with room for a label, each is 5 mm clear of the stripped ends and of the other.
+  spec printed = 20 * @label.char_count()
+  claim if @lead_strip + 50 + printed + 50 + @tail_strip <= @length {
+    @lead_strip + 50 <= result.0
+      and (result.1 else result.0) + printed + 50 <= @length - @tail_strip
+      and if result.1 is some(second) { result.0 + printed + 50 <= second }
+  }
+
   width = label_width(@label)
   if @insulated_length() < 2 * width + 3 * label_margin {
     return (@lead_strip + (@insulated_length() - width) / 2, none)

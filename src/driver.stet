@@ -234,6 +234,15 @@ pub fn run(take job: Job, geometry: Geometry) -> Outcome {
   claim never uses Line.change_spool except [Driver.change_spool]
   claim never uses Track.cut except [Driver.cut, Driver.change_spool]
 
+  // **Each label is recorded as it's printed:** all of it, at 2 mm a character, ending at the
+  // marker. Its text is that of the piece that it's recorded for.
+  claim before Line.stamp(text) {
+    last Track.note_label(_, owner, span) returned _
+      and span.end == measured(Line.feed.calls) - geometry.marker
+      and span.start == span.end - 20 * text.char_count()
+      and job.rows.get(owner.ticket.row)?.row.label == text
+  }
+
   // **The blades close only while the feed is stopped,** and the same goes for the marker
   // and for a spool change.
   claim before Line.close_blades(_) {

@@ -52,6 +52,11 @@ pub type Track {
 
   claim @good + @scrap <= free_from(@pieces, @clean_from)
 
+  // No label or flaw is ever forgotten.
+  claim every method {
+    (old @labels).is_prefix_of(@labels) and (old @flaws).is_prefix_of(@flaws)
+  }
+
   // Only a cut moves wire into a bin.
   claim every method except [cut] { @good == old @good and @scrap == old @scrap }
 
