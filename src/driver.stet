@@ -7,7 +7,7 @@ import ./journal { Event, Journal }
 import ./line { Fault, Geometry, Line, Reading, Speed, flaw_margin, scuff_reach }
 import ./monitor { Monitor }
 import ./motion
-import ./readings { measured }
+import ./readings { measured, saw_splice }
 import ./track { Piece, Track }
 import ./units { Span }
 
@@ -34,11 +34,14 @@ type Driver {
 
   claim @track.good == length_made(@job)
 
+  // Each method changes no more than it should.
+  claim every method except [observe] { @track.fed == old @track.fed }
   claim every method except [cut, do_due_actions] { pieces_made(@job) == pieces_made(old @job) }
+  claim every method { (old @track).flaws.is_prefix_of(@track.flaws) }
+  claim every method { has_same_list(old @job, @job) and @geometry == old @geometry }
   claim every method {
     if (old self).has_every_cut_queued() { @has_every_cut_queued() }
   }
-  claim every method { has_same_list(old @job, @job) and @geometry == old @geometry }
 
 spec fn pieces_of(row: Int, pieces: [Piece]) -> Int {
   pieces.count(piece => piece.ticket.row == row)
@@ -65,6 +68,8 @@ fn Driver.plan_pieces(edit self) {
 
 // Scraps the pieces on or near a stretch of bad wire, and has them made again.
 fn Driver.spoil(edit self, flaw: Span, cause: Cause) {
+  claim @track.has_flaw(flaw.start - 50, flaw.end + 50)
+
   spoiled = @track.spoil(Span { start: flaw.start - flaw_margin, end: flaw.end + flaw_margin })
   for done, piece in spoiled {
     invariant if (old self).has_every_cut_queued() { @has_every_cut_queued() }
@@ -81,13 +86,15 @@ fn Driver.spoil(edit self, flaw: Span, cause: Cause) {
 }
 
 fn Driver.observe(edit self, speed: Speed, reading: Reading) {
-  // When the detector sees a splice, all the wire that passed it in that cycle is reported.
+  // When the detector sees a splice, all the wire that passed it in that cycle is reported, with
+  // 5 mm either side.
   claim if reading.saw_splice {
-    any Track.spoil(_, flaw) returned _ {
-      flaw.start <= old @track.fed - @geometry.detector
-        and @track.fed - @geometry.detector <= flaw.end
-    }
+    @track.has_flaw(old @track.fed - @geometry.detector - 50, @track.fed - @geometry.detector + 50)
   }
+
+  // So is all that passed the rollers in a cycle that scuffed it, with the scuff's 2 mm and 5 more.
+  claim last Monitor.measure returned measurement
+    and if measurement.is_scuffed { @track.has_flaw(old @track.fed - 70, @track.fed + 70) }
 
   fed_before = @track.fed
   measurement = @monitor.measure(speed, reading)
@@ -152,6 +159,7 @@ fn Driver.do_due_actions(edit self) {
   claim pieces_made(@job) == pieces_made(old @job) + good_cuts()
 
   while @queue.take_due(@track.fed) is some(action) {
+    invariant @track.fed == old @track.fed and @geometry == old @geometry
     invariant pieces_made(@job) == pieces_made(old @job) + good_cuts()
     invariant if (old self).has_every_cut_queued() { @has_every_cut_queued() }
 
@@ -249,11 +257,6 @@ pub fn run(take job: Job, geometry: Geometry) -> Outcome {
     last Line.feed(speed) returned reading and speed == 0 and reading.is_still
   }
 
-  // Nothing goes in the good bin unless the track accepted it.
-  claim before Line.close_blades(stroke) {
-    if stroke == :cut(:good) { last Track.cut returned :good(_) }
-  }
-
   claim before Line.stamp(_) {
     last Line.feed(speed) returned reading and speed == 0 and reading.is_still
   }
@@ -262,10 +265,41 @@ pub fn run(take job: Job, geometry: Geometry) -> Outcome {
     last Line.feed(speed) returned reading and speed == 0 and reading.is_still
   }
 
+  // Nothing goes in the good bin unless the track accepted it. **By then it has wholly passed the
+  // detector,** and so has the 5 mm behind it.
+  claim before Line.close_blades(stroke) {
+    if stroke == :cut(:good) {
+      last Track.cut returned :good(piece)
+        and piece.span.end == measured(Line.feed.calls) - geometry.blades
+        and piece.span.end + 50 <= measured(Line.feed.calls) - geometry.detector
+    }
+  }
+
+  // **No accepted piece is within 5 mm of wire that passed the detector as it saw a splice.**
+  claim before Line.close_blades(stroke) {
+    if stroke == :cut(:good) {
+      last Track.cut returned :good(piece) and every at in 1..Line.feed.calls.size {
+        if saw_splice(Line.feed.calls[at]) {
+          piece.span.end + 50 <= measured(Line.feed.calls[..at]) - geometry.detector
+            or measured(Line.feed.calls[..at + 1]) - geometry.detector + 50 <= piece.span.start
+        }
+      }
+    }
+  }
+
   var driver = Driver { geometry, job, monitor: Monitor.new(Line.feed(0).wheel) }, speed: Speed = 0
   loop {
     invariant driver.has_every_cut_queued() and has_same_list(old job, driver.job)
-    invariant pieces_made(driver.job) == good_cuts()
+    invariant driver.geometry == geometry and pieces_made(driver.job) == good_cuts()
+    invariant every at in 1..Line.feed.calls.size {
+      if saw_splice(Line.feed.calls[at]) {
+        driver.track.has_flaw(
+          measured(Line.feed.calls[..at]) - geometry.detector - 50,
+          measured(Line.feed.calls[..at + 1]) - geometry.detector + 50,
+        )
+      }
+    }
+
     invariant driver.track.fed == measured(Line.feed.calls)
     invariant Line.feed.calls.last()?.result is some(latest)
       and latest.wheel == driver.monitor.wheel

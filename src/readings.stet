@@ -17,3 +17,6 @@ pub spec fn measured(cycles: [CallOf<Line.feed>]) -> Int {
   last = cycles.size - 1
   measured(cycles[..last]) + counted(cycles[last - 1], cycles[last])
 }
+
+// Whether the detector saw a splice in this cycle.
+pub spec fn saw_splice(cycle: CallOf<Line.feed>) -> Bool { cycle.result?.saw_splice == true }

@@ -21,7 +21,7 @@ pub type Track {
   // No new piece may start before this position.
   clean_from: Int = 0,
   labels: ProofOnly<List<Label>> = proof_only([]),
-  flaws: ProofOnly<List<Span>> = proof_only([]),
+  pub readonly flaws: ProofOnly<List<Span>> = proof_only([]),
 }
   // **The ledger balances.**
   claim @fed == @good + @scrap + @in_machine
@@ -68,6 +68,19 @@ pub fn Track.new() -> Track { Track {} }
 
 // The position of the wire's free end, where it was last cut.
 pub fn Track.lead_end(self) -> Int { @good + @scrap }
+
+// Whether all of a stretch of wire has been reported as a flaw.
+pub spec fn Track.has_flaw(self, start: Int, end: Int) -> Bool {
+  any flaw in @flaws { flaw.start <= start and end <= flaw.end }
+}
+
+pub proof fn flaw_stays(earlier: Track, later: Track, start: Int, end: Int) {
+  about earlier.has_flaw(start, end), later.has_flaw(start, end)
+
+  require earlier.flaws.is_prefix_of(later.flaws), earlier.has_flaw(start, end)
+
+  claim later.has_flaw(start, end)
+}
 
 // Where the next piece would start.
 pub fn Track.next_start(self) -> Int { free_from(@pieces, @clean_from) }
@@ -137,6 +150,10 @@ pub fn Track.cut(edit self, position: Int) -> Offcut {
   // A piece is accepted if and only if the wire that drops is exactly that piece.
   claim (result is :good(_))
     == (old @pieces).any(piece => { piece.span == Span { start: old @lead_end(), end: position } })
+
+  claim if result is :good(piece) {
+    piece.span.start == old @lead_end() and piece.span.end == position
+  }
 
   claim if result is :good(piece) {
     (old @pieces).has(piece) and @good == old @good + piece.span.length() and @scrap == old @scrap
