@@ -157,6 +157,13 @@ fn Driver.cut(edit self) {
 
 fn Driver.do_due_actions(edit self) {
   claim pieces_made(@job) == pieces_made(old @job) + good_cuts()
+  claim before Line.close_blades(stroke) {
+    if stroke == :cut(:good) {
+      last Track.cut returned :good(piece)
+        and piece.span.end == old @track.fed - old @geometry.blades
+        and every flaw in (old @track).flaws { not flaw.overlaps(piece.span) }
+    }
+  }
 
   while @queue.take_due(@track.fed) is some(action) {
     invariant @track.fed == old @track.fed and @geometry == old @geometry
@@ -217,6 +224,11 @@ spec fn good_cuts() -> Int {
   Line.close_blades.calls.count(call => call.args.stroke == :cut(:good))
 }
 
+spec fn has_had_no_fault() -> Bool {
+  not Line.change_spool returned :none_left
+    and every Monitor.measure returned measurement { measurement.fault is none }
+}
+
 pub fn run(take job: Job, geometry: Geometry) -> Outcome {
   proved require every progress in job.rows { progress.made == 0 and progress.in_making == 0 }
 
@@ -228,6 +240,14 @@ pub fn run(take job: Job, geometry: Geometry) -> Outcome {
       or (progress.made < progress.row.quantity
         and (progress.is_given_up or result.fault is not none))
   }
+
+  // A fault is reported if the monitor found one or the wire ran out, and not otherwise.
+  claim (result.fault is none) == has_had_no_fault()
+
+  // After one, no tool is used again.
+  claim before Driver.do_due_actions(_) { has_had_no_fault() }
+  claim never uses Line.stamp except [Driver.do_due_actions]
+  claim never uses Line.close_blades except [Driver.do_due_actions]
 
   // **The ledger's total is what the wheel measured.**
   claim result.track.fed == measured(Line.feed.calls)
@@ -300,6 +320,7 @@ pub fn run(take job: Job, geometry: Geometry) -> Outcome {
       }
     }
 
+    invariant (driver.fault is none) == has_had_no_fault()
     invariant driver.track.fed == measured(Line.feed.calls)
     invariant Line.feed.calls.last()?.result is some(latest)
       and latest.wheel == driver.monitor.wheel
@@ -310,6 +331,8 @@ pub fn run(take job: Job, geometry: Geometry) -> Outcome {
     // After a fault the wire may not be where the driver thinks, so no tool is used again.
     if speed == 0 and driver.fault is not none { break }
     if speed == 0 and reading.is_still {
+      // The claims about where a piece is cut are far quicker to prove with this step.
+      prove driver.track.fed == measured(Line.feed.calls) and driver.geometry == geometry
       driver.do_due_actions()
       if driver.is_finished() { break }
       if not reading.has_wire { driver.change_spool() }
