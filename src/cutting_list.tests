@@ -6,7 +6,7 @@ fn refusal(text: Str) -> Text {
 }
 
 test "lengths are read as whole counts, and an empty strip cell means no strip" {
-  expect parse("{header}GND,250.5,3,6,\n,,,,\n\"A,1\", 90 ,0,,4.5\n") == [
+  expect parse("{header}GND,250.5,3,6,\n,,,,\n , ,,,\n\"A,1\", 90 ,0,,4.5\n") == [
     Row { label: "GND", length: 2505, quantity: 3, lead_strip: 60, tail_strip: 0 },
     Row { label: "A,1", length: 900, quantity: 0, lead_strip: 0, tail_strip: 45 },
   ]
@@ -23,11 +23,22 @@ test "a piece must have room for its label and stripped ends" {
     == "line 2: the label and stripped ends need a length of at least 28 mm"
 }
 
+test "a label takes 2 mm a character, however many bytes that is" {
+  expect refusal("{header}Ω-ü,16,1,,") == "accepted"
+  expect refusal("{header}Ω-ü,15.9,1,,").ends_with("at least 16 mm")
+}
+
+test "a length may be 100 km, and a quantity may fill 32 bits" {
+  [row] = parse("{header}A,100000000,4294967295,,") else panic("there's one row")
+  expect row.length == 1_000_000_000 and row.quantity == 4_294_967_295
+  expect refusal("{header}{each("A,100000000.1,1,,", "A,100,4294967296,,")}").contains("line 2")
+}
+
 test "a list that can't be cut as written is refused" {
   expect refusal("") == "there's no column named label"
   expect refusal("label,length_mm,quantity,lead_strip,tail_strip_mm\n")
     == "there's no column named lead_strip_mm"
-  expect refusal("{header} ,100,1,,") == "line 2: the label is blank"
+  expect refusal("{header}{each(" ", "\u{a0}")},100,1,,") == "line 2: the label is blank"
   expect refusal("{header}A{each("\u{1b}", "\t")}B,100,1,,")
     == "line 2: the label has a character that can't be printed"
 
@@ -43,4 +54,10 @@ test "labels stay clear of the stripped ends and of each other" (length: u16, le
   expect first >= row.lead_strip + 50
   expect (second else first) + 60 + 50 <= row.length - row.tail_strip
   if second is some(offset) { expect offset >= first + 60 + 50 }
+}
+
+test "a piece has two labels as soon as they'd be 5 mm apart" {
+  row = Row { label: "AB", length: 230, quantity: 1, lead_strip: 0, tail_strip: 0 }
+  expect row.label_offsets() == (50, 140)
+  expect Row { ..row, length: 229 }.label_offsets() == (94, none)
 }

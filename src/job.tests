@@ -29,6 +29,12 @@ test "a spoiled piece is remade before anything else is started" {
   expect not job.has_tickets()
 }
 
+test "remakes keep the order that they were spoiled in" {
+  var job = job_of([1, 1, 1])
+  for ticket in [job.next(), job.next()] { job.spoil(ticket, :spool_change) }
+  expect [job.next().row, job.next().row, job.next().row] == [0, 1, 2]
+}
+
 test "a row is given up when one piece has had all its tries, and the next row goes on" {
   var job = job_of([9, 1])
   (unlucky, waiting, late, sound) = (job.next(), job.next(), job.next(), job.next())

@@ -1,5 +1,5 @@
 // These tests run the real main, with fake files and streams.
-import server/scenarios { CommandResult, run_command }
+import server/scenarios { CommandResult, run_command, start_command }
 
 const header: Str = "label,length_mm,quantity,lead_strip_mm,tail_strip_mm\n"
 
@@ -108,6 +108,75 @@ test "the log shows each action at the length fed so far" with scenarios {
     report = run_command(options, input: "{header}A,300,1,5,\n").stdout
     expect run_command("--log {options}", input: "{header}A,300,1,5,\n")
       == CommandResult { stdout: "{expected.join("\n")}\n\n{report}" }
+  })
+}
+
+test "the stations can be moved, and rows that share a label are kept apart" with scenarios {
+  expected = """
+        0.2620 m  label   A at 0.0000 m
+        0.5450 m  label   A at 0.0000 m
+        0.5590 m  label   Ω1 at 0.3000 m
+        0.7450 m  label   Ω1 at 0.3000 m
+        0.7570 m  label   A at 0.5000 m
+        0.7660 m  label   A at 0.5000 m
+        0.8050 m  strip   A at 0.0000 m
+        0.9505 m  spoil   Ω1 at 0.3000 m (splice)
+        1.1000 m  accept  A at 0.0000 m
+        1.2095 m  label   Ω1 at 0.9505 m
+        1.3000 m  scrap   200 mm at 0.3000 m
+        1.3210 m  accept  A at 0.5000 m
+        1.3955 m  label   Ω1 at 0.9505 m
+        1.7505 m  scrap   429.5 mm at 0.5210 m
+        1.9505 m  accept  Ω1 at 0.9505 m
+
+    label  length mm  wanted  made  spoiled
+    A            300       1     1        0
+    Ω1           200       1     1        1
+    A             21       1     1        0
+
+    wire             counts  meters
+    good pieces        5210  0.5210
+    scrap              6295  0.6295
+    in the machine     8000  0.8000
+    measured in all   19505  1.9505
+
+    Pieces spoiled by splices: 1
+    Made 3 of 3 pieces from 1 spool in 0:00:01 of line time.
+
+    """
+
+  with_tool(() => {
+    options =
+      "--log {flawless} --marker-mm 250 --detector-mm 600 --blades-mm 800 --splice-at-mm 350"
+    input = "{header}A,300,1,5,\nΩ1,200,1,,\nA,21,1,,\n"
+    expect run_command(options, input: input) == CommandResult { stdout: expected }
+  })
+}
+
+test "stations may be from 50 mm to 10 m past the wheel" with scenarios {
+  with_tool(() => {
+    result = run_command("list.csv {flawless} --detector-mm 50 --marker-mm 50 --blades-mm 10000")
+    expect result.exit_code == 0 and result.stdout.contains("in the machine   100000  10.0000")
+  })
+}
+
+test "a piece has 10 tries by default" with scenarios {
+  with_tool(() => {
+    result = run_command("{flawless} --spool-m 1", input: "{header}A,2000,1,,\n")
+    expect result.exit_code == 1
+    expect result.stdout.contains(
+      "changes: 10\nGave up on A after 10 tries at one piece: 1 missing"
+    )
+  })
+}
+
+test "a report that can't be written isn't taken for success" with scenarios {
+  with_tool(() => {
+    tool = start_command(flawless, piped_input: list, has_piped_output: true)
+    tool.close_output()
+    tool.close_input()
+    expect tool.wait_for_exit(1s) == 3
+    expect tool.stderr().starts_with("wirecut: the report was lost: ")
   })
 }
 

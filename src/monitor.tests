@@ -38,6 +38,13 @@ test "rollers that have run out of wire are neither slipping nor jammed" {
   }
 }
 
+test "a slip or a stall at the end of one spool isn't held against the next" {
+  var monitor = Monitor.new(0)
+  for _ in 0..50 { _ = monitor.cycle(20, 0) }
+  _ = monitor.measure(0, Reading { wheel: 0, is_still: true, saw_splice: false, has_wire: false })
+  expect monitor.cycle(1, 0) == Measurement { counts: 0 }
+}
+
 test "a wheel that outruns the rollers or turns backward is a fault" {
   var monitor = Monitor.new(0)
   (speed, counts) = each((5, 6), (5, -1), (0, 1))
