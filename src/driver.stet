@@ -8,7 +8,7 @@ import ./line { Fault, Geometry, Line, Reading, Speed, flaw_margin, scuff_reach 
 import ./monitor { Monitor }
 import ./motion
 import ./readings { measured, saw_splice }
-import ./track { Piece, Track }
+import ./track { Label, Piece, Track }
 import ./units { Span }
 
 // `fault` is what stopped the line early, if anything did.
@@ -37,6 +37,7 @@ type Driver {
   // Each method changes no more than it should.
   claim every method except [observe] { @track.fed == old @track.fed }
   claim every method except [cut, do_due_actions] { pieces_made(@job) == pieces_made(old @job) }
+  claim every method { (old @track).labels.is_prefix_of(@track.labels) }
   claim every method { (old @track).flaws.is_prefix_of(@track.flaws) }
   claim every method { has_same_list(old @job, @job) and @geometry == old @geometry }
   claim every method {
@@ -114,6 +115,10 @@ fn Driver.observe(edit self, speed: Speed, reading: Reading) {
 }
 
 fn Driver.stamp(edit self, action: Action) {
+  // The record is kept on the track that will judge the pieces.
+  claim last Track.note_label(_, owner, span) returned _
+    and (old @track).labels + [Label { span, owner }] == @track.labels
+
   label = @job.row_of(action.piece.ticket).label
   end = @track.fed - @geometry.marker
 
@@ -257,7 +262,7 @@ pub fn run(take job: Job, geometry: Geometry) -> Outcome {
   claim pieces_made(result.job) == good_cuts()
   claim result.track.good == length_made(result.job)
 
-  // Wire leaves the machine, or the ledger says that it did, only where a claim ties the two.
+  // Wire goes in a bin, on the line or in the ledger, only in functions that claim to do both.
   claim never uses Line.close_blades except [Driver.cut, Driver.strip]
   claim never uses Line.change_spool except [Driver.change_spool]
   claim never uses Track.cut except [Driver.cut, Driver.change_spool]

@@ -9,7 +9,7 @@ pub data Piece { span: Span, ticket: Ticket }
 pub type Offcut = good(Piece) | scrap(Span)
 
 // A label that was printed, and the piece that it was printed for.
-data Label { span: Span, owner: Piece }
+pub data Label { span: Span, owner: Piece }
 
 pub type Track {
   pub readonly fed: Int = 0,
@@ -20,7 +20,7 @@ pub type Track {
   pub readonly pieces: Deque<Piece> = Deque(),
   // No new piece may start before this position.
   clean_from: Int = 0,
-  labels: ProofOnly<List<Label>> = proof_only([]),
+  pub readonly labels: ProofOnly<List<Label>> = proof_only([]),
   pub readonly flaws: ProofOnly<List<Span>> = proof_only([]),
 }
   // **The ledger balances.**
@@ -74,6 +74,7 @@ pub spec fn Track.has_flaw(self, start: Int, end: Int) -> Bool {
   any flaw in @flaws { flaw.start <= start and end <= flaw.end }
 }
 
+// Wire that has been reported as a flaw is still one after more are added.
 pub proof fn flaw_stays(earlier: Track, later: Track, start: Int, end: Int) {
   about earlier.has_flaw(start, end), later.has_flaw(start, end)
 
