@@ -132,6 +132,8 @@ pub fn Queue.take_due(edit self, fed: Int) -> Action? {
     @actions == old @actions
   }
 
+  claim every action in old @actions { result == action or @actions.has(action) }
+
   if @next_due() != fed { return none }
 
   action = @actions.pop_front()

@@ -7,7 +7,7 @@ import ./journal { Event, Journal }
 import ./line { Fault, Geometry, Line, Reading, Speed, flaw_margin, scuff_reach }
 import ./monitor { Monitor }
 import ./motion
-import ./readings { measured, saw_splice }
+import ./readings { has_every_splice, keeps_every_splice, measured, saw_splice }
 import ./track { Label, Piece, Track }
 import ./units { Span }
 
@@ -175,6 +175,14 @@ fn Driver.do_due_actions(edit self) {
     invariant pieces_made(@job) == pieces_made(old @job) + good_cuts()
     invariant if (old self).has_every_cut_queued() { @has_every_cut_queued() }
 
+    // If this was a piece's cut, the cut that follows takes that piece off the track.
+    prove if (old self).has_every_cut_queued() {
+      every piece in @track.pieces {
+        @queue.has_cut_of(piece, @geometry)
+          or (action.step == :cut and piece.span.end == @track.fed - @geometry.blades)
+      }
+    }
+
     match action.step {
       :stamp => @stamp(action)
       :trim => if @track.lead_end() < @at_blades() { @cut() }
@@ -316,22 +324,18 @@ pub fn run(take job: Job, geometry: Geometry) -> Outcome {
   loop {
     invariant driver.has_every_cut_queued() and has_same_list(old job, driver.job)
     invariant driver.geometry == geometry and pieces_made(driver.job) == good_cuts()
-    invariant every at in 1..Line.feed.calls.size {
-      if saw_splice(Line.feed.calls[at]) {
-        driver.track.has_flaw(
-          measured(Line.feed.calls[..at]) - geometry.detector - 50,
-          measured(Line.feed.calls[..at + 1]) - geometry.detector + 50,
-        )
-      }
-    }
-
+    invariant has_every_splice(driver.track, Line.feed.calls, geometry.detector)
     invariant (driver.fault is none) == has_had_no_fault()
     invariant driver.track.fed == measured(Line.feed.calls)
     invariant Line.feed.calls.last()?.result is some(latest)
       and latest.wheel == driver.monitor.wheel
 
     reading = Line.feed(speed)
+    spec earlier = driver.track
     driver.observe(speed, reading)
+
+    // Without this step, the invariant about splices takes a long search.
+    proof keeps_every_splice(earlier, driver.track, Line.feed.calls, geometry.detector)
 
     // After a fault the wire may not be where the driver thinks, so no tool is used again.
     if speed == 0 and driver.fault is not none { break }

@@ -1,6 +1,7 @@
 // What the sensors have told the driver, worked out again from its calls to the line. Only claims
-// use this. It shares no code or constant with the driver, so that one slip can't change both.
+// use this. Its arithmetic and numbers are its own, so that one slip can't change the driver too.
 import ./line { Line }
+import ./track { Track }
 
 // The wire that the wheel measured in one cycle. Its counter wraps at 16 bits, and a cycle in which
 // it outran the rollers or turned backward isn't counted.
@@ -20,3 +21,34 @@ pub spec fn measured(cycles: [CallOf<Line.feed>]) -> Int {
 
 // Whether the detector saw a splice in this cycle.
 pub spec fn saw_splice(cycle: CallOf<Line.feed>) -> Bool { cycle.result?.saw_splice == true }
+
+// Whether a track has as a flaw all that passed the detector as it saw a splice, and 5 mm more.
+pub spec fn has_every_splice(track: Track, cycles: [CallOf<Line.feed>], detector: Int) -> Bool {
+  every at in 1..cycles.size {
+    if saw_splice(cycles[at]) {
+      track.has_flaw(
+        measured(cycles[..at]) - detector - 50,
+        measured(cycles[..at + 1]) - detector + 50,
+      )
+    }
+  }
+}
+
+// That's still so after one more cycle, if any splice that it saw has been added.
+pub proof fn keeps_every_splice(
+  earlier: Track,
+  later: Track,
+  cycles: [CallOf<Line.feed>],
+  detector: Int,
+) {
+  require cycles.size >= 1, earlier.flaws.is_prefix_of(later.flaws)
+  require has_every_splice(earlier, cycles[..cycles.size - 1], detector)
+  require if saw_splice(cycles[cycles.size - 1]) {
+    later.has_flaw(
+      measured(cycles[..cycles.size - 1]) - detector - 50,
+      measured(cycles) - detector + 50,
+    )
+  }
+
+  claim has_every_splice(later, cycles, detector)
+}

@@ -170,6 +170,8 @@ pub fn Track.cut(edit self, position: Int) -> Offcut {
     }
   }
 
+  claim every piece in @pieces { position <= piece.span.start }
+
   // No other piece leaves the track.
   claim (old @pieces).items()
     == if result is :good(piece) { [piece] + @pieces.items() } else { @pieces.items() }
