@@ -59,23 +59,43 @@ their actions, while the pieces behind keep their places and their labels.
 The example's 4,000 pieces take under 0.1 s to simulate, and a million one-meter pieces about 11 s.
 
 ## What's proved
-- The blades close only while the feed is stopped: the last command to the rollers was speed 0, and
-  the drive answered that they were at rest. The same goes for the marker and a spool change.
-- Measured wire equals good lengths plus scrap plus what's in the machine, in whole counts.
-- When the detector sees a splice, all the wire that passed it in that cycle is recorded as a flaw.
-  A piece is accepted only if it shares no count with any flaw that has been recorded, or with any
-  label that has been recorded for another piece. A cut into the good bin is made only if the
-  latest cut that was judged was accepted.
-- The wire that's accepted is exactly the stretch that was set aside for the piece.
-- The queue stays in order of position, and the speed ramp neither passes its target nor stops short.
+These hold whatever the sensors say, unless a check in the next section stops the program. A
+position is what the wheel measured, which src/readings.stet works out again from the readings.
+
+- **Blades.** They close only while the feed is stopped: the last command to the rollers was speed
+  0, and the drive answered that they were at rest. The same goes for the marker and a spool change.
+  Neither the blades nor the marker is used after a fault.
+- **Splices.** When a piece goes in the good bin, all of it and the 5 mm behind it have passed the
+  detector, and it's 5 mm clear of all wire that passed while the detector saw a splice.
+- **Scuffs.** When the monitor finds a scuff, the wire within 7 mm of the rollers is recorded as a
+  flaw, and no piece that touches it is accepted. Which slips count as scuffs is only tested.
+- **Labels.** Each label that's printed is recorded whole, at the marker's position, and has the
+  text of the piece that it's recorded for. No accepted piece shares a count with another piece's
+  label. This rests on the run-time check that each label lies on its own piece.
+- **The ledger.** Wire fed equals good lengths plus scrap plus what's in the machine, in whole
+  counts. Wire fed is the sum of the wheel's readings, leaving out a cycle in which it outran the
+  rollers or turned backward. Each cut in the ledger is one stroke of the blades into that bin, of
+  the wire that was past them. The only other entry is the wire that's pulled out at a spool change.
+- **Lengths and quantities.** Each accepted piece has its row's length, and the pieces that count as
+  made are the strokes into the good bin. A run ends with no row over its quantity, and none under
+  it unless the row was given up or a fault stopped the line. The exit code is then 0 only if every
+  piece was made, and 1 only if some are missing.
+- **The queue.** It stays in order of position, gains just the actions that a piece needs, and loses
+  one only when it's taken as due or its own piece is canceled.
+- **The speed ramp** neither passes its target nor stops short.
 
 ## What's checked at run time
 Each label lies on its own piece, no cut falls inside a piece, and there's room to brake for the
 next action. The simulator panics if a tool is used on moving wire, or the speed jumps.
 
 ## What's only tested
-That the driver's record matches the wire itself: where labels, splices and cuts really fall, that
-each piece has its length, labels and stripped ends, and that scuffed wire is scrapped. The
-simulator keeps its own record, and the tests inspect every piece in its good bin and measure both
-bins, over generated lists, lines and defects. Making the right number of pieces, finishing the run,
-reading the list and the report's wording are only tested too.
+The proofs stop at the port to the line, so they take the wheel and the detector at their word. The
+simulator keeps its own record of the wire. Over generated lists, lines and defects, the tests
+measure both bins, and inspect each good piece for its length, labels and stripped ends, and for
+5 mm of clear wire between it and any splice or scuff. These are only tested too:
+
+- That a piece has had all its labels and strips by the time that it's accepted.
+- That a run ends, and that sound wire isn't scrapped, nor a row given up, nor the line stopped,
+  without cause.
+- Reading the list and the options, and the report, including the reason that it gives for each
+  missing piece.
