@@ -76,6 +76,24 @@ test "spools are changed until the stock runs out" with scenarios {
   })
 }
 
+test "a row isn't given up because the piece ahead of it is too long for a spool" with scenarios {
+  with_tool(() => {
+    result = run_command("{flawless} --spool-m 10", input: "{header}LONG,9000,1,,\nB,100,50,,\n")
+    expect result.exit_code == 1
+    expect result.stdout.contains(
+      "Gave up on LONG after 10 tries at one piece: 1 missing\nMade 50 of 51"
+    )
+  })
+}
+
+test "pieces that wait in the machine through many spool changes are still made" with scenarios {
+  with_tool(() => {
+    result =
+      run_command("{flawless} --spool-m 11 --blades-mm 10000", input: "{header}B,100,200,,\n")
+    expect result.exit_code == 0 and result.stdout.contains("Made 200 of 200")
+  })
+}
+
 test "a seed repeats a run on bad wire" with scenarios {
   with_tool(() => {
     command = "list.csv --splice-every-m 3 --slip-every-m 2 --seed"
