@@ -218,6 +218,26 @@ test "with enough tries, any list is made in full on any line" (
   expect run.outcome.job.is_complete()
 }
 
+// A flaw spoils a piece at most once, so only a row that no spool can hold has cause to be given
+// up.
+test "with a try for each flaw and one more, every row that fits on a spool is made in full" (
+  orders: [Order],
+  layout: Layout,
+  troubles: [Trouble],
+  spare: Extra,
+) {
+  rows = rows_of(orders)
+  geometry = layout.geometry()
+  defects = defects_of(troubles)
+
+  // Each new spool loses 5 mm, and the wire between the wheel and the blades.
+  spools = Spools { length: 50 + spare + geometry.blades }
+  run = run_checked(rows, geometry, defects, tries: defects.size + 1, spools: spools)
+  for index, row in rows {
+    if row.length <= spare { expect run.made[index] == row.quantity }
+  }
+}
+
 test "with few tries, what's made is sound and what's missing is reported" (
   orders: [Order],
   layout: Layout,
