@@ -8,7 +8,7 @@
 - **What does a slip spoil?** The spec says only that the line recovers. A short slip is made up by
   feeding more. A long one is taken to scuff the insulation, so that piece is remade.
 - **When does remaking stop?** The spec gives no end, but a piece that's longer than a spool can
-  never be made. The line gives up on a row once one of its pieces has been spoiled too often.
+  never be made. The line gives up on a row once one of its pieces has had all its tries.
 
 ## Rules that must always hold
 1. No accepted piece contains a detected splice.
@@ -31,8 +31,11 @@
   5 mm is trimmed from the new spool. If there's no new spool, the line stops and the wire stays.
 - A spoiled piece is scrapped only up to the wheel, so the rest of a long piece isn't wasted.
 - Pieces are made in the list's order, except that remakes go ahead of pieces not yet started.
-- Every spoiling counts as a try, whatever its cause. After a piece's last try (10 by default), no
-  more of its row is started. The row's pieces in the machine are finished, and later rows go on.
+- A piece uses a try each time that a splice or a slip spoils it. A spool change uses one only if
+  the whole of the old spool was too short for the 5 mm trim, the piece and the distance to the
+  blades. So on flawless wire, every row that fits on a spool is made, however many spools it takes.
+- After a piece's last try (10 by default), no more of its row is started. The row's pieces in the
+  machine are finished, and later rows go on.
 - A list with a mistake is refused whole, before any wire is fed. That includes a missing column, a
   blank or unprintable label, and a piece too short for its stripped ends and one label with 5 mm
   either side.

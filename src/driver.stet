@@ -20,6 +20,7 @@ type Driver {
   track: Track = Track.new(),
   queue: Queue = Queue.new(),
   monitor: Monitor,
+  spool_start: Int = 0,  // the position at which this spool's wire begins
   fault: Fault? = none,
 }
   // The pieces that the job is waiting for are the ones on the track.
@@ -67,10 +68,15 @@ fn Driver.plan_pieces(edit self) {
   }
 }
 
+// The longest piece that this spool's wire so far could have made, given the trim ahead of it and
+// the wire that pushes it to the blades.
+fn Driver.longest_piece(self) -> Int { @track.fed - @spool_start - flaw_margin - @geometry.blades }
+
 // Scraps the pieces on or near a stretch of bad wire, and has them made again.
 fn Driver.spoil(edit self, flaw: Span, cause: Cause) {
   claim @track.has_flaw(flaw.start - 50, flaw.end + 50)
 
+  longest_piece = @longest_piece()
   spoiled = @track.spoil(Span { start: flaw.start - flaw_margin, end: flaw.end + flaw_margin })
   for done, piece in spoiled {
     invariant if (old self).has_every_cut_queued() { @has_every_cut_queued() }
@@ -81,7 +87,10 @@ fn Driver.spoil(edit self, flaw: Span, cause: Cause) {
     }
 
     @queue.cancel(piece)
-    @job.spoil(piece.ticket, cause)
+
+    // A piece that only came too late on its spool will be made from another.
+    came_too_late = cause is :spool_change and piece.span.length() <= longest_piece
+    @job.spoil(piece.ticket, cause, uses_a_try: not came_too_late)
     Journal.note(@track.fed, :spoiled(piece, cause))
   }
 }
@@ -211,6 +220,7 @@ fn Driver.change_spool(edit self) {
         @note(:scrapped(span))
       }
 
+      @spool_start = @track.fed
       @note(:spool_changed)
     }
   }

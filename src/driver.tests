@@ -122,6 +122,14 @@ test "a piece that's longer than a spool is given up" {
   expect run.made == [0, 1] and run.outcome.job.rows[0].spoiled == 10
 }
 
+test "a spool change uses a try only of a piece that the whole spool couldn't have held" {
+  // A spool of 8000 holds the 5 mm trim, a piece of 4950, and the 3000 that push it to the blades.
+  (length, made, spoiled) = each((4950, 2, 3), (4951, 0, 1))
+  rows = [row("A", 2000, 4), row("B", length, 2)]
+  run = run_checked(rows, short_line, tries: 1, spools: Spools { length: 8000 })
+  expect run.made == [4, made] and run.outcome.job.rows[1].spoiled == spoiled
+}
+
 // A line whose sensors always say the same, apart from a wheel that turns by `drift` each cycle.
 type BrokenLine { drift: u16, is_still: Bool, wheel: u16 = 0 }
 

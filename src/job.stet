@@ -139,7 +139,7 @@ pub fn Job.finish(edit self, ticket: Ticket) {
 
 // Has a spoiled piece made again. If it has had all its tries, the rest of its row would most
 // likely waste as much wire, so no more of that row is started.
-pub fn Job.spoil(edit self, ticket: Ticket, cause: Cause) {
+pub fn Job.spoil(edit self, ticket: Ticket, cause: Cause, uses_a_try: Bool = true) {
   claim every index, progress in @rows {
     was = (old @rows)[index]
     progress.made == was.made and progress.in_making == was.in_making - one_if(index == ticket.row)
@@ -147,7 +147,7 @@ pub fn Job.spoil(edit self, ticket: Ticket, cause: Cause) {
 
   // A row is given up when one of its pieces has had all its tries, and not before.
   claim every index, progress in @rows {
-    is_last_try = index == ticket.row and ticket.failed_tries + 1 >= @max_tries
+    is_last_try = index == ticket.row and uses_a_try and ticket.failed_tries + 1 >= @max_tries
     progress.is_given_up == ((old @rows)[index].is_given_up or is_last_try)
   }
 
@@ -156,6 +156,11 @@ pub fn Job.spoil(edit self, ticket: Ticket, cause: Cause) {
   progress.in_making -= 1
   progress.spoiled += 1
   if progress.is_given_up { return }
+
+  if not uses_a_try {
+    @remakes.push_back(ticket)
+    return
+  }
 
   failed_tries = ticket.failed_tries + 1
   if failed_tries < @max_tries {

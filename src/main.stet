@@ -29,7 +29,7 @@ data Options {
   detector_mm: StationMm = 150,     // distance from the wheel to the splice detector
   marker_mm: StationMm = 400,       // distance from the wheel to the marker
   blades_mm: StationMm = 1500,      // distance from the wheel to the blades
-  tries: Tries = 10,                // give up on a row when one piece is spoiled this often
+  tries: Tries = 10,                // give up on a row after this many tries at one piece
   spool_m: SpoolMeters = 1000,      // meters of wire on each spool
   spools: SpoolCount?,              // how many spools are in stock, if they can run out
   splice_every_m: GapMeters = 250,  // average meters between random splices, or 0 for none
