@@ -94,6 +94,22 @@ test "pieces that wait in the machine through many spool changes are still made"
   })
 }
 
+test "a last piece that's given up is reported as scrap" with scenarios {
+  with_tool(() => {
+    options = "{flawless} --splice-at-mm 40000 --tries 1"
+    result = run_command(options, input: "{header}A,50000,1,,\n")
+    expect result.exit_code == 1
+
+    // The splice reaches the detector at 40.15 m, and the line then brakes.
+    expect result.stdout.contains("""
+      good pieces           0   0.0000
+      scrap            386940  38.6940
+      in the machine    15000   1.5000
+      measured in all  401940  40.1940
+      """)
+  })
+}
+
 test "a seed repeats a run on bad wire" with scenarios {
   with_tool(() => {
     command = "list.csv --splice-every-m 3 --slip-every-m 2 --seed"
