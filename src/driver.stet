@@ -275,6 +275,9 @@ pub fn run(take job: Job, geometry: Geometry) -> Outcome {
   // **The ledger's total is what the wheel measured.**
   claim result.track.fed == measured(Line.feed.calls)
 
+  // Unless a fault stopped the line, all the wire that has passed the blades ends in a bin.
+  claim if result.fault is none { result.track.in_machine <= geometry.blades }
+
   // **Each piece that's counted as made is one stroke into the good bin,** and the good wire is the
   // lengths that the list gives for those.
   claim pieces_made(result.job) == good_cuts()
