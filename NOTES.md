@@ -44,3 +44,4 @@
 - A length is at most 100 km, and a quantity fits in 32 bits. Stations are 50 mm to 10 m past the
   wheel, with the blades last, and the detector at least 5 mm ahead of them.
 - A run ends at its last cut, and the wire between the wheel and the blades stays in the machine.
+  If the last row is given up, that cut takes what has passed the blades off as scrap.

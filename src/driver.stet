@@ -37,7 +37,9 @@ type Driver {
 
   // Each method changes no more than it should.
   claim every method except [observe] { @track.fed == old @track.fed }
-  claim every method except [cut, do_due_actions] { pieces_made(@job) == pieces_made(old @job) }
+  claim every method except [cut, trim, do_due_actions] {
+    pieces_made(@job) == pieces_made(old @job)
+  }
   claim every method { (old @track).labels.is_prefix_of(@track.labels) }
   claim every method { (old @track).flaws.is_prefix_of(@track.flaws) }
   claim every method { has_same_list(old @job, @job) and @geometry == old @geometry }
@@ -169,7 +171,13 @@ fn Driver.cut(edit self) {
   }
 }
 
+// Cuts off any wire that's past the blades.
+inline fn Driver.trim(edit self) {
+  if @track.lead_end() < @at_blades() { @cut() }
+}
+
 fn Driver.do_due_actions(edit self) {
+  claim if @is_finished() { @track.in_machine <= @geometry.blades }
   claim pieces_made(@job) == pieces_made(old @job) + good_cuts()
   claim before Line.close_blades(stroke) {
     if stroke == :cut(:good) {
@@ -194,11 +202,14 @@ fn Driver.do_due_actions(edit self) {
 
     match action.step {
       :stamp => @stamp(action)
-      :trim => if @track.lead_end() < @at_blades() { @cut() }
+      :trim => @trim()
       :strip => @strip(action)
       :cut => @cut()
     }
   }
+
+  // If the last row was given up, there's no later piece whose trim would take its wire off.
+  if @is_finished() { @trim() }
 }
 
 // The rollers can't push the last of a spool to the blades, so every piece that's still in the
