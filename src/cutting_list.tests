@@ -46,6 +46,13 @@ test "a list that can't be cut as written is refused" {
   expect refusal("{header}{row}").contains("line 2")
 }
 
+test "a label with nothing visible in it is blank" {
+  // These are a soft hyphen, a Hangul filler, a variation selector and a mixture with spaces.
+  invisible = each("\u{ad}", "\u{3164}", "\u{fe0f}", "\u{ad} \u{a0}\u{200b}\u{ad}")
+  expect refusal("{header}{invisible},100,1,,") == "line 2: the label is blank"
+  expect refusal("{header}A{invisible},100,1,,") == "accepted"
+}
+
 test "labels stay clear of the stripped ends and of each other" (length: u16, lead: u8, tail: u8) {
   row = Row { label: "W12", length, quantity: 1, lead_strip: lead, tail_strip: tail }
   if row.problem() is not none { return }
