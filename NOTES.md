@@ -37,8 +37,8 @@
 - After a piece's last try (10 by default), no more of its row is started. The row's pieces in the
   machine are finished, and later rows go on.
 - A list with a mistake is refused whole, before any wire is fed. That includes a missing column, a
-  blank or unprintable label, and a piece too short for its stripped ends and one label with 5 mm
-  either side.
+  label that's unprintable or has nothing visible in it, and a piece too short for its stripped ends
+  and one label with 5 mm either side.
 - Column names may be in any order and case, other columns are ignored, a quantity may be 0, and
   rows may share a label.
 - A length is at most 100 km, and a quantity fits in 32 bits. Stations are 50 mm to 10 m past the

@@ -1,5 +1,6 @@
 // Reads the cutting list, and says where a piece's labels go.
 import csv
+import unicode
 import ./units { Millimeters, counts, counts_per_mm }
 
 const character_width = 2 * counts_per_mm
@@ -47,7 +48,10 @@ pub fn Row.label_offsets(self) -> (Int, Int?) {
 }
 
 fn Row.problem(self) -> Text? {
-  if @label.is_blank() { return "the label is blank" }
+  if @label.char_list().all(c => c.is_space() or unicode.is_default_ignorable(c)) {
+    return "the label is blank"
+  }
+
   if @label.char_list().any(c => c.is_unsafe_to_print() or c is '\t' | '\n') {
     return "the label has a character that can't be printed"
   }
