@@ -266,3 +266,52 @@ test "with few tries, what's made is sound and what's missing is reported" (
     some(fault) => expect fault == :out_of_wire and fed == spools.length * (1 + spare_spools)
   }
 }
+
+// For a few cycles, the rollers lose some counts of each turn, and the sensors say what they like.
+type Burst = Int where 1 <= it <= 30
+
+data Glitch {
+  calm: u8,
+  cycles: Burst,
+  lost: Speed,
+  is_still: Bool,
+  saw_splice: Bool,
+  has_wire: Bool,
+}
+
+// A line that has each glitch in turn, after a calm spell, and is then sound.
+type FlickeringLine { glitches: List<Glitch>, cycle: Int = 0, wheel: u16 = 0 }
+
+FlickeringLine is Line {
+  fn feed(edit self, speed: Speed) -> Reading {
+    @cycle += 1
+    if @glitches.last() is some(glitch) and @cycle > Int(glitch.calm) + 1 + glitch.cycles {
+      _ = @glitches.pop()
+      @cycle = 0
+    }
+
+    if @glitches.last() is some(glitch) and @cycle > Int(glitch.calm) + 1 {
+      @wheel = @wheel +% u16(max(speed - glitch.lost, 0))
+      Glitch { is_still, saw_splice, has_wire, .. } = glitch
+      return Reading { wheel: @wheel, is_still, saw_splice, has_wire }
+    }
+
+    @wheel = @wheel +% u16(speed)
+    Reading { wheel: @wheel, is_still: speed == 0, saw_splice: false, has_wire: true }
+  }
+
+  fn stamp(self, _label: Str) {}
+  fn close_blades(self, _stroke: line.Stroke) {}
+  fn change_spool(self) -> Line.change_spool { :loaded }
+}
+
+test "sensors that flicker trip no run-time check, and the list is still made" (
+  orders: [Order],
+  layout: Layout,
+  glitches: [Glitch],
+) {
+  with Line = (FlickeringLine { glitches }), Journal = (Tally {}) {
+    outcome = run(Job.new(rows_of(orders), 1_000_000), layout.geometry())
+    expect outcome.fault is none and outcome.job.is_complete()
+  }
+}
