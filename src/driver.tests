@@ -124,9 +124,10 @@ test "a piece that's longer than a spool is given up" {
 
 test "a spool change uses a try only of a piece that the whole spool couldn't have held" {
   // A spool of 8000 holds the 5 mm trim, a piece of 4950, and the 3000 that push it to the blades.
-  (length, made, spoiled) = each((4950, 2, 3), (4951, 0, 1))
+  tries = each(1, 2)
+  (length, made, spoiled) = each((4950, 2, 3), (4951, 0, tries))
   rows = [row("A", 2000, 4), row("B", length, 2)]
-  run = run_checked(rows, short_line, tries: 1, spools: Spools { length: 8000 })
+  run = run_checked(rows, short_line, tries: tries, spools: Spools { length: 8000, count: 9 })
   expect run.made == [4, made] and run.outcome.job.rows[1].spoiled == spoiled
 }
 
