@@ -9,6 +9,13 @@
   feeding more. A long one is taken to scuff the insulation, so that piece is remade.
 - **When does remaking stop?** The spec gives no end, but a piece that's longer than a spool can
   never be made. The line gives up on a row once one of its pieces has had all its tries.
+- **Should a lasting failure that spoils no piece stop the line?** Today it doesn't. Rollers that
+  never stop slipping scrap all the wire, and a wire sensor that's stuck at "no wire" has one spool
+  after another changed. Neither starts a piece, so no try is used, and only the end of the stock
+  ends the run. The simulator can't do either, but a real line could. The alternative is a fault
+  after some length of wire, or number of spools, with no piece started. The spec gives no limit.
+- **Is wire that's past the blades at a fault "in the machine"?** It's reported there, even if it's
+  spoiled, since no tool is used to cut it off. The alternative is to count it as scrap, uncut.
 
 ## Rules that must always hold
 1. No accepted piece contains a detected splice.
@@ -39,8 +46,8 @@
 - A list with a mistake is refused whole, before any wire is fed. That includes a missing column, a
   label that's unprintable or has nothing visible in it, and a piece too short for its stripped ends
   and one label with 5 mm either side.
-- Column names may be in any order and case, other columns are ignored, a quantity may be 0, and
-  rows may share a label.
+- Column names may be in any order and case, but no two may be the same. Other columns are ignored,
+  a quantity may be 0, and rows may share a label.
 - A length is at most 100 km, and a quantity fits in 32 bits. Stations are 50 mm to 10 m past the
   wheel, with the blades last, and the detector at least 5 mm ahead of them.
 - A run ends at its last cut, and the wire between the wheel and the blades stays in the machine.

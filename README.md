@@ -35,7 +35,8 @@ To place the trouble yourself, and watch each action:
 
 `--help` lists the options, which also move the stations and set the spools and the random defects.
 The same options always give the same run. The exit code is 0 if every piece was made, 1 if some
-are missing, 2 for a wrong list or option, and 3 if the report couldn't be written.
+are missing, 2 for a wrong list or option, and 3 if the report couldn't be written. A `--log`
+whose reader goes away, as with `| head`, ends the run with 141.
 
 The list is a CSV file with these five columns. Lengths are in millimeters, to one decimal place,
 which is one encoder count. The lead is the end that's fed first, and an empty strip cell leaves
@@ -76,12 +77,14 @@ position is what the wheel measured, which src/readings.stet works out again fro
   counts. Wire fed is the sum of the wheel's readings, leaving out a cycle in which it outran the
   rollers or turned backward. Each cut in the ledger is one stroke of the blades into that bin, of
   the wire that was past them. The only other entry is the wire that's pulled out at a spool change.
+  Unless a fault stopped the line, a run ends with no wire past the blades.
 - **Lengths and quantities.** Each accepted piece has its row's length, and the pieces that count as
   made are the strokes into the good bin. A run ends with no row over its quantity, and none under
   it unless the row was given up or a fault stopped the line. The exit code is then 0 only if every
   piece was made, and 1 only if some are missing.
-- **The queue.** It stays in order of position, gains just the actions that a piece needs, and loses
-  one only when it's taken as due or its own piece is canceled.
+- **The queue.** It stays in order of position, gains each action that a piece needs and no other,
+  and loses one only when it's taken as due or its own piece is canceled. That no action is queued
+  twice, and whether a piece needs one label or two, are only tested.
 - **The speed ramp** neither passes its target nor stops short.
 
 ## What's checked at run time
@@ -95,7 +98,10 @@ measure both bins, and inspect each good piece for its length, labels and stripp
 5 mm of clear wire between it and any splice or scuff. These are only tested too:
 
 - That a piece has had all its labels and strips by the time that it's accepted.
-- That a run ends, and that sound wire isn't scrapped, nor a row given up, nor the line stopped,
-  without cause.
+- That a jam, or rollers that won't come to rest, are found to be a fault.
+- That sound wire isn't scrapped, nor a row given up, nor the line stopped, without cause. Every row
+  that fits on a spool is made in full if it's allowed more tries than there are flaws.
+- That a run ends on the simulated line, and with sensors that flicker for a while. NOTES.md has two
+  lasting failures of a real line on which it wouldn't.
 - Reading the list and the options, and the report, including the reason that it gives for each
   missing piece.
