@@ -16,6 +16,9 @@
   after some length of wire, or number of spools, with no piece started. The spec gives no limit.
 - **Is wire that's past the blades at a fault "in the machine"?** It's reported there, even if it's
   spoiled, since no tool is used to cut it off. The alternative is to count it as scrap, uncut.
+- **Should the line check for a jam when its job ends on a slip?** A jam looks like a slip for its
+  first 100 mm. If that takes the last piece's last try, the job is over, and the report names the
+  slip and no jam. The alternative is to keep the rollers turning until they grip or are jammed.
 
 ## Rules that must always hold
 1. No accepted piece contains a detected splice.

@@ -94,6 +94,12 @@ test "a jam stops the line, with the pieces so far in the bin" {
   expect run.outcome.track.fed == 5500 and run.outcome.track.in_machine == 3500
 }
 
+test "a jam that takes the last piece's last try ends the job before it can be told from a slip" {
+  run = run_checked([row("A", 9000)], short_line, [Defect { position: 5500, kind: :jam }], tries: 1)
+  expect run.outcome.fault is none and run.outcome.job.spoiled_by.get(:slip) == 1
+  expect run.made == [0] and run.lengths() == [2500]
+}
+
 test "a spool change scraps what's in the machine, and those pieces are remade" {
   run = run_checked([row("A", 1000, 9)], short_line, spools: Spools { length: 8500 })
   expect run.lengths() == [1000, 1000, 1000, 1000, 1000, 3500, 50, 1000, 1000, 1000, 1000]
