@@ -7,7 +7,8 @@ import ./job { Job, Tries }
 import ./journal { Event, Journal }
 import ./line { Geometry, Line, Reading, Speed, Stroke }
 import ./report
-import ./simulator { Mark, Offcut, Simulator, Spools }
+import ./simulator { Mark, Offcut, Simulator }
+import ./stock { Count, Lot, Spool, Stock }
 import ./units { Span }
 
 // A simulator whose bins keep what falls in them.
@@ -25,14 +26,15 @@ pub Bench is Line {
     }
   }
 
-  fn change_spool(edit self) -> Line.change_spool {
-    answer = @machine.change_spool()
-    if answer is :loaded {
+  fn pull_out(edit self) {
+    has_wire = @machine.lead_end < @machine.fed
+    @machine.pull_out()
+    if has_wire {
       @offcuts.push(@machine.last_offcut else panic("the old wire came out"))
     }
-
-    answer
   }
+
+  fn load(edit self, spool: Spool) { @machine.load(spool) }
 }
 
 // Adds up the wire that the driver says it has put in each bin.
@@ -120,11 +122,17 @@ fn inspect_report(outcome: Outcome, rows: [Row], made: [Int]) {
     expect lines[index + 1].contains(" {row.quantity} {made[index]} ")
 
     missing = row.quantity - made[index]
-    match lines.first_where(line => line.starts_with("Gave up on {row.label} ")) {
+    reasons = ["Gave up on {row.label} ", "No spool left for {row.label}:"]
+    match lines.first_where(line => reasons.any(reason => line.starts_with(reason))) {
       some(line) => expect missing > 0 and line.ends_with(": {missing} missing")
       none => expect missing == 0 or is_stopped
     }
   }
+}
+
+// A stock of spools that are all alike.
+pub fn spools(length: Int = 1_000_000_000, count: Count? = none) -> List<Lot> {
+  [Lot { spool: Spool { length }, count }]
 }
 
 pub data Run { outcome: Outcome, offcuts: List<Offcut>, made: List<Int> }
@@ -135,13 +143,13 @@ pub fn run_checked(
   geometry: Geometry,
   defects: [Defect] = [],
   tries: Tries = 10,
-  spools: Spools = Spools { length: 1_000_000_000 },
+  lots: List<Lot> = spools(),
   scatter: Scatter = Scatter {},
 ) -> Run {
-  var bench = Bench { machine: Simulator.new(geometry, Defects.new(defects, scatter), spools) }
+  var bench = Bench { machine: Simulator.new(geometry, Defects.new(defects, scatter)) }
   var tally = Tally {}
   outcome = with Line = edit bench, Journal = edit tally {
-    driver.run(Job.new(rows, tries), geometry)
+    driver.run(Job.new(rows, tries), Stock.new(lots), geometry)
   }
 
   bench.inspect_margins()
@@ -161,7 +169,7 @@ pub fn run_checked(
     expect outcome.job.rows[index].made == made[index]
     expect made[index] <= row.quantity
     if outcome.fault is none {
-      expect (made[index] < row.quantity) == outcome.job.rows[index].is_given_up
+      expect (made[index] < row.quantity) == outcome.job.rows[index].is_given_up()
     }
   }
 

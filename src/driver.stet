@@ -8,6 +8,7 @@ import ./line { Fault, Geometry, Line, Reading, Speed, flaw_margin, scuff_reach 
 import ./monitor { Monitor }
 import ./motion
 import ./readings { has_every_splice, keeps_every_splice, measured, saw_splice }
+import ./stock { Spool, Stock }
 import ./track { Label, Piece, Track }
 import ./units { Span }
 
@@ -17,10 +18,11 @@ pub data Outcome { job: Job, track: Track, fault: Fault? }
 type Driver {
   geometry: Geometry,
   job: Job,
+  stock: Stock,
+  spool: Spool? = none,  // the one that's loaded
   track: Track = Track.new(),
   queue: Queue = Queue.new(),
   monitor: Monitor,
-  spool_start: Int = 0,  // the position at which this spool's wire begins
   fault: Fault? = none,
 }
   // The pieces that the job is waiting for are the ones on the track.
@@ -58,10 +60,13 @@ spec fn Driver.has_every_cut_queued(self) -> Bool {
 
 fn Driver.note(self, event: Event) { Journal.note(@track.fed, event) }
 
+// Whether a piece is waiting that can be started on this spool.
+fn Driver.has_tickets(self) -> Bool { @spool is not none and @job.has_tickets() }
+
 // A piece is planned as its lead end reaches the wheel, so the queue covers only the wire that's in
 // the machine.
 fn Driver.plan_pieces(edit self) {
-  while @job.has_tickets() and @track.next_start() <= @track.fed {
+  while @track.next_start() <= @track.fed and @has_tickets() {
     invariant if (old self).has_every_cut_queued() { @has_every_cut_queued() }
 
     ticket = @job.next_ticket() else panic("the job has tickets")
@@ -70,15 +75,10 @@ fn Driver.plan_pieces(edit self) {
   }
 }
 
-// The longest piece that this spool's wire so far could have made, given the trim ahead of it and
-// the wire that pushes it to the blades.
-fn Driver.longest_piece(self) -> Int { @track.fed - @spool_start - flaw_margin - @geometry.blades }
-
 // Scraps the pieces on or near a stretch of bad wire, and has them made again.
 fn Driver.spoil(edit self, flaw: Span, cause: Cause) {
   claim @track.has_flaw(flaw.start - 50, flaw.end + 50)
 
-  longest_piece = @longest_piece()
   spoiled = @track.spoil(Span { start: flaw.start - flaw_margin, end: flaw.end + flaw_margin })
   for done, piece in spoiled {
     invariant if (old self).has_every_cut_queued() { @has_every_cut_queued() }
@@ -89,10 +89,7 @@ fn Driver.spoil(edit self, flaw: Span, cause: Cause) {
     }
 
     @queue.cancel(piece)
-
-    // A piece that only came too late on its spool will be made from another.
-    came_too_late = cause is :spool_change and piece.span.length() <= longest_piece
-    @job.spoil(piece.ticket, cause, uses_a_try: not came_too_late)
+    @job.spoil(piece.ticket, cause)
     Journal.note(@track.fed, :spoiled(piece, cause))
   }
 }
@@ -213,34 +210,43 @@ fn Driver.do_due_actions(edit self) {
 }
 
 // The rollers can't push the last of a spool to the blades, so every piece that's still in the
-// machine is lost. The margin around that wire has the new spool's rough end trimmed off.
+// machine is lost. The margin around that wire has the next spool's rough end trimmed off.
+fn Driver.pull_out(edit self) {
+  // The ledger has the wire that was pulled out as scrap.
+  claim Line.pull_out.calls.size == 1 and @track.good == old @track.good
+  claim @track.scrap == old @track.scrap + old @track.in_machine and @track.in_machine == 0
+
+  Line.pull_out()
+  @spoil(Span { start: @track.lead_end(), end: @track.fed }, :spool_change)
+  if @track.in_machine > 0 {
+    :scrap(span) = @track.cut(@track.fed) else panic("every piece in the machine was spoiled")
+    @note(:scrapped(span))
+  }
+
+  @spool = none
+}
+
+// Empties the machine, gives up the rows that no spool is left for, and loads a spool for the next
+// piece, if there is one.
 fn Driver.change_spool(edit self) {
-  // The ledger has the wire in the machine as scrap if it was pulled out, and not otherwise.
-  claim Line.change_spool.calls.size == 1 and @track.good == old @track.good
-  claim last Line.change_spool() returned answer and match answer {
-    :loaded => @track.scrap == old @track.scrap + old @track.in_machine and @track.in_machine == 0
-    :none_left => @track.scrap == old @track.scrap and @fault == :out_of_wire
-  }
+  is_first = @spool is none
+  if not is_first { @pull_out() }
 
-  match Line.change_spool() {
-    :none_left => @fault = :out_of_wire
-    :loaded => {
-      @spoil(Span { start: @track.lead_end(), end: @track.fed }, :spool_change)
-      if @track.in_machine > 0 {
-        :scrap(span) = @track.cut(@track.fed) else panic("every piece in the machine was spoiled")
-        @note(:scrapped(span))
-      }
+  // Besides a piece, a spool has to hold the trim and the wire that pushes the piece to the blades.
+  overhead = flaw_margin + @geometry.blades
+  @job.give_up_without_spool(@stock, overhead)
 
-      @spool_start = @track.fed
-      @note(:spool_changed)
-    }
-  }
+  row = @job.upcoming_row() else return
+  spool = @stock.take_spool(row.length + overhead) else panic("a row with no spool was given up")
+  Line.load(spool)
+  @spool = spool
+  @note(:loaded(is_first))
 }
 
 fn Driver.is_finished(self) -> Bool {
   claim if result and @has_every_cut_queued() {
     every progress in @job.rows {
-      progress.is_given_up or progress.made == progress.row.quantity
+      progress.is_given_up() or progress.made == progress.row.quantity
     }
   }
 
@@ -251,7 +257,7 @@ fn Driver.is_finished(self) -> Bool {
 fn Driver.next_speed(self, speed: Speed, has_wire: Bool) -> Speed {
   if @fault is not none or not has_wire { return motion.slower(speed) }
   if @queue.next_due() is some(due) { return motion.approach(speed, due - @track.fed) }
-  if @job.has_tickets() { motion.faster(speed) } else { motion.slower(speed) }
+  if @has_tickets() { motion.faster(speed) } else { motion.slower(speed) }
 }
 
 spec fn good_cuts() -> Int {
@@ -259,11 +265,10 @@ spec fn good_cuts() -> Int {
 }
 
 spec fn has_had_no_fault() -> Bool {
-  not Line.change_spool returned :none_left
-    and every Monitor.measure returned measurement { measurement.fault is none }
+  every Monitor.measure returned measurement { measurement.fault is none }
 }
 
-pub fn run(take job: Job, geometry: Geometry) -> Outcome {
+pub fn run(take job: Job, take stock: Stock, geometry: Geometry) -> Outcome {
   proved require every progress in job.rows { progress.made == 0 and progress.in_making == 0 }
 
   // **Each row gets as many pieces as it asks for and never more,** unless it was given up or a
@@ -272,10 +277,10 @@ pub fn run(take job: Job, geometry: Geometry) -> Outcome {
   claim every progress in result.job.rows {
     progress.made == progress.row.quantity
       or (progress.made < progress.row.quantity
-        and (progress.is_given_up or result.fault is not none))
+        and (progress.is_given_up() or result.fault is not none))
   }
 
-  // A fault is reported if the monitor found one or the wire ran out, and not otherwise.
+  // A fault is reported if the monitor found one, and not otherwise.
   claim (result.fault is none) == has_had_no_fault()
 
   // After one, no tool is used again.
@@ -296,8 +301,8 @@ pub fn run(take job: Job, geometry: Geometry) -> Outcome {
 
   // Wire goes in a bin, on the line or in the ledger, only in functions that claim to do both.
   claim never uses Line.close_blades except [Driver.cut, Driver.strip]
-  claim never uses Line.change_spool except [Driver.change_spool]
-  claim never uses Track.cut except [Driver.cut, Driver.change_spool]
+  claim never uses Line.pull_out except [Driver.pull_out]
+  claim never uses Track.cut except [Driver.cut, Driver.pull_out]
 
   // **Each label is recorded as it's printed:** all of it, at 2 mm a character, ending at the
   // marker. Its text is that of the piece that it's recorded for.
@@ -318,7 +323,11 @@ pub fn run(take job: Job, geometry: Geometry) -> Outcome {
     last Line.feed(speed) returned reading and speed == 0 and reading.is_still
   }
 
-  claim before Line.change_spool() {
+  claim before Line.pull_out() {
+    last Line.feed(speed) returned reading and speed == 0 and reading.is_still
+  }
+
+  claim before Line.load(_) {
     last Line.feed(speed) returned reading and speed == 0 and reading.is_still
   }
 
@@ -344,7 +353,9 @@ pub fn run(take job: Job, geometry: Geometry) -> Outcome {
     }
   }
 
-  var driver = Driver { geometry, job, monitor: Monitor.new(Line.feed(0).wheel) }, speed: Speed = 0
+  first = Line.feed(0)
+  var driver = Driver { geometry, job, stock, monitor: Monitor.new(first.wheel) }, speed: Speed = 0
+  if first.is_still { driver.change_spool() }
   loop {
     invariant driver.has_every_cut_queued() and has_same_list(old job, driver.job)
     invariant driver.geometry == geometry and pieces_made(driver.job) == good_cuts()
@@ -368,7 +379,7 @@ pub fn run(take job: Job, geometry: Geometry) -> Outcome {
       prove driver.track.fed == measured(Line.feed.calls) and driver.geometry == geometry
       driver.do_due_actions()
       if driver.is_finished() { break }
-      if not reading.has_wire { driver.change_spool() }
+      if not reading.has_wire or driver.spool is none { driver.change_spool() }
     }
 
     speed = driver.next_speed(speed, reading.has_wire)

@@ -1,7 +1,6 @@
-import ./bench { Run, Tally, run_checked }
+import ./bench { Run, Tally, run_checked, spools }
 import ./cutting_list { Row }
 import ./defects { Defect, Scatter }
-import ./simulator { Spools }
 
 const short_line = Geometry { detector: 500, marker: 1000, blades: 3000 }
 
@@ -101,40 +100,54 @@ test "a jam that takes the last piece's last try ends the job before it can be t
 }
 
 test "a spool change scraps what's in the machine, and those pieces are remade" {
-  run = run_checked([row("A", 1000, 9)], short_line, spools: Spools { length: 8500 })
+  run = run_checked([row("A", 1000, 9)], short_line, lots: spools(8500))
   expect run.lengths() == [1000, 1000, 1000, 1000, 1000, 3500, 50, 1000, 1000, 1000, 1000]
   expect run.made == [9] and run.outcome.job.spoiled_by.get(:spool_change) == 4
 }
 
 test "a spool may end at any count" {
   for length in 3551..4700 {
-    run = run_checked([row("A", 300, 2), row("B", 500)], short_line, spools: Spools { length })
+    run = run_checked([row("A", 300, 2), row("B", 500)], short_line, lots: spools(length))
     expect run.made == [2, 1]
   }
 }
 
 test "a spool that's just long enough isn't changed, and one count less loses a piece" {
   rows = [row("A", 1000, 3)]
-  exact = run_checked(rows, short_line, spools: Spools { length: 6000, count: 1 })
-  expect exact.made == [3] and exact.outcome.fault is none
+  exact = run_checked(rows, short_line, lots: spools(6000, count: 1))
+  expect exact.made == [3] and exact.outcome.track.in_machine == 3000
 
-  short = run_checked(rows, short_line, spools: Spools { length: 5999, count: 1 })
-  expect short.made == [2] and short.outcome.fault == :out_of_wire
-  expect short.outcome.track.in_machine == 3999
+  short = run_checked(rows, short_line, lots: spools(5999, count: 1))
+  expect short.made == [2] and short.outcome.job.rows[0].given_up == :no_spool
+  expect short.outcome.fault is none and short.lengths() == [1000, 1000, 3999]
 }
 
-test "a piece that's longer than a spool is given up" {
-  run = run_checked([row("A", 9000, 5), row("B", 500)], short_line, spools: Spools { length: 8000 })
-  expect run.made == [0, 1] and run.outcome.job.rows[0].spoiled == 10
+test "a piece that's longer than a spool is given up, and wastes no wire" {
+  run = run_checked([row("A", 9000, 5), row("B", 500)], short_line, lots: spools(8000))
+  expect run.made == [0, 1] and run.outcome.job.rows[0].given_up == :no_spool
+  expect run.lengths() == [500]
 }
 
-test "a spool change uses a try only of a piece that the whole spool couldn't have held" {
+test "a spool change uses no try, and a spool must hold the trim and the way to the blades too" {
   // A spool of 8000 holds the 5 mm trim, a piece of 4950, and the 3000 that push it to the blades.
   tries = each(1, 2)
-  (length, made, spoiled) = each((4950, 2, 3), (4951, 0, tries))
+  (length, made, spoiled) = each((4950, 2, 3), (4951, 0, 0))
   rows = [row("A", 2000, 4), row("B", length, 2)]
-  run = run_checked(rows, short_line, tries: tries, spools: Spools { length: 8000, count: 9 })
+  run = run_checked(rows, short_line, tries: tries, lots: spools(8000, count: 9))
   expect run.made == [4, made] and run.outcome.job.rows[1].spoiled == spoiled
+}
+
+test "a row is given up once the last spool that holds it has gone, and shorter ones go on" {
+  lots = spools(4000, count: 1) + spools(9000, count: 1)
+  run = run_checked([row("A", 5000, 3), row("B", 900)], short_line, lots: lots)
+  expect run.lengths() == [5000, 4000, 50, 900] and run.made == [1, 1]
+  expect run.outcome.job.rows.map(progress => progress.given_up) == [:no_spool, none]
+}
+
+test "a row that ran out of tries isn't reported as short of wire as well" {
+  rows = [row("A", 2000, 9), row("B", 2000, 9)]
+  run = run_checked(rows, short_line, [splice(100)], tries: 1, lots: spools(9000, count: 1))
+  expect run.outcome.job.rows.map(progress => progress.given_up) == [:out_of_tries, :no_spool]
 }
 
 // A line whose sensors always say the same, apart from a wheel that turns by `drift` each cycle.
@@ -148,7 +161,8 @@ BrokenLine is Line {
 
   fn stamp(self, _label: Str) {}
   fn close_blades(self, _stroke: line.Stroke) {}
-  fn change_spool(self) -> Line.change_spool { :none_left }
+  fn pull_out(self) {}
+  fn load(self, _spool: Spool) {}
 }
 
 test "a wheel that runs ahead or a drive that won't settle stops the line, with no tool used" {
@@ -158,7 +172,7 @@ test "a wheel that runs ahead or a drive that won't settle stops the line, with 
   )
 
   with Line = take broken, Journal = (Tally {}) {
-    expect run(Job.new([row("A", 300)], 10), short_line).fault == fault
+    expect run(Job.new([row("A", 300)], 10), Stock.new(spools()), short_line).fault == fault
     expect Line.close_blades never called and Line.stamp never called
   }
 }
@@ -167,7 +181,7 @@ test "a long job on bad wire is made in full, with the detector on either side o
   geometry = Geometry { detector: each(1500, 9000), marker: 4000, blades: 15_000 }
   rows = [row("SHORT", 300, 600), row("MID", 2505, 300), row("LONG", 20_000, 60)]
   scatter = Scatter { seed: each(0..3), splice_gap: 60_000, slip_gap: 40_000 }
-  run = run_checked(rows, geometry, tries: 99, spools: Spools { length: 300_000 }, scatter: scatter)
+  run = run_checked(rows, geometry, tries: 99, lots: spools(300_000), scatter: scatter)
   expect run.made == [600, 300, 60]
   expect Cause.all.all(cause => run.outcome.job.spoiled_by.has(cause))
 }
@@ -227,8 +241,8 @@ test "with enough tries, any list is made in full on any line" (
   rows = rows_of(orders)
 
   // A spool has to hold the longest piece, and enough more to push it to the blades.
-  spools = Spools { length: layout.geometry().blades + 3000 + spool_spare }
-  run = run_checked(rows, layout.geometry(), defects_of(troubles), tries: 1_000_000, spools: spools)
+  lots = spools(layout.geometry().blades + 3000 + spool_spare)
+  run = run_checked(rows, layout.geometry(), defects_of(troubles), tries: 1_000_000, lots: lots)
   expect run.made == rows.map(row => Int(row.quantity))
   expect run.outcome.job.is_complete()
 }
@@ -246,8 +260,8 @@ test "with a try for each flaw and one more, every row that fits on a spool is m
   defects = defects_of(troubles)
 
   // Each new spool loses 5 mm, and the wire between the wheel and the blades.
-  spools = Spools { length: 50 + spare + geometry.blades }
-  run = run_checked(rows, geometry, defects, tries: defects.size + 1, spools: spools)
+  lots = spools(50 + spare + geometry.blades)
+  run = run_checked(rows, geometry, defects, tries: defects.size + 1, lots: lots)
   for index, row in rows {
     if row.length <= spare { expect run.made[index] == row.quantity }
   }
@@ -264,13 +278,18 @@ test "with few tries, what's made is sound and what's missing is reported" (
 ) {
   var defects = defects_of(troubles)
   if jam_at is some(position) { defects.push(Defect { position, kind: :jam }) }
-  spools = Spools { length: 1 + spool_length, count: 1 + spare_spools }
-  run = run_checked(rows_of(orders), layout.geometry(), defects, tries: 1 + retries, spools: spools)
-  fed = run.outcome.track.fed
-  match run.outcome.fault {
-    none => {}
-    some(:jammed) => expect fed == jam_at
-    some(fault) => expect fault == :out_of_wire and fed == spools.length * (1 + spare_spools)
+  lots = spools(1 + spool_length, count: 1 + spare_spools)
+  run = run_checked(rows_of(orders), layout.geometry(), defects, tries: 1 + retries, lots: lots)
+  if run.outcome.fault is some(fault) {
+    expect fault == :jammed and run.outcome.track.fed == jam_at
+  }
+
+  // A row whose piece fits on a spool lacks wire only once they have all been used up.
+  for progress in run.outcome.job.rows {
+    if progress.given_up == :no_spool
+        and 50 + progress.row.length + layout.geometry().blades <= 1 + spool_length {
+      expect run.outcome.track.fed == (1 + spool_length) * (1 + spare_spools)
+    }
   }
 }
 
@@ -309,7 +328,8 @@ FlickeringLine is Line {
 
   fn stamp(self, _label: Str) {}
   fn close_blades(self, _stroke: line.Stroke) {}
-  fn change_spool(self) -> Line.change_spool { :loaded }
+  fn pull_out(self) {}
+  fn load(self, _spool: Spool) {}
 }
 
 test "sensors that flicker trip no run-time check, and the list is still made" (
@@ -318,7 +338,7 @@ test "sensors that flicker trip no run-time check, and the list is still made" (
   glitches: [Glitch],
 ) {
   with Line = (FlickeringLine { glitches }), Journal = (Tally {}) {
-    outcome = run(Job.new(rows_of(orders), 1_000_000), layout.geometry())
+    outcome = run(Job.new(rows_of(orders), 1_000_000), Stock.new(spools()), layout.geometry())
     expect outcome.fault is none and outcome.job.is_complete()
   }
 }

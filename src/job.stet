@@ -1,5 +1,6 @@
 // Decides which piece to make next, and counts those that are finished.
 import ./cutting_list { Row }
+import ./stock { Stock }
 
 // One piece that's owed. `row` is its place in the cutting list.
 pub data Ticket { row: Size, failed_tries: Size = 0 }
@@ -7,14 +8,19 @@ pub data Ticket { row: Size, failed_tries: Size = 0 }
 // Why a piece was spoiled.
 pub type Cause = splice | slip | spool_change
 
+// Why a row was given up.
+pub type Reason = out_of_tries | no_spool
+
 pub data Progress {
   row: Row,
   unstarted: Size,
   in_making: Size = 0,  // tickets that have been handed out, and not yet finished or spoiled
   made: Size = 0,
   spoiled: Size = 0,
-  is_given_up: Bool = false,
+  given_up: Reason? = none,
 }
+
+pub fn Progress.is_given_up(self) -> Bool { @given_up is not none }
 
 pub type Tries = Int where it >= 1
 
@@ -24,12 +30,13 @@ pub type Job {
   pub readonly spoiled_by: Map<Cause, Int> = Map(),
   next_row: Size = 0,
   remakes: Deque<Ticket> = Deque(),
+  by_length: List<Size>,  // the rows that may yet lack a spool, with the longest piece last
 }
   // **Each piece that was asked for is made, in the making or waiting its turn,** and there are no
   // others. Only a row that's given up is short of any.
   claim every index, progress in @rows {
     counted = progress.made + progress.in_making + waiting(progress, index, @remakes.items())
-    if progress.is_given_up {
+    if progress.is_given_up() {
       counted < progress.row.quantity
     } else {
       counted == progress.row.quantity
@@ -38,7 +45,7 @@ pub type Job {
 
   // Nothing more of such a row is started.
   claim every index, progress in @rows {
-    if progress.is_given_up { waiting(progress, index, @remakes.items()) == 0 }
+    if progress.is_given_up() { waiting(progress, index, @remakes.items()) == 0 }
   }
 
   // No row is passed over.
@@ -46,9 +53,9 @@ pub type Job {
     if index < @next_row { progress.unstarted == 0 }
   }
 
-  // Only a spoiled piece can end its row.
-  claim every method except [spoil] {
-    every index, progress in @rows { progress.is_given_up == (old @rows).get(index)?.is_given_up }
+  // Only a spoiled piece or a lack of wire can end a row.
+  claim every method except [spoil, give_up_without_spool, give_up] {
+    every index, progress in @rows { progress.given_up == (old @rows)[index].given_up }
   }
 
   // Only a finished piece counts as made.
@@ -82,7 +89,14 @@ pub spec fn has_same_list(a: Job, b: Job) -> Bool {
 pub fn Job.new(rows: [Row], max_tries: Tries) -> Job {
   claim result.rows == rows.map(row => Progress { row, unstarted: row.quantity })
 
-  var job = Job { rows: rows.map(row => Progress { row, unstarted: row.quantity }), max_tries }
+  var job = Job {
+    rows: rows.map(row => Progress { row, unstarted: row.quantity }),
+    max_tries,
+    by_length: List
+      .filled_by(rows.size, index => Size(index))
+      .sorted_by(index => rows[index].length),
+  }
+
   job.skip_started_rows()
   job
 }
@@ -96,10 +110,15 @@ pub fn Job.row_of(self, ticket: Ticket) -> read Row { @rows[ticket.row].row }
 pub fn Job.has_tickets(self) -> Bool {
   // With no tickets left, no piece is waiting.
   claim result or every progress in @rows {
-    progress.is_given_up or progress.made + progress.in_making == progress.row.quantity
+    progress.is_given_up() or progress.made + progress.in_making == progress.row.quantity
   }
 
   not @remakes.is_empty() or @next_row < @rows.size
+}
+
+// The row of the piece that `next_ticket` would hand out.
+pub fn Job.upcoming_row(self) -> read Row? {
+  if @remakes.first() is some(remake) { @row_of(remake) } else { @rows.get(@next_row)?.row }
 }
 
 // Remakes come first, so that each is cut as near as it can be to the rest of its row.
@@ -139,39 +158,63 @@ pub fn Job.finish(edit self, ticket: Ticket) {
 
 // Has a spoiled piece made again. If it has had all its tries, the rest of its row would most
 // likely waste as much wire, so no more of that row is started.
-pub fn Job.spoil(edit self, ticket: Ticket, cause: Cause, uses_a_try: Bool = true) {
+pub fn Job.spoil(edit self, ticket: Ticket, cause: Cause) {
   claim every index, progress in @rows {
     was = (old @rows)[index]
     progress.made == was.made and progress.in_making == was.in_making - one_if(index == ticket.row)
   }
 
-  // A row is given up when one of its pieces has had all its tries, and not before.
+  // A row is given up when one of its pieces has had all its tries, and not before. A spool change
+  // never uses a try.
   claim every index, progress in @rows {
-    is_last_try = index == ticket.row and uses_a_try and ticket.failed_tries + 1 >= @max_tries
-    progress.is_given_up == ((old @rows)[index].is_given_up or is_last_try)
+    was = (old @rows)[index]
+    is_last_try =
+      index == ticket.row and cause != :spool_change and ticket.failed_tries + 1 >= @max_tries
+    if is_last_try and was.given_up is none {
+      progress.given_up == :out_of_tries
+    } else {
+      progress.given_up == was.given_up
+    }
   }
 
   @spoiled_by.increment(cause)
   edit progress = @rows[ticket.row]
   progress.in_making -= 1
   progress.spoiled += 1
-  if progress.is_given_up { return }
+  if progress.is_given_up() { return }
 
-  if not uses_a_try {
+  if cause is :spool_change {
     @remakes.push_back(ticket)
     return
   }
 
   failed_tries = ticket.failed_tries + 1
-  if failed_tries < @max_tries {
-    @remakes.push_back(Ticket { ..ticket, failed_tries })
+  @remakes.push_back(Ticket { ..ticket, failed_tries })
+  if failed_tries >= @max_tries { @give_up(ticket.row, :out_of_tries) }
+}
+
+// Starts no more of a row, if any of it is waiting.
+fn Job.give_up(edit self, index: Size, reason: Reason) {
+  edit progress = @rows[index]
+  if progress.is_given_up() or progress.made + progress.in_making == progress.row.quantity {
     return
   }
 
-  progress.is_given_up = true
+  progress.given_up = reason
   progress.unstarted = 0
-  @remakes.retain(remake => remake.row != ticket.row)
+  @remakes.retain(remake => remake.row != index)
   @skip_started_rows()
+}
+
+// Gives up each unfinished row whose piece, with `overhead` more wire, no spool in stock can hold.
+// Call it only while the machine is empty.
+pub fn Job.give_up_without_spool(edit self, stock: Stock, overhead: Int) {
+  // A spool that holds the longest piece holds the rest, so a long list isn't read at every load.
+  while @by_length.last() is some(index)
+      and not stock.has_spool(@rows[index].row.length + overhead) {
+    @by_length.pop()
+    @give_up(index, :no_spool)
+  }
 }
 
 pub fn Job.is_complete(self) -> Bool {

@@ -35,17 +35,23 @@ test "remakes keep the order that they were spoiled in" {
   expect [job.next().row, job.next().row, job.next().row] == [0, 1, 2]
 }
 
+test "a spool change never uses a try" {
+  var job = job_of([1])
+  for _ in 0..5 { job.spoil(job.next(), :spool_change) }
+  expect job.next() == Ticket { row: 0, failed_tries: 0 }
+}
+
 test "a row is given up when one piece has had all its tries, and the next row goes on" {
   var job = job_of([9, 1])
   (unlucky, waiting, late, sound) = (job.next(), job.next(), job.next(), job.next())
   job.spoil(unlucky, :splice)
   again = job.next()
   job.spoil(waiting, :splice)
-  expect not job.rows[0].is_given_up
+  expect not job.rows[0].is_given_up()
 
   job.spoil(again, :splice)
   job.spoil(late, :splice)
   job.finish(sound)
   expect job.next() == Ticket { row: 1 } and not job.has_tickets()
-  expect job.rows[0].is_given_up and job.rows[0].made == 1 and job.rows[0].spoiled == 4
+  expect job.rows[0].is_given_up() and job.rows[0].made == 1 and job.rows[0].spoiled == 4
 }

@@ -9,7 +9,7 @@ pub type Event =
   | accepted(Piece)
   | spoiled(Piece, Cause)
   | scrapped(Span)
-  | spool_changed
+  | loaded(is_first: Bool)
 
 pub port Journal {
   // `fed` is the wire that had been measured by then.

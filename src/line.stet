@@ -2,6 +2,7 @@
 // detector may also come after the marker:
 //
 //     spool --> rollers and wheel --> splice detector --> marker --> blades --> bins
+import ./stock { Spool }
 import ./units { counts_per_mm }
 
 // A speed is in counts per cycle, and a cycle is a millisecond, so this is 3 m/s. The rollers'
@@ -32,7 +33,7 @@ pub data Reading {
   wheel: u16,        // the encoder's counter, which starts anywhere and wraps around
   is_still: Bool,    // the drive reports that the rollers have come to rest
   saw_splice: Bool,  // some of a splice passed the detector in this cycle
-  has_wire: Bool,    // false once the spool's tail has reached the wheel
+  has_wire: Bool,    // false with no spool, or once its tail has reached the wheel
 }
 
 pub type Bin = good | scrap
@@ -41,7 +42,7 @@ pub type Bin = good | scrap
 pub type Stroke = strip | cut(Bin)
 
 // What can stop the line before its job is done.
-pub type Fault = jammed | wheel_disagrees | never_settled | out_of_wire
+pub type Fault = jammed | wheel_disagrees | never_settled
 
 pub port Line {
   // Turns the rollers by `speed` counts in one cycle, and then reads the sensors. Nothing else
@@ -54,7 +55,9 @@ pub port Line {
   // Closes the blades and opens them again.
   close_blades(stroke: Stroke)
 
-  // Has the operator pull the old wire out of the machine, and put a new spool's end at the wheel.
-  // If there's no new spool, the old wire stays.
-  change_spool() -> loaded | none_left
+  // Has the operator pull any wire out of the machine, and take its spool off.
+  pull_out()
+
+  // Has the operator put a spool's end at the wheel of an empty machine.
+  load(spool: Spool)
 }

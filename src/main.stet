@@ -11,7 +11,8 @@ import ./job { Job, Tries }
 import ./journal { Event, Journal }
 import ./line { Geometry, Line }
 import ./report
-import ./simulator { Simulator, Spools }
+import ./simulator { Simulator }
+import ./stock { Count, Lot, Spool, Stock }
 import ./units { Millimeters, counts, counts_per_meter, counts_per_mm }
 
 type StationMm = Int
@@ -19,7 +20,6 @@ type StationMm = Int
 
 type SpoolMeters = Int where 1 <= it <= 100_000
 type GapMeters = Int where 0 <= it <= 100_000
-type SpoolCount = Int where it >= 1
 
 // Cuts, labels and strips the wires in a cutting list, on a simulated line. LIST is a CSV file with
 // the columns label, length_mm, quantity, lead_strip_mm and tail_strip_mm.
@@ -31,7 +31,7 @@ data Options {
   blades_mm: StationMm = 1500,      // distance from the wheel to the blades
   tries: Tries = 10,                // give up on a row after this many tries at one piece
   spool_m: SpoolMeters = 1000,      // meters of wire on each spool
-  spools: SpoolCount?,              // how many spools are in stock, if they can run out
+  spools: Count?,                   // how many spools are in stock, if they can run out
   splice_every_m: GapMeters = 250,  // average meters between random splices, or 0 for none
   slip_every_m: GapMeters = 100,    // average meters between random slips, or 0 for none
   seed: Int = 1,                    // chooses the random splices and slips
@@ -73,7 +73,7 @@ type Printer { is_on: Bool, rows: List<Row> }
 
 Printer is Journal {
   fn note(self, fed: Int, event: Event) {
-    if @is_on { Console.print(report.event_line(fed, event, @rows)) }
+    if @is_on and report.event_line(fed, event, @rows) is some(text) { Console.print(text) }
   }
 }
 
@@ -86,7 +86,7 @@ fn read_list(file: cli.FileOrDash?) -> List<Row> {
 fn main() -> u8 {
   // The line runs once, on the list that was read.
   claim driver.run.calls.size <= 1
-  claim before driver.run(job, _) {
+  claim before driver.run(job, _, _) {
     last read_list returned rows and job.rows.map(progress => progress.row) == rows
   }
 
@@ -111,10 +111,10 @@ fn main() -> u8 {
     }
   }
 
-  spools = Spools { length: options.spool_m * counts_per_meter, count: options.spools }
-  var machine = Simulator.new(options.geometry(), options.defects(), spools)
+  lot = Lot { spool: Spool { length: options.spool_m * counts_per_meter }, count: options.spools }
+  var machine = Simulator.new(options.geometry(), options.defects())
   outcome = with Line = edit machine, Journal = (Printer { is_on: options.log, rows }) {
-    driver.run(Job.new(rows, options.tries), options.geometry())
+    driver.run(Job.new(rows, options.tries), Stock.new([lot]), options.geometry())
   }
 
   if options.log { Console.print("") }

@@ -72,7 +72,44 @@ test "spools are changed until the stock runs out" with scenarios {
 
     short = run_command("list.csv {flawless} --spool-m 4 --spools 1")
     expect short.exit_code == 1
-    expect short.stdout.contains("Stopped early: the last spool ran out\nMade 2 of 13")
+    expect short.stdout.contains(
+      "No spool left for GND: 1 missing\nNo spool left for K1-4: 10 missing\nMade 2 of 13"
+    )
+  })
+}
+
+test "lack of wire gives up rows, and doesn't stop the line" with scenarios {
+  expected = """
+    label  length mm  wanted  made  spoiled
+    LONG        9000       1     0        0
+    A           2000       6     4        2
+
+    wire             counts   meters
+    good pieces       80000   8.0000
+    scrap             20000   2.0000
+    in the machine        0   0.0000
+    measured in all  100000  10.0000
+
+    Pieces spoiled by spool changes: 2
+    No spool left for LONG: 1 missing
+    No spool left for A: 2 missing
+    Made 4 of 7 pieces from 1 spool in 0:00:04 of line time.
+
+    """
+
+  with_tool(() => {
+    input = "{header}LONG,9000,1,,\nA,2000,6,,\n"
+    expect run_command("{flawless} --spool-m 10 --spools 1", input: input)
+      == CommandResult { exit_code: 1, stdout: expected }
+  })
+}
+
+test "no spool is loaded if there's nothing that one could make" with scenarios {
+  with_tool(() => {
+    (rows, exit_code) = each(("", 0), ("A,100,0,,\n", 0), ("A,9000,1,,\n", 1))
+    result = run_command("--spool-m 10", input: "{header}{rows}")
+    expect result.exit_code == exit_code
+    expect result.stdout.ends_with(" from 0 spools in 0:00:00 of line time.\n")
   })
 }
 
@@ -80,9 +117,7 @@ test "a row isn't given up because the piece ahead of it is too long for a spool
   with_tool(() => {
     result = run_command("{flawless} --spool-m 10", input: "{header}LONG,9000,1,,\nB,100,50,,\n")
     expect result.exit_code == 1
-    expect result.stdout.contains(
-      "Gave up on LONG after 10 tries at one piece: 1 missing\nMade 50 of 51"
-    )
+    expect result.stdout.contains("No spool left for LONG: 1 missing\nMade 50 of 51")
   })
 }
 
@@ -196,10 +231,10 @@ test "stations may be from 50 mm to 10 m past the wheel" with scenarios {
 
 test "a piece has 10 tries by default" with scenarios {
   with_tool(() => {
-    result = run_command("{flawless} --spool-m 1", input: "{header}A,2000,1,,\n")
+    result = run_command("--splice-every-m 1 --slip-every-m 0", input: "{header}A,90000,1,,\n")
     expect result.exit_code == 1
     expect result.stdout.contains(
-      "changes: 10\nGave up on A after 10 tries at one piece: 1 missing"
+      "splices: 10\nGave up on A after 10 tries at one piece: 1 missing"
     )
   })
 }

@@ -57,7 +57,6 @@ table fault_text(fault: Fault) -> Str {
   :jammed          => "the rollers turn but the wire doesn't move"
   :wheel_disagrees => "the wheel moved in a way that the rollers didn't"
   :never_settled   => "the rollers didn't come to rest"
-  :out_of_wire     => "the last spool ran out"
 }
 
 fn troubles(job: Job, fault: Fault?) -> Text {
@@ -70,9 +69,13 @@ fn troubles(job: Job, fault: Fault?) -> Text {
 
   tries = job.max_tries.with_noun("try", "tries")
   for progress in job.rows {
-    if progress.is_given_up {
-      missing = progress.row.quantity - progress.made
-      lines.add("Gave up on {progress.row.label} after {tries} at one piece: {missing} missing\n")
+    label = progress.row.label
+    missing = progress.row.quantity - progress.made
+    match progress.given_up {
+      some(:out_of_tries) =>
+        lines.add("Gave up on {label} after {tries} at one piece: {missing} missing\n")
+      some(:no_spool) => lines.add("No spool left for {label}: {missing} missing\n")
+      none => {}
     }
   }
 
@@ -90,14 +93,15 @@ fn piece_text(piece: Piece, rows: [Row]) -> Text {
   "{rows[piece.ticket.row].label} at {meters_text(piece.span.start)} m"
 }
 
-pub fn event_line(fed: Int, event: Event, rows: [Row]) -> Text {
+// Returns none for an event that the log leaves out.
+pub fn event_line(fed: Int, event: Event, rows: [Row]) -> Text? {
   what = match event {
     :labeled(piece) => "label   {piece_text(piece, rows)}"
     :stripped(piece) => "strip   {piece_text(piece, rows)}"
     :accepted(piece) => "accept  {piece_text(piece, rows)}"
     :spoiled(piece, cause) => "spoil   {piece_text(piece, rows)} ({cause.name.replace("_", " ")})"
     :scrapped(span) => "scrap   {mm_text(span.length())} mm at {meters_text(span.start)} m"
-    :spool_changed => "load    a new spool"
+    :loaded(is_first) => if is_first { return none } else { "load    a new spool" }
   }
 
   "{meters_text(fed).pad_start(10)} m  {what}"

@@ -7,7 +7,6 @@ test "each fault is reported with its own reason" {
     (Fault.jammed, "the rollers turn but the wire doesn't move"),
     (Fault.wheel_disagrees, "the wheel moved in a way that the rollers didn't"),
     (Fault.never_settled, "the rollers didn't come to rest"),
-    (Fault.out_of_wire, "the last spool ran out"),
   )
 
   expect empty_report(fault).contains("\nStopped early: {reason}\n")

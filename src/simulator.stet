@@ -4,6 +4,7 @@
 import ./cutting_list { label_width }
 import ./defects { Defects }
 import ./line { Bin, Geometry, Line, Reading, Speed, Stroke }
+import ./stock { Spool }
 import ./units { Span, counts_per_mm }
 
 // These times are in cycles.
@@ -27,33 +28,30 @@ pub data Feature { span: Span, mark: Mark }
 // A length of wire in a bin. Its features' positions are from its own lead end.
 pub data Offcut { bin: Bin, length: Int, features: List<Feature> }
 
-// The wire in stock. With no `count`, the spools never run out.
-pub data Spools { length: Int, count: Int? = none }
-
 pub type Simulator {
   geometry: Geometry,
   defects: Defects,
-  spools: Spools,
-  pub readonly spools_used: Int = 1,
+  pub readonly spools_used: Int = 0,
   pub readonly cycles: Int = 0,
   pub readonly fed: Int = 0,
   pub readonly lead_end: Int = 0,
   pub readonly last_offcut: Offcut? = none,
   pub readonly features: List<Feature> = [],  // on the wire that's in the machine
   undetected: Deque<Span> = Deque(),          // splices that haven't wholly passed the detector
+  spool_end: Int = 0,                         // the position of the spool's tail
   slip_left: Int = 0,
   is_jammed: Bool = false,
   speed: Speed = 0,
   still_from: Int = 0,
 }
 
-pub fn Simulator.new(geometry: Geometry, take defects: Defects, spools: Spools) -> Simulator {
-  Simulator { geometry, defects, spools }
+pub fn Simulator.new(geometry: Geometry, take defects: Defects) -> Simulator {
+  Simulator { geometry, defects }
 }
 
 fn Simulator.is_still(self) -> Bool { @speed == 0 and @cycles >= @still_from }
 
-fn Simulator.left_on_spool(self) -> Int { @spools_used * @spools.length - @fed }
+fn Simulator.left_on_spool(self) -> Int { @spool_end - @fed }
 
 fn Simulator.meet_defects(edit self) {
   while @defects.take_at(@fed) is some(kind) {
@@ -155,16 +153,21 @@ pub Simulator is Line {
     }
   }
 
-  pub fn change_spool(edit self) -> Line.change_spool {
+  pub fn pull_out(edit self) {
     if not @is_still() { panic("the operator reached into a running feed") }
-    if @left_on_spool() > 0 { panic("a spool was changed before it ran out") }
-    if @spools_used == @spools.count { return :none_left }
-
-    @cycles += spool_change_time
-    @drop_wire(@fed, :scrap)
+    if @lead_end < @fed { @drop_wire(@fed, :scrap) }
     @features.clear()
     @undetected.clear()
+    @spool_end = @fed
+  }
+
+  pub fn load(edit self, spool: Spool) {
+    if not @is_still() { panic("the operator reached into a running feed") }
+    if @lead_end < @spool_end { panic("a spool was loaded behind the old wire") }
+
+    // The first spool is loaded before the clock starts.
+    if @spools_used > 0 { @cycles += spool_change_time }
     @spools_used += 1
-    :loaded
+    @spool_end = @fed + spool.length
   }
 }

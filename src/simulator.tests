@@ -3,9 +3,12 @@ import tasks
 import ./defects { Defect }
 
 const geometry = Geometry { detector: 500, marker: 600, blades: 1000 }
+const spool = Spool { length: 5000 }
 
 fn machine(listed: [Defect] = []) -> Simulator {
-  Simulator.new(geometry, Defects.new(listed), Spools { length: 5000, count: 2 })
+  var simulator = Simulator.new(geometry, Defects.new(listed))
+  simulator.load(spool)
+  simulator
 }
 
 // Turns the rollers a count at a time, and waits for them to settle.
@@ -52,14 +55,28 @@ test "the detector sees each count of a splice as it passes" {
   }
 }
 
-test "each spool runs out at its length, until none is left" with Line = machine() {
+test "each spool runs out at its length, and one that's taken off feeds no more"
+    with Line = machine() {
   expect creep(4999).has_wire and not creep(50).has_wire and Line.fed == 5000
-  expect Line.change_spool() is :loaded and Line.last_offcut?.length == 5000
+  Line.pull_out()
+  expect Line.last_offcut?.length == 5000
+  Line.load(spool)
   expect creep(0).has_wire and not creep(6000).has_wire and Line.fed == 10_000
-  expect Line.change_spool() is :none_left and Line.lead_end == 5000
+
+  Line.pull_out()
+  Line.load(spool)
+  expect creep(100).has_wire
+  Line.pull_out()
+  expect not creep(100).has_wire and Line.fed == 10_100 and Line.lead_end == 10_100
 }
 
-type Abuse = cut_while_feeding | cut_while_settling | stamp_while_feeding | jump_in_speed
+type Abuse =
+  | cut_while_feeding
+  | cut_while_settling
+  | stamp_while_feeding
+  | jump_in_speed
+  | pull_while_feeding
+  | load_behind_old_wire
 
 fn commit(abuse: Abuse) {
   with Line = machine() {
@@ -73,6 +90,11 @@ fn commit(abuse: Abuse) {
       }
       :stamp_while_feeding => Line.stamp("A")
       :jump_in_speed => _ = Line.feed(3)
+      :pull_while_feeding => Line.pull_out()
+      :load_behind_old_wire => {
+        _ = creep(0)
+        Line.load(spool)
+      }
     }
   }
 }
