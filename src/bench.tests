@@ -1,6 +1,6 @@
 // Runs the driver on the simulator, and inspects the bins as a person at the line would. The
 // inspection is written from the README's words, and calls none of the driver's code.
-import ./cutting_list { Row }
+import ./cutting_list { CuttingList, Row }
 import ./defects { Defect, Defects, Scatter }
 import ./driver { Outcome }
 import ./job { Job, Tries }
@@ -11,8 +11,11 @@ import ./simulator { Mark, Offcut, Simulator }
 import ./stock { Count, Lot, Spool, Stock }
 import ./units { Span }
 
+// A spool that was loaded, and the position of its first count.
+pub data Load { spool: Spool, start: Int }
+
 // A simulator whose bins keep what falls in them.
-pub data Bench { machine: Simulator, offcuts: List<Offcut> = [] }
+pub data Bench { machine: Simulator, offcuts: List<Offcut> = [], loads: List<Load> = [] }
 
 pub Bench is Line {
   fn feed(edit self, speed: Speed) -> Reading { @machine.feed(speed) }
@@ -34,7 +37,10 @@ pub Bench is Line {
     }
   }
 
-  fn load(edit self, spool: Spool) { @machine.load(spool) }
+  fn load(edit self, spool: Spool) {
+    @machine.load(spool)
+    @loads.push(Load { spool, start: @machine.fed })
+  }
 }
 
 // Adds up the wire that the driver says it has put in each bin.
@@ -111,9 +117,18 @@ fn Bench.inspect_margins(self) {
   }
 }
 
+// The wire that a stretch was fed from. No stretch in a bin comes from two spools.
+fn Bench.wire_of(self, span: Span) -> Size {
+  load = @loads.last_where(load => load.start < span.end) else panic("wire came from no spool")
+  expect load.start <= span.start
+  load.spool.wire
+}
+
 // The report has to give each row's count in the good bin, and a reason if that's short.
 fn inspect_report(outcome: Outcome, rows: [Row], made: [Int]) {
-  lines = report.text(outcome, 0s, 1).lines().map(line => line.words().list().join(" "))
+  lines = report.text(outcome, CuttingList { rows }, 0s, 1)
+    .lines()
+    .map(line => line.words().list().join(" "))
   is_stopped = lines.any(line => line.starts_with("Stopped early: "))
   expect is_stopped == (outcome.fault is not none)
 
@@ -130,12 +145,14 @@ fn inspect_report(outcome: Outcome, rows: [Row], made: [Int]) {
   }
 }
 
-// A stock of spools that are all alike.
-pub fn spools(length: Int = 1_000_000_000, count: Count? = none) -> List<Lot> {
-  [Lot { spool: Spool { length }, count }]
+// Spools that are all alike.
+pub fn spools(length: Int = 1_000_000_000, count: Count? = none, wire: Size = 0) -> List<Lot> {
+  [Lot { spool: Spool { wire, length }, count }]
 }
 
-pub data Run { outcome: Outcome, offcuts: List<Offcut>, made: List<Int> }
+pub const wire_count = 3
+
+pub data Run { outcome: Outcome, offcuts: List<Offcut>, loads: List<Load>, made: List<Int> }
 
 // Runs a job, and checks every rule that has to hold whatever goes wrong.
 pub fn run_checked(
@@ -149,16 +166,19 @@ pub fn run_checked(
   var bench = Bench { machine: Simulator.new(geometry, Defects.new(defects, scatter)) }
   var tally = Tally {}
   outcome = with Line = edit bench, Journal = edit tally {
-    driver.run(Job.new(rows, tries), Stock.new(lots), geometry)
+    driver.run(Job.new(rows, wire_count, tries), Stock.new(wire_count, lots), geometry)
   }
 
   bench.inspect_margins()
 
   var made = List.filled(rows.size, 0), good = 0, scrap = 0
   for offcut in bench.offcuts {
+    wire = bench.wire_of(Span { start: good + scrap, end: good + scrap + offcut.length })
     match offcut.bin {
       :good => {
-        made[inspect(offcut, rows)] += 1
+        index = inspect(offcut, rows)
+        expect rows[index].wire == wire
+        made[index] += 1
         good += offcut.length
       }
       :scrap => scrap += offcut.length
@@ -180,5 +200,5 @@ pub fn run_checked(
   expect (track.fed, track.good, track.scrap) == (machine.fed, good, scrap)
   expect tally == Tally { good, scrap }
   expect track.in_machine == machine.fed - machine.lead_end
-  Run { outcome, offcuts: bench.offcuts, made }
+  Run { outcome, offcuts: bench.offcuts, loads: bench.loads, made }
 }

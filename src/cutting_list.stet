@@ -8,8 +8,24 @@ const character_width = 2 * counts_per_mm
 // The bare insulation that's left between a label and a stripped end, or another label.
 const label_margin = 5 * counts_per_mm
 
+// What `trim_cells` takes off the other cells.
+const padding = ascii_set(" \t")
+
 // One row of the list, with its lengths in counts. The lead is the end that's fed first.
-pub data Row { label: Text, length: Int, quantity: Size, lead_strip: Int, tail_strip: Int }
+pub data Row {
+  label: Text,
+  wire: Size = 0,
+  length: Int,
+  quantity: Size,
+  lead_strip: Int,
+  tail_strip: Int,
+}
+
+// Wires are numbered in the order of their first rows. A list with no wire column has one wire,
+// with no name.
+pub data CuttingList { rows: List<Row>, wire_names: List<Text>? = none }
+
+pub fn CuttingList.wire_count(self) -> Size { @wire_names?.size else 1 }
 
 pub data InvalidList { message: Text }
 
@@ -47,14 +63,21 @@ pub fn Row.label_offsets(self) -> (Int, Int?) {
   (@lead_strip + label_margin, @length - @tail_strip - label_margin - width)
 }
 
-fn Row.problem(self) -> Text? {
-  if @label.char_list().all(c => c.is_space() or unicode.is_default_ignorable(c)) {
-    return "the label is blank"
+// Says what's wrong with a label or a name, if anything is.
+fn name_problem(what: Str, name: Str) -> Text? {
+  if name.char_list().all(c => c.is_space() or unicode.is_default_ignorable(c)) {
+    return "the {what} is blank"
   }
 
-  if @label.char_list().any(c => c.is_unsafe_to_print() or c is '\t' | '\n') {
-    return "the label has a character that can't be printed"
+  if name.char_list().any(c => c.is_unsafe_to_print() or c is '\t' | '\n') {
+    return "the {what} has a character that can't be printed"
   }
+
+  none
+}
+
+fn Row.problem(self) -> Text? {
+  if name_problem("label", @label) is some(problem) { return problem }
 
   shortest = @lead_strip + @tail_strip + label_width(@label) + 2 * label_margin
   if @length < shortest {
@@ -64,7 +87,7 @@ fn Row.problem(self) -> Text? {
   none
 }
 
-fn read_rows(text: Str) -> List<Row> {
+fn read_list(text: Str) -> CuttingList {
   var reader = csv.named_reader(text, ','), rows = List<Row>()
   reader.rename_columns(name => name.trim().lower_ascii())
 
@@ -75,11 +98,23 @@ fn read_rows(text: Str) -> List<Row> {
     }
   }
 
+  var wires = Map<Text, Size>()
   while reader.next() {
     if reader.row.all(cell => cell.is_blank()) { continue }
     columns = reader.decode<Columns>(csv.RecordOptions { trim_cells: true })
+    var wire: Size = 0
+    if reader.get("wire") is some(cell) {
+      name = cell.trim_chars(padding)
+      if name_problem("wire", name) is some(problem) {
+        fail InvalidList { message: "line {reader.line}: {problem}" }
+      }
+
+      wire = wires.get_or_insert(name, wires.size)
+    }
+
     row = Row {
       label: columns.label,
+      wire,
       length: counts(columns.length_mm),
       quantity: columns.quantity,
       lead_strip: counts(columns.lead_strip_mm else 0),
@@ -93,11 +128,11 @@ fn read_rows(text: Str) -> List<Row> {
     rows.push(row)
   }
 
-  rows
+  CuttingList { rows, wire_names: if reader.names.has("wire") { wires.keys() } else { none } }
 }
 
-pub fn parse(text: Str) -> List<Row> {
-  read_rows(text) catch e {
+pub fn parse(text: Str) -> CuttingList {
+  read_list(text) catch e {
     fail match e {
       InvalidList(invalid) => invalid
       csv.ParseError(error) => InvalidList { message: "{error}" }

@@ -6,15 +6,34 @@ fn refusal(text: Str) -> Text {
 }
 
 test "lengths are read as whole counts, and an empty strip cell means no strip" {
-  expect parse("{header}GND,250.5,3,6,\n,,,,\n , ,,,\n\"A,1\", 90 ,0,,4.5\n") == [
+  expect parse("{header}GND,250.5,3,6,\n,,,,\n , ,,,\n\"A,1\", 90 ,0,,4.5\n").rows == [
     Row { label: "GND", length: 2505, quantity: 3, lead_strip: 60, tail_strip: 0 },
     Row { label: "A,1", length: 900, quantity: 0, lead_strip: 0, tail_strip: 45 },
   ]
 }
 
 test "columns may come in any order and case, beside others" {
-  expect parse("Quantity, Label,note,tail_strip_mm,lead_strip_mm,length_mm\r\n2,A,red,1,2,50\r\n")
-    == [Row { label: "A", length: 500, quantity: 2, lead_strip: 20, tail_strip: 10 }]
+  expect parse(
+    "Quantity, Label,note,tail_strip_mm,lead_strip_mm,length_mm\r\n2,A,red,1,2,50\r\n"
+  ).rows == [Row { label: "A", length: 500, quantity: 2, lead_strip: 20, tail_strip: 10 }]
+}
+
+test "wires are trimmed, compared exactly, and numbered in the order of their first rows" {
+  list = parse(" Wire ,{header}red,A,50,0,,\nRed,B,50,1,,\n,,,,,\n red\t,C,50,1,,\nblue,D,50,1,,\n")
+  expect list.rows.map(row => row.wire) == [0, 1, 0, 2]
+  expect list.wire_names == ["red", "Red", "blue"] and list.wire_count() == 3
+}
+
+test "a list with no wire column has one wire, and an empty list with one has none" {
+  expect parse(header).wire_names is none and parse(header).wire_count() == 1
+  expect parse("wire,{header}").wire_names == [] and parse("wire,{header}").wire_count() == 0
+}
+
+test "a wire that's blank or can't be printed is refused" {
+  expect refusal("wire,{header}red,A,50,1,,\n{each("", " ", "\u{a0}", "\u{ad}")},B,50,0,,")
+    == "line 3: the wire is blank"
+  expect refusal("wire,{header}{each("r\u{1b}d", "r\td", "\"red\n\"")},A,50,1,,")
+    == "line 2: the wire has a character that can't be printed"
 }
 
 test "a piece must have room for its label and stripped ends" {
@@ -29,7 +48,7 @@ test "a label takes 2 mm a character, however many bytes that is" {
 }
 
 test "a length may be 100 km, and a quantity may fill 32 bits" {
-  [row] = parse("{header}A,100000000,4294967295,,") else panic("there's one row")
+  [row] = parse("{header}A,100000000,4294967295,,").rows else panic("there's one row")
   expect row.length == 1_000_000_000 and row.quantity == 4_294_967_295
   expect refusal("{header}{each("A,100000000.1,1,,", "A,100,4294967296,,")}").contains("line 2")
 }

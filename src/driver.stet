@@ -60,8 +60,10 @@ spec fn Driver.has_every_cut_queued(self) -> Bool {
 
 fn Driver.note(self, event: Event) { Journal.note(@track.fed, event) }
 
-// Whether a piece is waiting that can be started on this spool.
-fn Driver.has_tickets(self) -> Bool { @spool is not none and @job.has_tickets() }
+// Whether a piece is waiting that can be started on this spool. The next wire's pieces can't be.
+fn Driver.has_tickets(self) -> Bool {
+  @spool is some(spool) and @job.upcoming_row()?.wire == spool.wire
+}
 
 // A piece is planned as its lead end reaches the wheel, so the queue covers only the wire that's in
 // the machine.
@@ -229,19 +231,27 @@ fn Driver.pull_out(edit self) {
 // Empties the machine, gives up the rows that no spool is left for, and loads a spool for the next
 // piece, if there is one.
 fn Driver.change_spool(edit self) {
-  is_first = @spool is none
-  if not is_first { @pull_out() }
-
   // Besides a piece, a spool has to hold the trim and the wire that pushes the piece to the blades.
   overhead = flaw_margin + @geometry.blades
-  @job.give_up_without_spool(@stock, overhead)
+  is_first = @spool is none
+  if @spool is some(last) {
+    @pull_out()
+
+    // No other wire has lost a spool since the last change.
+    @job.give_up_without_spool(last.wire, @stock, overhead)
+  } else {
+    for wire in 0..@stock.shelves.size { @job.give_up_without_spool(wire, @stock, overhead) }
+  }
 
   row = @job.upcoming_row() else return
-  spool = @stock.take_spool(row.length + overhead) else panic("a row with no spool was given up")
+  spool = @stock.take_spool(row.wire, row.length + overhead)
+    else panic("a row with no spool was given up")
   Line.load(spool)
   @spool = spool
-  @note(:loaded(is_first))
+  @note(:loaded(spool, is_first))
 }
+
+fn Driver.is_wire_finished(self) -> Bool { @queue.actions.is_empty() and not @has_tickets() }
 
 fn Driver.is_finished(self) -> Bool {
   claim if result and @has_every_cut_queued() {
@@ -379,7 +389,7 @@ pub fn run(take job: Job, take stock: Stock, geometry: Geometry) -> Outcome {
       prove driver.track.fed == measured(Line.feed.calls) and driver.geometry == geometry
       driver.do_due_actions()
       if driver.is_finished() { break }
-      if not reading.has_wire or driver.spool is none { driver.change_spool() }
+      if not reading.has_wire or driver.is_wire_finished() { driver.change_spool() }
     }
 
     speed = driver.next_speed(speed, reading.has_wire)

@@ -1,11 +1,12 @@
 import ./bench { Run, Tally, run_checked, spools }
 import ./cutting_list { Row }
 import ./defects { Defect, Scatter }
+import ./stock { Lot }
 
 const short_line = Geometry { detector: 500, marker: 1000, blades: 3000 }
 
-fn row(label: Str, length: Int, quantity: Size = 1) -> Row {
-  Row { label, length, quantity, lead_strip: 40, tail_strip: 60 }
+fn row(label: Str, length: Int, quantity: Size = 1, wire: Size = 0) -> Row {
+  Row { label, wire, length, quantity, lead_strip: 40, tail_strip: 60 }
 }
 
 fn Run.lengths(self) -> List<Int> { @offcuts.map(offcut => offcut.length) }
@@ -150,6 +151,41 @@ test "a row that ran out of tries isn't reported as short of wire as well" {
   expect run.outcome.job.rows.map(progress => progress.given_up) == [:out_of_tries, :no_spool]
 }
 
+const two_wires: List<Lot> = spools(wire: 0) + spools(wire: 1)
+
+test "each wire's rows are cut together, and the machine is emptied between them" {
+  rows = [row("A", 300), row("B", 400, 2, wire: 1), row("C", 500)]
+  run = run_checked(rows, short_line, lots: two_wires)
+  expect run.lengths() == [300, 500, 3000, 50, 400, 400] and run.outcome.job.spoiled_by.is_empty()
+}
+
+test "the next wire waits for a remake, wherever the splice is" {
+  late_detector = Geometry { detector: 1450, marker: 1000, blades: 1500 }
+  rows = [row("A", 300, 2), row("B", 400, wire: 1)]
+  for position in 0..2600 by 3 {
+    run = run_checked(rows, late_detector, [splice(position)], lots: two_wires)
+    expect run.made == [2, 1] and run.loads.map(load => load.spool.wire) == [0, 1]
+  }
+}
+
+test "a spool that runs out just as its wire is finished is changed once" {
+  lots = spools(4000, wire: 0) + spools(wire: 1)
+  run = run_checked([row("A", 500, 2), row("B", 400, wire: 1)], short_line, lots: lots)
+  expect run.lengths() == [500, 500, 3000, 50, 400] and run.loads.size == 2
+}
+
+test "a wire whose last row is given up is pulled out in one length" {
+  rows = [row("A", 50_000), row("B", 400, wire: 1)]
+  run = run_checked(rows, short_line, [splice(20_000)], tries: 1, lots: two_wires)
+  expect run.lengths() == [run.loads[1].start, 50, 400] and run.made == [0, 1]
+}
+
+test "a later wire's row that no spool holds is given up at the start, before any fault" {
+  rows = [row("A", 1000), row("B", 400, wire: 1), row("C", 400, wire: 2)]
+  run = run_checked(rows, short_line, [Defect { position: 10, kind: :jam }], lots: two_wires)
+  expect run.outcome.job.rows.map(progress => progress.given_up) == [none, none, :no_spool]
+}
+
 // A line whose sensors always say the same, apart from a wheel that turns by `drift` each cycle.
 type BrokenLine { drift: u16, is_still: Bool, wheel: u16 = 0 }
 
@@ -172,7 +208,7 @@ test "a wheel that runs ahead or a drive that won't settle stops the line, with 
   )
 
   with Line = take broken, Journal = (Tally {}) {
-    expect run(Job.new([row("A", 300)], 10), Stock.new(spools()), short_line).fault == fault
+    expect run(Job.new([row("A", 300)], 1, 10), Stock.new(1, spools()), short_line).fault == fault
     expect Line.close_blades never called and Line.stamp never called
   }
 }
@@ -338,7 +374,7 @@ test "sensors that flicker trip no run-time check, and the list is still made" (
   glitches: [Glitch],
 ) {
   with Line = (FlickeringLine { glitches }), Journal = (Tally {}) {
-    outcome = run(Job.new(rows_of(orders), 1_000_000), Stock.new(spools()), layout.geometry())
+    outcome = run(Job.new(rows_of(orders), 1, 1_000_000), Stock.new(1, spools()), layout.geometry())
     expect outcome.fault is none and outcome.job.is_complete()
   }
 }

@@ -28,9 +28,10 @@ pub type Job {
   pub readonly rows: List<Progress>,
   pub readonly max_tries: Tries,
   pub readonly spoiled_by: Map<Cause, Int> = Map(),
-  next_row: Size = 0,
+  to_start: Deque<Size>,  // rows, a wire at a time, and in the list's order within each
   remakes: Deque<Ticket> = Deque(),
-  by_length: List<Size>,  // the rows that may yet lack a spool, with the longest piece last
+  // For each wire, the rows that may yet lack a spool, with the longest piece last.
+  by_length: List<List<Size>>,
 }
   // **Each piece that was asked for is made, in the making or waiting its turn,** and there are no
   // others. Only a row that's given up is short of any.
@@ -50,7 +51,7 @@ pub type Job {
 
   // No row is passed over.
   claim every index, progress in @rows {
-    if index < @next_row { progress.unstarted == 0 }
+    if progress.unstarted > 0 { @to_start.has(index) }
   }
 
   // Only a spoiled piece or a lack of wire can end a row.
@@ -86,15 +87,20 @@ pub spec fn has_same_list(a: Job, b: Job) -> Bool {
     and every index, progress in a.rows { b.rows[index].row == progress.row }
 }
 
-pub fn Job.new(rows: [Row], max_tries: Tries) -> Job {
+pub fn Job.new(rows: [Row], wire_count: Size, max_tries: Tries) -> Job {
   claim result.rows == rows.map(row => Progress { row, unstarted: row.quantity })
+
+  indexes = List.filled_by(rows.size, index => Size(index))
+  var by_length = List.filled(wire_count, List<Size>())
+  for index in indexes.sorted_by(index => rows[index].length) {
+    by_length[rows[index].wire].push(index)
+  }
 
   var job = Job {
     rows: rows.map(row => Progress { row, unstarted: row.quantity }),
     max_tries,
-    by_length: List
-      .filled_by(rows.size, index => Size(index))
-      .sorted_by(index => rows[index].length),
+    to_start: Deque.of(indexes.sorted_by(index => rows[index].wire)),
+    by_length,
   }
 
   job.skip_started_rows()
@@ -102,7 +108,7 @@ pub fn Job.new(rows: [Row], max_tries: Tries) -> Job {
 }
 
 fn Job.skip_started_rows(edit self) {
-  while @next_row < @rows.size and @rows[@next_row].unstarted == 0 { @next_row += 1 }
+  while @to_start.first() is some(index) and @rows[index].unstarted == 0 { @to_start.pop_front() }
 }
 
 pub fn Job.row_of(self, ticket: Ticket) -> read Row { @rows[ticket.row].row }
@@ -113,12 +119,13 @@ pub fn Job.has_tickets(self) -> Bool {
     progress.is_given_up() or progress.made + progress.in_making == progress.row.quantity
   }
 
-  not @remakes.is_empty() or @next_row < @rows.size
+  not @remakes.is_empty() or not @to_start.is_empty()
 }
 
 // The row of the piece that `next_ticket` would hand out.
 pub fn Job.upcoming_row(self) -> read Row? {
-  if @remakes.first() is some(remake) { @row_of(remake) } else { @rows.get(@next_row)?.row }
+  index = try (@remakes.first()?.row else @to_start.first())
+  @rows[index].row
 }
 
 // Remakes come first, so that each is cut as near as it can be to the rest of its row.
@@ -135,7 +142,7 @@ pub fn Job.next_ticket(edit self) -> Ticket? {
     return remake
   }
 
-  ticket = Ticket { row: @next_row }
+  ticket = Ticket { row: @to_start[0] }
   @rows[ticket.row].unstarted -= 1
   @rows[ticket.row].in_making += 1
   @skip_started_rows()
@@ -206,13 +213,14 @@ fn Job.give_up(edit self, index: Size, reason: Reason) {
   @skip_started_rows()
 }
 
-// Gives up each unfinished row whose piece, with `overhead` more wire, no spool in stock can hold.
-// Call it only while the machine is empty.
-pub fn Job.give_up_without_spool(edit self, stock: Stock, overhead: Int) {
+// Gives up each unfinished row of a wire if no spool in stock can hold its piece and `overhead`
+// more. Call it only while the machine is empty.
+pub fn Job.give_up_without_spool(edit self, wire: Size, stock: Stock, overhead: Int) {
   // A spool that holds the longest piece holds the rest, so a long list isn't read at every load.
-  while @by_length.last() is some(index)
-      and not stock.has_spool(@rows[index].row.length + overhead) {
-    @by_length.pop()
+  while @by_length[wire].last() is some(index) {
+    row = @rows[index].row
+    if stock.has_spool(row.wire, row.length + overhead) { return }
+    @by_length[wire].pop()
     @give_up(index, :no_spool)
   }
 }

@@ -3,7 +3,7 @@ fn job_of(quantities: [Size]) -> Job {
     Row { label: "A", length: 1000, quantity, lead_strip: 0, tail_strip: 0 }
   })
 
-  Job.new(rows, max_tries: 2)
+  Job.new(rows, wire_count: 1, max_tries: 2)
 }
 
 fn Job.next(edit self) -> Ticket { @next_ticket() else panic("a piece is still owed") }
@@ -20,6 +20,21 @@ test "pieces are started in the list's order, skipping rows that want none" {
   }
 
   expect job.is_complete()
+}
+
+test "pieces are started a wire at a time, and in the list's order within each" {
+  wires: [Size; 5] = [0, 1, 0, 2, 1]
+  rows = wires.map(wire => Row {
+    label: "A",
+    wire,
+    length: 1000,
+    quantity: 1,
+    lead_strip: 0,
+    tail_strip: 0,
+  })
+
+  var job = Job.new(rows, wire_count: 3, max_tries: 2)
+  expect List.filled_by(5, _ => job.next().row) == [0, 2, 1, 4, 3]
 }
 
 test "a spoiled piece is remade before anything else is started" {

@@ -1,5 +1,6 @@
 // Tells whoever is watching what the driver does, as it does it.
 import ./job { Cause }
+import ./stock { Spool }
 import ./track { Piece }
 import ./units { Span }
 
@@ -9,7 +10,7 @@ pub type Event =
   | accepted(Piece)
   | spoiled(Piece, Cause)
   | scrapped(Span)
-  | loaded(is_first: Bool)
+  | loaded(Spool, is_first: Bool)
 
 pub port Journal {
   // `fed` is the wire that had been measured by then.

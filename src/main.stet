@@ -4,7 +4,7 @@
 import cli
 import io
 import system
-import ./cutting_list { Row }
+import ./cutting_list { CuttingList }
 import ./defects { Defect, Defects, Scatter }
 import ./driver
 import ./job { Job, Tries }
@@ -12,7 +12,7 @@ import ./journal { Event, Journal }
 import ./line { Geometry, Line }
 import ./report
 import ./simulator { Simulator }
-import ./stock { Count, Lot, Spool, Stock }
+import ./stock { Count, Stock }
 import ./units { Millimeters, counts, counts_per_meter, counts_per_mm }
 
 type StationMm = Int
@@ -22,7 +22,7 @@ type SpoolMeters = Int where 1 <= it <= 100_000
 type GapMeters = Int where 0 <= it <= 100_000
 
 // Cuts, labels and strips the wires in a cutting list, on a simulated line. LIST is a CSV file with
-// the columns label, length_mm, quantity, lead_strip_mm and tail_strip_mm.
+// the columns label, length_mm, quantity, lead_strip_mm and tail_strip_mm, and perhaps wire.
 data Options {
   list: cli.FileOrDash?,            // the cutting list, or standard input if there's none
   log: Bool,                        // print each action as it happens, before the report
@@ -31,7 +31,7 @@ data Options {
   blades_mm: StationMm = 1500,      // distance from the wheel to the blades
   tries: Tries = 10,                // give up on a row after this many tries at one piece
   spool_m: SpoolMeters = 1000,      // meters of wire on each spool
-  spools: Count?,                   // how many spools are in stock, if they can run out
+  spools: Count?,                   // how many spools each wire has, if they can run out
   splice_every_m: GapMeters = 250,  // average meters between random splices, or 0 for none
   slip_every_m: GapMeters = 100,    // average meters between random slips, or 0 for none
   seed: Int = 1,                    // chooses the random splices and slips
@@ -69,15 +69,15 @@ fn Options.defects(self) -> Defects {
   Defects.new(listed, scatter)
 }
 
-type Printer { is_on: Bool, rows: List<Row> }
+type Printer { is_on: Bool, list: CuttingList }
 
 Printer is Journal {
   fn note(self, fed: Int, event: Event) {
-    if @is_on and report.event_line(fed, event, @rows) is some(text) { Console.print(text) }
+    if @is_on and report.event_line(fed, event, @list) is some(text) { Console.print(text) }
   }
 }
 
-fn read_list(file: cli.FileOrDash?) -> List<Row> {
+fn read_list(file: cli.FileOrDash?) -> CuttingList {
   bytes = io.reader_or_stdin(file?.path()).read_all()
   text = bytes.utf8() else fail cutting_list.InvalidList { message: "the list isn't UTF-8" }
   cutting_list.parse(text)
@@ -87,7 +87,7 @@ fn main() -> u8 {
   // The line runs once, on the list that was read.
   claim driver.run.calls.size <= 1
   claim before driver.run(job, _, _) {
-    last read_list returned rows and job.rows.map(progress => progress.row) == rows
+    last read_list returned list and job.rows.map(progress => progress.row) == list.rows
   }
 
   // **After a run, the exit code is 0 only if every piece was made,** and 1 only if some are
@@ -103,22 +103,22 @@ fn main() -> u8 {
   }
 
   options = cli.read<Options>("wirecut") catch e { return cli.report(e) }
-  rows = read_list(options.list) catch e {
+  list = read_list(options.list) catch e {
     return match e {
-      cutting_list.InvalidList(list) =>
-        io.report(2, "wirecut: {system.unquoted_line(list.message)}")
+      cutting_list.InvalidList(invalid) =>
+        io.report(2, "wirecut: {system.unquoted_line(invalid.message)}")
       io.Error(error) => io.report(2, "wirecut: {error}")
     }
   }
 
-  lot = Lot { spool: Spool { length: options.spool_m * counts_per_meter }, count: options.spools }
+  spools = Stock.uniform(list.wire_count(), options.spool_m * counts_per_meter, options.spools)
   var machine = Simulator.new(options.geometry(), options.defects())
-  outcome = with Line = edit machine, Journal = (Printer { is_on: options.log, rows }) {
-    driver.run(Job.new(rows, options.tries), Stock.new([lot]), options.geometry())
+  outcome = with Line = edit machine, Journal = (Printer { is_on: options.log, list }) {
+    driver.run(Job.new(list.rows, list.wire_count(), options.tries), spools, options.geometry())
   }
 
   if options.log { Console.print("") }
-  text = report.text(outcome, Duration.from_ms(machine.cycles), machine.spools_used)
+  text = report.text(outcome, list, Duration.from_ms(machine.cycles), machine.spools_used)
   io.write_stdout(text) catch e { return io.report(3, "wirecut: the report was lost: {e}") }
 
   if outcome.job.is_complete() { 0 } else { 1 }

@@ -6,6 +6,8 @@ const header: Str = "label,length_mm,quantity,lead_strip_mm,tail_strip_mm\n"
 const list: Str =
   "label,length_mm,quantity,lead_strip_mm,tail_strip_mm\nGND,1200.5,3,6,6\nK1-4,80,10,4,\n"
 
+const wire_header: Str = "label,wire,length_mm,quantity,lead_strip_mm,tail_strip_mm\n"
+
 const flawless: Str = "--splice-every-m 0 --slip-every-m 0"
 
 fn with_tool(scene: fn()) {
@@ -110,6 +112,23 @@ test "no spool is loaded if there's nothing that one could make" with scenarios 
     result = run_command("--spool-m 10", input: "{header}{rows}")
     expect result.exit_code == exit_code
     expect result.stdout.ends_with(" from 0 spools in 0:00:00 of line time.\n")
+  })
+}
+
+test "each wire has the spools that the options give, and the log names every load" with scenarios {
+  with_tool(() => {
+    input = "{wire_header}A,red,2000,2,,\nB,black,2000,1,,\n"
+    result = run_command("--log {flawless} --spool-m 4 --spools 1", input: input)
+    expect result.stdout.lines().filter(line => line.contains(" m  load "))
+      == ["    0.0000 m  load    red", "    4.0000 m  load    black"]
+    expect result.stdout.contains("""
+      label  wire   length mm  wanted  made  spoiled
+      A      red         2000       2     1        1
+      B      black       2000       1     1        0
+      """)
+    expect result.stdout.contains(
+      "No spool left for A: 1 missing\nMade 2 of 3 pieces from 2 spools"
+    )
   })
 }
 

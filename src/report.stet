@@ -1,6 +1,6 @@
 // Words the events and the result of a run.
 import unicode
-import ./cutting_list { Row }
+import ./cutting_list { CuttingList, Row }
 import ./driver { Outcome }
 import ./job { Cause, Job }
 import ./journal { Event }
@@ -8,20 +8,29 @@ import ./line { Fault }
 import ./track { Piece, Track }
 import ./units { meters_text, mm_text }
 
-fn pieces_table(job: Job) -> Text {
+fn pieces_table(job: Job, wire_names: List<Text>?) -> Text {
   var lines: List<List<Text>> = [["label", "length mm", "wanted", "made", "spoiled"]]
+  var alignments: List<unicode.Align> = [:left, :right, :right, :right, :right]
+  if wire_names is not none {
+    lines[0].insert(1, "wire")
+    alignments.insert(1, :left)
+  }
+
   for progress in job.rows {
     row = progress.row
-    lines.push([
+    var cells: List<Text> = [
       row.label,
       mm_text(row.length),
       "{row.quantity}",
       "{progress.made}",
       "{progress.spoiled}",
-    ])
+    ]
+
+    if wire_names is some(names) { cells.insert(1, names[row.wire]) }
+    lines.push(cells)
   }
 
-  unicode.format_table(lines, [:left, :right, :right, :right, :right])
+  unicode.format_table(lines, alignments)
 }
 
 fn ledger_line(name: Str, length: Int) -> List<Text> { [name, "{length}", meters_text(length)] }
@@ -83,9 +92,9 @@ fn troubles(job: Job, fault: Fault?) -> Text {
   lines
 }
 
-pub fn text(outcome: Outcome, line_time: Duration, spools_used: Int) -> Text {
+pub fn text(outcome: Outcome, list: CuttingList, line_time: Duration, spools_used: Int) -> Text {
   job = outcome.job
-  "{pieces_table(job)}\n{ledger_table(outcome.track)}\n{troubles(job, outcome.fault)}{summary(job, line_time, spools_used)}"
+  "{pieces_table(job, list.wire_names)}\n{ledger_table(outcome.track)}\n{troubles(job, outcome.fault)}{summary(job, line_time, spools_used)}"
 }
 
 // A piece is told from others in its row by where it starts along the wire.
@@ -94,14 +103,18 @@ fn piece_text(piece: Piece, rows: [Row]) -> Text {
 }
 
 // Returns none for an event that the log leaves out.
-pub fn event_line(fed: Int, event: Event, rows: [Row]) -> Text? {
+pub fn event_line(fed: Int, event: Event, list: CuttingList) -> Text? {
+  rows = list.rows
   what = match event {
     :labeled(piece) => "label   {piece_text(piece, rows)}"
     :stripped(piece) => "strip   {piece_text(piece, rows)}"
     :accepted(piece) => "accept  {piece_text(piece, rows)}"
     :spoiled(piece, cause) => "spoil   {piece_text(piece, rows)} ({cause.name.replace("_", " ")})"
     :scrapped(span) => "scrap   {mm_text(span.length())} mm at {meters_text(span.start)} m"
-    :loaded(is_first) => if is_first { return none } else { "load    a new spool" }
+    :loaded(spool, is_first) => match list.wire_names {
+      some(names) => "load    {names[spool.wire]}"
+      none => if is_first { return none } else { "load    a new spool" }
+    }
   }
 
   "{meters_text(fed).pad_start(10)} m  {what}"

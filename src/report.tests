@@ -1,5 +1,10 @@
 fn empty_report(fault: Fault? = none, line_time: Duration = 0s) -> Text {
-  text(Outcome { job: Job.new([], 10), track: Track.new(), fault }, line_time, 1)
+  text(
+    Outcome { job: Job.new([], 1, 10), track: Track.new(), fault },
+    CuttingList { rows: [] },
+    line_time,
+    1,
+  )
 }
 
 test "each fault is reported with its own reason" {

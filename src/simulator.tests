@@ -3,7 +3,7 @@ import tasks
 import ./defects { Defect }
 
 const geometry = Geometry { detector: 500, marker: 600, blades: 1000 }
-const spool = Spool { length: 5000 }
+const spool = Spool { wire: 0, length: 5000 }
 
 fn machine(listed: [Defect] = []) -> Simulator {
   var simulator = Simulator.new(geometry, Defects.new(listed))
