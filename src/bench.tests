@@ -1,5 +1,6 @@
 // Runs the driver on the simulator, and inspects the bins as a person at the line would. The
 // inspection is written from the README's words, and calls none of the driver's code.
+import ./accounts { Ledger }
 import ./cutting_list { CuttingList, Row }
 import ./defects { Defect, Defects, Scatter }
 import ./driver { Outcome }
@@ -124,6 +125,31 @@ fn Bench.wire_of(self, span: Span) -> Size {
   load.spool.wire
 }
 
+// Measures each wire in the bins and in the machine, and what was fed between one load and the
+// next.
+fn Bench.ledgers(self) -> List<Ledger> {
+  var ledgers = List.filled(wire_count, Ledger {}), lead = 0
+  for offcut in @offcuts {
+    edit ledger = ledgers[@wire_of(Span { start: lead, end: lead + offcut.length })]
+    match offcut.bin {
+      :good => ledger.good += offcut.length
+      :scrap => ledger.scrap += offcut.length
+    }
+
+    lead += offcut.length
+  }
+
+  if lead < @machine.fed {
+    ledgers[@wire_of(Span { start: lead, end: @machine.fed })].in_machine = @machine.fed - lead
+  }
+
+  for at, load in @loads {
+    ledgers[load.spool.wire].fed += (@loads.get(at + 1)?.start else @machine.fed) - load.start
+  }
+
+  ledgers
+}
+
 // The report has to give each row's count in the good bin, and a reason if that's short.
 fn inspect_report(outcome: Outcome, rows: [Row], made: [Int]) {
   lines = report.text(outcome, CuttingList { rows }, 0s, 1)
@@ -198,6 +224,12 @@ pub fn run_checked(
   track = outcome.track
   machine = bench.machine
   expect (track.fed, track.good, track.scrap) == (machine.fed, good, scrap)
+  expect outcome.accounts.by_wire == bench.ledgers()
+  for wire, ledger in outcome.accounts.by_wire {
+    draws = outcome.accounts.draws.filter(draw => draw.spool.wire == wire)
+    expect draws.sum(draw => draw.fed) == ledger.fed
+  }
+
   expect tally == Tally { good, scrap }
   expect track.in_machine == machine.fed - machine.lead_end
   Run { outcome, offcuts: bench.offcuts, loads: bench.loads, made }

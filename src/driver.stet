@@ -1,5 +1,6 @@
 // Runs the line. Each cycle it turns the rollers, reads the sensors and updates its plan, and once
 // the wire is at rest it does whatever is due there.
+import ./accounts { Accounts }
 import ./actions { Action, Queue }
 import ./cutting_list { label_width }
 import ./job { Cause, Job, has_same_list, length_made, pieces_made }
@@ -13,7 +14,7 @@ import ./track { Label, Piece, Track }
 import ./units { Span }
 
 // `fault` is what stopped the line early, if anything did.
-pub data Outcome { job: Job, track: Track, fault: Fault? }
+pub data Outcome { job: Job, track: Track, accounts: Accounts, fault: Fault? }
 
 type Driver {
   geometry: Geometry,
@@ -21,6 +22,7 @@ type Driver {
   stock: Stock,
   spool: Spool? = none,  // the one that's loaded
   track: Track = Track.new(),
+  accounts: Accounts,  // these leave out the spool that's loaded
   queue: Queue = Queue.new(),
   monitor: Monitor,
   fault: Fault? = none,
@@ -211,6 +213,11 @@ fn Driver.do_due_actions(edit self) {
   if @is_finished() { @trim() }
 }
 
+// Charges the spool with all that has been fed since it was loaded.
+fn Driver.close_account(edit self) {
+  if @spool.take() is some(spool) { @accounts.enter(spool, @track.ledger()) }
+}
+
 // The rollers can't push the last of a spool to the blades, so every piece that's still in the
 // machine is lost. The margin around that wire has the next spool's rough end trimmed off.
 fn Driver.pull_out(edit self) {
@@ -225,7 +232,7 @@ fn Driver.pull_out(edit self) {
     @note(:scrapped(span))
   }
 
-  @spool = none
+  @close_account()
 }
 
 // Empties the machine, gives up the rows that no spool is left for, and loads a spool for the next
@@ -364,8 +371,11 @@ pub fn run(take job: Job, take stock: Stock, geometry: Geometry) -> Outcome {
   }
 
   first = Line.feed(0)
-  var driver = Driver { geometry, job, stock, monitor: Monitor.new(first.wheel) }, speed: Speed = 0
+  accounts = Accounts.new(stock.shelves.size)
+  var driver = Driver { geometry, job, stock, accounts, monitor: Monitor.new(first.wheel) }
   if first.is_still { driver.change_spool() }
+
+  var speed: Speed = 0
   loop {
     invariant driver.has_every_cut_queued() and has_same_list(old job, driver.job)
     invariant driver.geometry == geometry and pieces_made(driver.job) == good_cuts()
@@ -395,5 +405,6 @@ pub fn run(take job: Job, take stock: Stock, geometry: Geometry) -> Outcome {
     speed = driver.next_speed(speed, reading.has_wire)
   }
 
-  Outcome { job: driver.job, track: driver.track, fault: driver.fault }
+  driver.close_account()
+  Outcome { job: driver.job, track: driver.track, accounts: driver.accounts, fault: driver.fault }
 }

@@ -296,3 +296,99 @@ test "a wrong list or option is refused before any wire is fed" with scenarios {
     }
   })
 }
+
+test "wires run in the order of their first rows, and each has its own ledger line" with scenarios {
+  expected = """
+        0.0000 m  load    0.5 red
+        0.4110 m  label   IGN at 0.0000 m
+        1.1950 m  label   IGN at 0.0000 m
+        1.2110 m  label   IGN at 0.8000 m
+        1.9950 m  label   IGN at 0.8000 m
+        2.0130 m  label   LAMP at 1.6000 m
+        2.3000 m  accept  IGN at 0.0000 m
+        2.5950 m  label   LAMP at 1.6000 m
+        3.1000 m  accept  IGN at 0.8000 m
+        3.7000 m  accept  LAMP at 1.6000 m
+        3.7000 m  scrap   1500 mm at 2.2000 m
+        3.7000 m  load    2.5 black
+        4.1220 m  label   GND at 3.7050 m
+        5.2050 m  scrap   5 mm at 3.7000 m
+        5.2110 m  strip   GND at 3.7050 m
+        5.3005 m  label   GND at 3.7050 m
+        6.4055 m  accept  GND at 3.7050 m
+
+    label  wire       length mm  wanted  made  spoiled
+    IGN    0.5 red          800       2     2        0
+    GND    2.5 black     1200.5       1     1        0
+    LAMP   0.5 red          600       1     1        0
+
+    wire             counts  meters
+    good pieces       34005  3.4005
+    scrap             15050  1.5050
+    in the machine    15000  1.5000
+    measured in all   64055  6.4055
+
+    wire       good m  scrap m  in machine m  measured m
+    0.5 red    2.2000   1.5000        0.0000      3.7000
+    2.5 black  1.2005   0.0050        1.5000      2.7055
+
+    Made 4 of 4 pieces from 2 spools in 0:01:33 of line time.
+
+    """
+
+  with_tool(() => {
+    input = "{wire_header}IGN,0.5 red,800,2,,\nGND,2.5 black,1200.5,1,6,\nLAMP,0.5 red,600,1,,\n"
+    expect run_command("--log {flawless}", input: input) == CommandResult { stdout: expected }
+  })
+}
+
+test "a jam leaves wire in the machine on its own wire's ledger line" with scenarios {
+  expected = """
+        0.0000 m  load    0.5 red
+        0.4110 m  label   IGN at 0.0000 m
+        1.1950 m  label   IGN at 0.0000 m
+        1.2110 m  label   IGN at 0.8000 m
+        1.3505 m  spoil   IGN at 0.8000 m (splice)
+        1.7615 m  label   IGN at 1.3505 m
+        2.3000 m  accept  IGN at 0.0000 m
+        2.5455 m  label   IGN at 1.3505 m
+        2.8505 m  scrap   550.5 mm at 0.8000 m
+        3.6505 m  accept  IGN at 1.3505 m
+        3.6505 m  scrap   1500 mm at 2.1505 m
+        3.6505 m  load    2.5 black
+        4.0665 m  label   GND at 3.6555 m
+        5.0505 m  label   GND at 3.6555 m
+        5.0665 m  label   GND at 4.6555 m
+        5.1555 m  scrap   5 mm at 3.6505 m
+        6.0505 m  label   GND at 4.6555 m
+        6.0665 m  label   GND at 5.6555 m
+        6.1555 m  accept  GND at 3.6555 m
+
+    label  wire       length mm  wanted  made  spoiled
+    IGN    0.5 red          800       2     2        1
+    GND    2.5 black       1000       3     1        0
+    CAN    0.35 blue        900       1     0        0
+
+    wire             counts  meters
+    good pieces       26000  2.6000
+    scrap             20555  2.0555
+    in the machine    21445  2.1445
+    measured in all   68000  6.8000
+
+    wire       good m  scrap m  in machine m  measured m
+    0.5 red    1.6000   2.0505        0.0000      3.6505
+    2.5 black  1.0000   0.0050        2.1445      3.1495
+    0.35 blue  0.0000   0.0000        0.0000      0.0000
+
+    Pieces spoiled by splices: 1
+    Stopped early: the rollers turn but the wire doesn't move
+    Made 3 of 6 pieces from 2 spools in 0:01:33 of line time.
+
+    """
+
+  with_tool(() => {
+    input = "{wire_header}IGN,0.5 red,800,2,,\nGND,2.5 black,1000,3,,\nCAN,0.35 blue,900,1,,\n"
+    expect run_command("--log {flawless} --splice-at-mm 1200 --jam-at-mm 6800", input: input)
+      == CommandResult { exit_code: 1, stdout: expected }
+  })
+}

@@ -1,5 +1,6 @@
 // Words the events and the result of a run.
 import unicode
+import ./accounts { Accounts }
 import ./cutting_list { CuttingList, Row }
 import ./driver { Outcome }
 import ./job { Cause, Job }
@@ -45,6 +46,21 @@ fn ledger_table(track: Track) -> Text {
   ]
 
   unicode.format_table(lines, [:left, :right, :right])
+}
+
+fn wires_table(accounts: Accounts, wire_names: [Text]) -> Text {
+  var lines: List<List<Text>> = [["wire", "good m", "scrap m", "in machine m", "measured m"]]
+  for wire, ledger in accounts.by_wire {
+    lines.push([
+      wire_names[wire],
+      meters_text(ledger.good),
+      meters_text(ledger.scrap),
+      meters_text(ledger.in_machine),
+      meters_text(ledger.fed),
+    ])
+  }
+
+  unicode.format_table(lines, [:left, :right, :right, :right, :right])
 }
 
 fn summary(job: Job, line_time: Duration, spools_used: Int) -> Text {
@@ -94,7 +110,10 @@ fn troubles(job: Job, fault: Fault?) -> Text {
 
 pub fn text(outcome: Outcome, list: CuttingList, line_time: Duration, spools_used: Int) -> Text {
   job = outcome.job
-  "{pieces_table(job, list.wire_names)}\n{ledger_table(outcome.track)}\n{troubles(job, outcome.fault)}{summary(job, line_time, spools_used)}"
+  var parts: List<Text> = [pieces_table(job, list.wire_names), ledger_table(outcome.track)]
+  if list.wire_names is some(names) { parts.push(wires_table(outcome.accounts, names)) }
+  parts.push(troubles(job, outcome.fault) + summary(job, line_time, spools_used))
+  parts.join("\n")
 }
 
 // A piece is told from others in its row by where it starts along the wire.

@@ -1,5 +1,6 @@
 // Knows which stretch of the wire in the machine belongs to which piece, and accounts for every
 // count that's measured. Only `cut` can accept a piece. Wire that's in no piece is scrap.
+import ./accounts { Ledger }
 import ./job { Ticket }
 import ./lemmas { filter_keeps_order }
 import ./units { Span }
@@ -65,6 +66,10 @@ fn free_from(pieces: Deque<Piece>, clean_from: Int) -> Int {
 }
 
 pub fn Track.new() -> Track { Track {} }
+
+pub fn Track.ledger(self) -> Ledger {
+  Ledger { fed: @fed, good: @good, scrap: @scrap, in_machine: @in_machine }
+}
 
 // The position of the wire's free end, where it was last cut.
 pub fn Track.lead_end(self) -> Int { @good + @scrap }

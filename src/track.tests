@@ -3,8 +3,6 @@ import tasks
 
 const ticket = Ticket { row: 0 }
 
-fn Track.ledger(self) -> (Int, Int, Int, Int) { (@fed, @good, @scrap, @in_machine) }
-
 test "pieces are laid end to end, and accepted as they're cut off" {
   var track = Track.new()
   first = track.lay_out(ticket, 300)
@@ -15,7 +13,7 @@ test "pieces are laid end to end, and accepted as they're cut off" {
   expect track.cut(300) == :good(first)
   expect track.cut(500) == :good(second)
   expect track.cut(540) == :scrap(Span { start: 500, end: 540 })
-  expect track.ledger() == (1000, 500, 40, 460)
+  expect track.ledger() == Ledger { fed: 1000, good: 500, scrap: 40, in_machine: 460 }
   expect track.next_start() == 540
 }
 
