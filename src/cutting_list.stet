@@ -1,15 +1,12 @@
 // Reads the cutting list, and says where a piece's labels go.
 import csv
-import unicode
+import ./sheet
 import ./units { Millimeters, counts, counts_per_mm }
 
 const character_width = 2 * counts_per_mm
 
 // The bare insulation that's left between a label and a stripped end, or another label.
 const label_margin = 5 * counts_per_mm
-
-// What `trim_cells` takes off the other cells.
-const padding = ascii_set(" \t")
 
 // One row of the list, with its lengths in counts. The lead is the end that's fed first.
 pub data Row {
@@ -26,8 +23,6 @@ pub data Row {
 pub data CuttingList { rows: List<Row>, wire_names: List<Text>? = none }
 
 pub fn CuttingList.wire_count(self) -> Size { @wire_names?.size else 1 }
-
-pub data InvalidList { message: Text }
 
 data Columns {
   label: Text,
@@ -63,22 +58,7 @@ pub fn Row.label_offsets(self) -> (Int, Int?) {
   (@lead_strip + label_margin, @length - @tail_strip - label_margin - width)
 }
 
-// Says what's wrong with a label or a name, if anything is.
-fn name_problem(what: Str, name: Str) -> Text? {
-  if name.char_list().all(c => c.is_space() or unicode.is_default_ignorable(c)) {
-    return "the {what} is blank"
-  }
-
-  if name.char_list().any(c => c.is_unsafe_to_print() or c is '\t' | '\n') {
-    return "the {what} has a character that can't be printed"
-  }
-
-  none
-}
-
 fn Row.problem(self) -> Text? {
-  if name_problem("label", @label) is some(problem) { return problem }
-
   shortest = @lead_strip + @tail_strip + label_width(@label) + 2 * label_margin
   if @length < shortest {
     return "the label and stripped ends need a length of at least {units.mm_text(shortest)} mm"
@@ -87,56 +67,25 @@ fn Row.problem(self) -> Text? {
   none
 }
 
-fn read_list(text: Str) -> CuttingList {
-  var reader = csv.named_reader(text, ','), rows = List<Row>()
-  reader.rename_columns(name => name.trim().lower_ascii())
-
-  // A misspelled strip column would otherwise be ignored, and leave every end unstripped.
-  for name in csv.column_names<Columns>() {
-    if not reader.names.has(name) {
-      fail InvalidList { message: "there's no column named {name}" }
-    }
-  }
-
-  var wires = Map<Text, Size>()
-  while reader.next() {
-    if reader.row.all(cell => cell.is_blank()) { continue }
+pub fn parse(text: Str) -> CuttingList {
+  var rows = List<Row>(), wires = Map<Text, Size>()
+  names = sheet.read_rows(text, csv.column_names<Columns>(), reader => {
     columns = reader.decode<Columns>(csv.RecordOptions { trim_cells: true })
-    var wire: Size = 0
-    if reader.get("wire") is some(cell) {
-      name = cell.trim_chars(padding)
-      if name_problem("wire", name) is some(problem) {
-        fail InvalidList { message: "line {reader.line}: {problem}" }
-      }
-
-      wire = wires.get_or_insert(name, wires.size)
-    }
-
-    row = Row {
-      label: columns.label,
-      wire,
+    var row = Row {
+      label: sheet.read_name(reader, "label"),
       length: counts(columns.length_mm),
       quantity: columns.quantity,
       lead_strip: counts(columns.lead_strip_mm else 0),
       tail_strip: counts(columns.tail_strip_mm else 0),
     }
 
-    if row.problem() is some(problem) {
-      fail InvalidList { message: "line {reader.line}: {problem}" }
+    if reader.names.has("wire") {
+      row.wire = wires.get_or_insert(sheet.read_name(reader, "wire"), wires.size)
     }
 
+    if row.problem() is some(problem) { fail sheet.mistake_at(reader, problem) }
     rows.push(row)
-  }
+  })
 
-  CuttingList { rows, wire_names: if reader.names.has("wire") { wires.keys() } else { none } }
-}
-
-pub fn parse(text: Str) -> CuttingList {
-  read_list(text) catch e {
-    fail match e {
-      InvalidList(invalid) => invalid
-      csv.ParseError(error) => InvalidList { message: "{error}" }
-      csv.RecordError(error) => InvalidList { message: "{error}" }
-    }
-  }
+  CuttingList { rows, wire_names: if names.has("wire") { wires.keys() } else { none } }
 }

@@ -11,6 +11,7 @@ import ./job { Job, Tries }
 import ./journal { Event, Journal }
 import ./line { Geometry, Line }
 import ./report
+import ./sheet { Mistake }
 import ./simulator { Simulator }
 import ./stock { Count, Stock }
 import ./units { Millimeters, counts, counts_per_meter, counts_per_mm }
@@ -79,7 +80,7 @@ Printer is Journal {
 
 fn read_list(file: cli.FileOrDash?) -> CuttingList {
   bytes = io.reader_or_stdin(file?.path()).read_all()
-  text = bytes.utf8() else fail cutting_list.InvalidList { message: "the list isn't UTF-8" }
+  text = bytes.utf8() else fail Mistake { message: "the list isn't UTF-8" }
   cutting_list.parse(text)
 }
 
@@ -105,8 +106,7 @@ fn main() -> u8 {
   options = cli.read<Options>("wirecut") catch e { return cli.report(e) }
   list = read_list(options.list) catch e {
     return match e {
-      cutting_list.InvalidList(invalid) =>
-        io.report(2, "wirecut: {system.unquoted_line(invalid.message)}")
+      Mistake(mistake) => io.report(2, "wirecut: {system.unquoted_line(mistake.message)}")
       io.Error(error) => io.report(2, "wirecut: {error}")
     }
   }

@@ -1,0 +1,55 @@
+// Reads a CSV file that a person keeps, such as the cutting list.
+import csv
+import unicode
+
+// What `trim_cells` takes off a cell.
+const padding = ascii_set(" \t")
+
+pub data Mistake { message: Text }
+
+pub fn mistake_at(reader: csv.Reader, problem: Str) -> Mistake {
+  Mistake { message: "line {reader.line}: {problem}" }
+}
+
+// Trims a label or a name, and fails unless it can be printed and seen.
+pub fn read_name(reader: csv.Reader, column: Str) -> Text {
+  name = (reader.get(column) else panic("the column was found")).trim_chars(padding)
+  if name.char_list().all(c => c.is_space() or unicode.is_default_ignorable(c)) {
+    fail mistake_at(reader, "the {column} is blank")
+  }
+
+  if name.char_list().any(c => c.is_unsafe_to_print() or c is '\t' | '\n') {
+    fail mistake_at(reader, "the {column} has a character that can't be printed")
+  }
+
+  name
+}
+
+// Passes on each row that isn't blank, and returns the names of all the columns, in lower case.
+pub fn read_rows(
+  text: Str,
+  required: [Text],
+  handle: fn(csv.Reader) fails Mistake | csv.RecordError,
+) -> List<Text> {
+  {
+    var reader = csv.named_reader(text, ',')
+    reader.rename_columns(name => name.trim().lower_ascii())
+
+    // A misspelled strip column would otherwise be ignored, and leave every end unstripped.
+    for name in required {
+      if not reader.names.has(name) { fail Mistake { message: "there's no column named {name}" } }
+    }
+
+    while reader.next() {
+      if not reader.row.all(cell => cell.is_blank()) { handle(reader) }
+    }
+
+    reader.names
+  } catch e {
+    fail match e {
+      Mistake(mistake) => mistake
+      csv.ParseError(error) => Mistake { message: "{error}" }
+      csv.RecordError(error) => Mistake { message: "{error}" }
+    }
+  }
+}
