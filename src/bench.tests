@@ -7,7 +7,7 @@ import ./driver { Outcome }
 import ./job { Job, Tries }
 import ./journal { Event, Journal }
 import ./line { Geometry, Line, Reading, Speed, Stroke }
-import ./report
+import ./report { Inputs }
 import ./simulator { Mark, Offcut, Simulator }
 import ./stock { Count, Lot, Spool, Stock }
 import ./units { Span }
@@ -152,7 +152,7 @@ fn Bench.ledgers(self) -> List<Ledger> {
 
 // The report has to give each row's count in the good bin, and a reason if that's short.
 fn inspect_report(outcome: Outcome, rows: [Row], made: [Int]) {
-  lines = report.text(outcome, CuttingList { rows }, 0s, 1)
+  lines = report.text(outcome, Inputs { list: CuttingList { rows } }, 0s, 1)
     .lines()
     .map(line => line.words().list().join(" "))
   is_stopped = lines.any(line => line.starts_with("Stopped early: "))

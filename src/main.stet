@@ -10,11 +10,14 @@ import ./driver
 import ./job { Job, Tries }
 import ./journal { Event, Journal }
 import ./line { Geometry, Line }
-import ./report
+import ./report { Inputs }
 import ./sheet { Mistake }
 import ./simulator { Simulator }
 import ./stock { Count, Stock }
+import ./stock_file { StockFile }
 import ./units { Millimeters, counts, counts_per_meter, counts_per_mm }
+
+const default_spool_m = 1000
 
 type StationMm = Int
   where line.min_distance / counts_per_mm <= it <= line.max_distance / counts_per_mm
@@ -23,7 +26,8 @@ type SpoolMeters = Int where 1 <= it <= 100_000
 type GapMeters = Int where 0 <= it <= 100_000
 
 // Cuts, labels and strips the wires in a cutting list, on a simulated line. LIST is a CSV file with
-// the columns label, length_mm, quantity, lead_strip_mm and tail_strip_mm, and perhaps wire.
+// the columns label, length_mm, quantity, lead_strip_mm and tail_strip_mm, and perhaps wire. A
+// stock is a CSV file with the columns spool, wire and length_m.
 data Options {
   list: cli.FileOrDash?,            // the cutting list, or standard input if there's none
   log: Bool,                        // print each action as it happens, before the report
@@ -31,7 +35,8 @@ data Options {
   marker_mm: StationMm = 400,       // distance from the wheel to the marker
   blades_mm: StationMm = 1500,      // distance from the wheel to the blades
   tries: Tries = 10,                // give up on a row after this many tries at one piece
-  spool_m: SpoolMeters = 1000,      // meters of wire on each spool
+  stock: cli.File?,                 // the spools on the shelf, for a list with a wire column
+  spool_m: SpoolMeters?,            // meters of wire on each spool, if not 1000
   spools: Count?,                   // how many spools each wire has, if they can run out
   splice_every_m: GapMeters = 250,  // average meters between random splices, or 0 for none
   slip_every_m: GapMeters = 100,    // average meters between random slips, or 0 for none
@@ -42,9 +47,11 @@ data Options {
 }
   where detector_mm + line.flaw_margin / counts_per_mm <= blades_mm,
     "the splice detector must come at least 5 mm before the blades",
-    marker_mm < blades_mm, "the marker must come before the blades"
+    marker_mm < blades_mm, "the marker must come before the blades",
+    stock is none or (spool_m is none and spools is none),
+    "--stock can't be used with --spool-m or --spools"
 
-Options is cli.Cli { list as "LIST" }
+Options is cli.Cli { list as "LIST", stock as "--stock FILE" }
 
 fn Options.geometry(self) -> Geometry {
   Geometry {
@@ -70,11 +77,23 @@ fn Options.defects(self) -> Defects {
   Defects.new(listed, scatter)
 }
 
-type Printer { is_on: Bool, list: CuttingList }
+fn Options.spools_for(self, inputs: Inputs) -> Stock {
+  list = inputs.list
+  if inputs.stock_file is some(file) {
+    return Stock.new(
+      list.wire_count(),
+      file.lots(list.wire_names else panic("a stock needs a wire column")),
+    )
+  }
+
+  Stock.uniform(list.wire_count(), (@spool_m else default_spool_m) * counts_per_meter, @spools)
+}
+
+type Printer { is_on: Bool, inputs: Inputs }
 
 Printer is Journal {
   fn note(self, fed: Int, event: Event) {
-    if @is_on and report.event_line(fed, event, @list) is some(text) { Console.print(text) }
+    if @is_on and report.event_line(fed, event, @inputs) is some(text) { Console.print(text) }
   }
 }
 
@@ -82,6 +101,26 @@ fn read_list(file: cli.FileOrDash?) -> CuttingList {
   bytes = io.reader_or_stdin(file?.path()).read_all()
   text = bytes.utf8() else fail Mistake { message: "the list isn't UTF-8" }
   cutting_list.parse(text)
+}
+
+fn read_stock(file: cli.File) -> StockFile {
+  bytes = io.read(file.path()) catch e { fail Mistake { message: "the stock {e}" } }
+  {
+    text = bytes.utf8() else fail Mistake { message: "it isn't UTF-8" }
+    stock_file.parse(text)
+  } catch e {
+    fail Mistake { message: "the stock \"{file.text()}\": {e.message}" }
+  }
+}
+
+fn read_inputs(options: Options) -> Inputs {
+  list = read_list(options.list)
+  file = options.stock else return Inputs { list }
+  if list.wire_names is none {
+    fail Mistake { message: "--stock needs a list with a column named wire" }
+  }
+
+  Inputs { list, stock_file: read_stock(file) }
 }
 
 fn main() -> u8 {
@@ -104,21 +143,21 @@ fn main() -> u8 {
   }
 
   options = cli.read<Options>("wirecut") catch e { return cli.report(e) }
-  list = read_list(options.list) catch e {
+  inputs = read_inputs(options) catch e {
     return match e {
       Mistake(mistake) => io.report(2, "wirecut: {system.unquoted_line(mistake.message)}")
       io.Error(error) => io.report(2, "wirecut: {error}")
     }
   }
 
-  spools = Stock.uniform(list.wire_count(), options.spool_m * counts_per_meter, options.spools)
+  job = Job.new(inputs.list.rows, inputs.list.wire_count(), options.tries)
   var machine = Simulator.new(options.geometry(), options.defects())
-  outcome = with Line = edit machine, Journal = (Printer { is_on: options.log, list }) {
-    driver.run(Job.new(list.rows, list.wire_count(), options.tries), spools, options.geometry())
+  outcome = with Line = edit machine, Journal = (Printer { is_on: options.log, inputs }) {
+    driver.run(job, options.spools_for(inputs), options.geometry())
   }
 
   if options.log { Console.print("") }
-  text = report.text(outcome, list, Duration.from_ms(machine.cycles), machine.spools_used)
+  text = report.text(outcome, inputs, Duration.from_ms(machine.cycles), machine.spools_used)
   io.write_stdout(text) catch e { return io.report(3, "wirecut: the report was lost: {e}") }
 
   if outcome.job.is_complete() { 0 } else { 1 }

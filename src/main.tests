@@ -1,5 +1,5 @@
 // These tests run the real main, with fake files and streams.
-import server/scenarios { CommandResult, run_command, start_command }
+import server/scenarios { CommandResult, run_command, start_command, write_file }
 
 const header: Str = "label,length_mm,quantity,lead_strip_mm,tail_strip_mm\n"
 
@@ -390,5 +390,91 @@ test "a jam leaves wire in the machine on its own wire's ledger line" with scena
     input = "{wire_header}IGN,0.5 red,800,2,,\nGND,2.5 black,1000,3,,\nCAN,0.35 blue,900,1,,\n"
     expect run_command("--log {flawless} --splice-at-mm 1200 --jam-at-mm 6800", input: input)
       == CommandResult { exit_code: 1, stdout: expected }
+  })
+}
+
+test "rows that the stock can't hold are given up, and the spools that were loaded are listed"
+    with scenarios {
+  expected = """
+    label  wire       length mm  wanted  made  spoiled
+    CAN    0.35 blue        900       2     0        0
+    BATT   0.5 red         3000       5     2        2
+    GND    2.5 black       1000       3     3        0
+    K1     0.5 red          300       4     4        0
+
+    wire             counts   meters
+    good pieces      102000  10.2000
+    scrap             55100   5.5100
+    in the machine    15000   1.5000
+    measured in all  172100  17.2100
+
+    wire       good m  scrap m  in machine m  measured m
+    0.35 blue  0.0000   0.0000        0.0000      0.0000
+    0.5 red    7.2000   5.5050        0.0000     12.7050
+    2.5 black  3.0000   0.0050        1.5000      4.5050
+
+    spool  wire         fed m   left m
+    R1     0.5 red    10.0000   0.0000
+    R2     0.5 red     2.7050   1.2950
+    K1     2.5 black   4.5050  15.4950
+
+    Pieces spoiled by spool changes: 2
+    No spool left for CAN: 2 missing
+    No spool left for BATT: 3 missing
+    Made 9 of 14 pieces from 3 spools in 0:03:08 of line time.
+
+    """
+
+  with_tool(() => {
+    write_file(
+      "stock.csv",
+      "spool,wire,length_m\nR1,0.5 red,10.0000\nR2,0.5 red,4.0000\nK1,2.5 black,20.0000\n",
+    )
+    input = "{wire_header}CAN,0.35 blue,900,2,,\nBATT,0.5 red,3000,5,8,8\nGND,2.5 black,1000,3,,\nK1,0.5 red,300,4,,\n"
+    expect run_command("{flawless} --stock stock.csv", input: input)
+      == CommandResult { exit_code: 1, stdout: expected }
+  })
+}
+
+test "a stock with no spool for the list loads none" with scenarios {
+  with_tool(() => {
+    write_file("stock.csv", "spool,wire,length_m\nR1,red,1.6049\nK1,black,50\n")
+    result = run_command("--stock stock.csv", input: "{wire_header}A,red,100,1,,\n")
+    expect result.exit_code == 1 and result.stdout.ends_with("""
+      spool  wire  fed m  left m
+
+      No spool left for A: 1 missing
+      Made 0 of 1 piece from 0 spools in 0:00:00 of line time.
+
+      """)
+  })
+}
+
+test "a wrong stock is refused by name, before any wire is fed" with scenarios {
+  with_tool(() => {
+    command = "--log --stock s.csv"
+    input = "{wire_header}IGN,0.5 red,800,1,,\n"
+    expect run_command(command, input: input)
+      == refused("the stock \"s.csv\": no such file or folder")
+
+    write_file("s.csv", [0xff])
+    expect run_command(command, input: input) == refused("the stock \"s.csv\": it isn't UTF-8")
+
+    write_file("s.csv", "spool,wire,length_m\nR1,0.5 red,100\nR1,2.5 black,40\n")
+    expect run_command(command, input: input)
+      == refused("the stock \"s.csv\": line 3: there's already a spool named R1")
+  })
+}
+
+test "a stock needs a wire column, and rules out the other options for spools" with scenarios {
+  with_tool(() => {
+    write_file("stock.csv", "spool,wire,length_m\nR1,0.5 red,100\n")
+    expect run_command("--stock stock.csv", input: "{header}IGN,800,1,,\n")
+      == refused("--stock needs a list with a column named wire")
+
+    option = each("--spool-m 1000", "--spools 1")
+    result = run_command("--stock stock.csv {option}", input: "{wire_header}IGN,0.5 red,800,1,,\n")
+    expect result.exit_code == 2 and result.stdout == ""
+    expect result.stderr.contains("--stock can't be used with --spool-m or --spools")
   })
 }

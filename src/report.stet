@@ -6,8 +6,13 @@ import ./driver { Outcome }
 import ./job { Cause, Job }
 import ./journal { Event }
 import ./line { Fault }
+import ./stock { Spool }
+import ./stock_file { StockFile }
 import ./track { Piece, Track }
 import ./units { meters_text, mm_text }
+
+// The files that give the run's rows, wires and spools their names.
+pub data Inputs { list: CuttingList, stock_file: StockFile? = none }
 
 fn pieces_table(job: Job, wire_names: List<Text>?) -> Text {
   var lines: List<List<Text>> = [["label", "length mm", "wanted", "made", "spoiled"]]
@@ -63,6 +68,21 @@ fn wires_table(accounts: Accounts, wire_names: [Text]) -> Text {
   unicode.format_table(lines, [:left, :right, :right, :right, :right])
 }
 
+fn spools_table(accounts: Accounts, wire_names: [Text], file: StockFile) -> Text {
+  var lines: List<List<Text>> = [["spool", "wire", "fed m", "left m"]]
+  for draw in accounts.draws {
+    spool = draw.spool
+    lines.push([
+      file.name_of(spool),
+      wire_names[spool.wire],
+      meters_text(draw.fed),
+      meters_text(spool.length - draw.fed),
+    ])
+  }
+
+  unicode.format_table(lines, [:left, :left, :right, :right])
+}
+
 fn summary(job: Job, line_time: Duration, spools_used: Int) -> Text {
   made = job.rows.sum(progress => progress.made)
   wanted = job.rows.sum(progress => progress.row.quantity)
@@ -108,10 +128,14 @@ fn troubles(job: Job, fault: Fault?) -> Text {
   lines
 }
 
-pub fn text(outcome: Outcome, list: CuttingList, line_time: Duration, spools_used: Int) -> Text {
+pub fn text(outcome: Outcome, inputs: Inputs, line_time: Duration, spools_used: Int) -> Text {
   job = outcome.job
-  var parts: List<Text> = [pieces_table(job, list.wire_names), ledger_table(outcome.track)]
-  if list.wire_names is some(names) { parts.push(wires_table(outcome.accounts, names)) }
+  var parts: List<Text> = [pieces_table(job, inputs.list.wire_names), ledger_table(outcome.track)]
+  if inputs.list.wire_names is some(names) {
+    parts.push(wires_table(outcome.accounts, names))
+    if inputs.stock_file is some(file) { parts.push(spools_table(outcome.accounts, names, file)) }
+  }
+
   parts.push(troubles(job, outcome.fault) + summary(job, line_time, spools_used))
   parts.join("\n")
 }
@@ -121,19 +145,23 @@ fn piece_text(piece: Piece, rows: [Row]) -> Text {
   "{rows[piece.ticket.row].label} at {meters_text(piece.span.start)} m"
 }
 
+// A list with no wire column has only its spool changes logged.
+fn load_text(spool: Spool, is_first: Bool, inputs: Inputs) -> Text? {
+  names = inputs.list.wire_names else return if is_first { none } else { "a new spool" }
+  file = inputs.stock_file else return names[spool.wire]
+  "{names[spool.wire]} from {file.name_of(spool)}"
+}
+
 // Returns none for an event that the log leaves out.
-pub fn event_line(fed: Int, event: Event, list: CuttingList) -> Text? {
-  rows = list.rows
+pub fn event_line(fed: Int, event: Event, inputs: Inputs) -> Text? {
+  rows = inputs.list.rows
   what = match event {
     :labeled(piece) => "label   {piece_text(piece, rows)}"
     :stripped(piece) => "strip   {piece_text(piece, rows)}"
     :accepted(piece) => "accept  {piece_text(piece, rows)}"
     :spoiled(piece, cause) => "spoil   {piece_text(piece, rows)} ({cause.name.replace("_", " ")})"
     :scrapped(span) => "scrap   {mm_text(span.length())} mm at {meters_text(span.start)} m"
-    :loaded(spool, is_first) => match list.wire_names {
-      some(names) => "load    {names[spool.wire]}"
-      none => if is_first { return none } else { "load    a new spool" }
-    }
+    :loaded(spool, is_first) => "load    {try load_text(spool, is_first, inputs)}"
   }
 
   "{meters_text(fed).pad_start(10)} m  {what}"

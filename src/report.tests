@@ -1,7 +1,7 @@
 fn empty_report(fault: Fault? = none, line_time: Duration = 0s) -> Text {
   job = Job.new([], 1, 10)
   outcome = Outcome { job, track: Track.new(), accounts: Accounts.new(1), fault }
-  text(outcome, CuttingList { rows: [] }, line_time, 1)
+  text(outcome, Inputs { list: CuttingList { rows: [] } }, line_time, 1)
 }
 
 test "each fault is reported with its own reason" {

@@ -1,7 +1,8 @@
 // The spools that haven't been loaded yet. A spool is loaded at most once in a run.
 
-// `wire` is a wire's number in the cutting list.
-pub data Spool { wire: Size, length: Int }
+// `wire` is a wire's number in the cutting list, and `entry` is the spool's place in any stock
+// file.
+pub data Spool { wire: Size, length: Int, entry: Size? = none }
 
 // Spools that are all alike. With no `count`, they never run out.
 pub data Lot { spool: Spool, count: Count? = 1 }

@@ -5,7 +5,7 @@ pub const counts_per_mm = 10
 pub const counts_per_meter = 1000 * counts_per_mm
 
 pub type Tenths = Decimal(1)
-type Meters = Decimal(4)
+pub type Meters = Decimal(4)
 
 // The upper limit, 100 km, is only there to keep sums of lengths far from overflow.
 pub type Millimeters = Tenths where 0 <= it <= 100_000_000
