@@ -29,29 +29,33 @@ type GapMeters = Int where 0 <= it <= 100_000
 // the columns label, length_mm, quantity, lead_strip_mm and tail_strip_mm, and perhaps wire. A
 // stock is a CSV file with the columns spool, wire and length_m.
 data Options {
-  list: cli.FileOrDash?,            // the cutting list, or standard input if there's none
-  log: Bool,                        // print each action as it happens, before the report
-  detector_mm: StationMm = 150,     // distance from the wheel to the splice detector
-  marker_mm: StationMm = 400,       // distance from the wheel to the marker
-  blades_mm: StationMm = 1500,      // distance from the wheel to the blades
-  tries: Tries = 10,                // give up on a row after this many tries at one piece
-  stock: cli.File?,                 // the spools on the shelf, for a list with a wire column
-  spool_m: SpoolMeters?,            // meters of wire on each spool, if not 1000
-  spools: Count?,                   // how many spools each wire has, if they can run out
+  list: cli.FileOrDash?,  // the cutting list, or standard input if there's none
+  log: Bool,  // print each action as it happens, before the report
+  detector_mm: StationMm = 150,  // distance from the wheel to the splice detector
+  marker_mm: StationMm = 400,  // distance from the wheel to the marker
+  blades_mm: StationMm = 1500,  // distance from the wheel to the blades
+  tries: Tries = 10,  // give up on a row after this many tries at one piece
+  stock: cli.File?,  // the spools on the shelf, for a list with a wire column
+  stock_out: cli.File?,  // write what's left of the stock here, which may be the same file
+  spool_m: SpoolMeters?,  // meters of wire on each spool, if not 1000
+  spools: Count?,  // how many spools each wire has, if they can run out
   splice_every_m: GapMeters = 250,  // average meters between random splices, or 0 for none
-  slip_every_m: GapMeters = 100,    // average meters between random slips, or 0 for none
-  seed: Int = 1,                    // chooses the random splices and slips
+  slip_every_m: GapMeters = 100,  // average meters between random slips, or 0 for none
+  seed: Int = 1,  // chooses the random splices and slips
   splice_at_mm: List<Millimeters>,  // put a splice this far along the wire
-  slip_at_mm: List<Millimeters>,    // make the rollers slip by 10 mm there
-  jam_at_mm: Millimeters?,          // jam the wire there
+  slip_at_mm: List<Millimeters>,  // make the rollers slip by 10 mm there
+  jam_at_mm: Millimeters?,  // jam the wire there
 }
   where detector_mm + line.flaw_margin / counts_per_mm <= blades_mm,
     "the splice detector must come at least 5 mm before the blades",
     marker_mm < blades_mm, "the marker must come before the blades",
     stock is none or (spool_m is none and spools is none),
-    "--stock can't be used with --spool-m or --spools"
+    "--stock can't be used with --spool-m or --spools",
+    stock_out is none or stock is not none, "--stock-out needs --stock"
 
-Options is cli.Cli { list as "LIST", stock as "--stock FILE" }
+Options is cli.Cli {
+  list as "LIST", stock as "--stock FILE", stock_out as "--stock-out FILE"
+}
 
 fn Options.geometry(self) -> Geometry {
   Geometry {
@@ -123,6 +127,18 @@ fn read_inputs(options: Options) -> Inputs {
   Inputs { list, stock_file: read_stock(file) }
 }
 
+// Writes the stock for the next job, if that was asked for. Returns false if it couldn't.
+fn save_stock(options: Options, inputs: Inputs, outcome: driver.Outcome) -> Bool {
+  out = options.stock_out else return true
+  file = inputs.stock_file else panic("--stock-out needs --stock")
+  io.save_or_print(out.path(), add => add(file.text_after(outcome.accounts.draws))) catch e {
+    io.print_error("wirecut: the stock wasn't written: {e}")
+    return false
+  }
+
+  true
+}
+
 fn main() -> u8 {
   // The line runs once, on the list that was read.
   claim driver.run.calls.size <= 1
@@ -157,8 +173,12 @@ fn main() -> u8 {
   }
 
   if options.log { Console.print("") }
+
+  // The stock is saved first, so that it doesn't depend on whoever reads the report.
+  is_stock_saved = save_stock(options, inputs, outcome)
   text = report.text(outcome, inputs, Duration.from_ms(machine.cycles), machine.spools_used)
   io.write_stdout(text) catch e { return io.report(3, "wirecut: the report was lost: {e}") }
 
+  if not is_stock_saved { return 3 }
   if outcome.job.is_complete() { 0 } else { 1 }
 }

@@ -10,8 +10,8 @@ test "a stock is read like the list, with lengths in whole counts" {
     " Length_M ,shelf,WIRE,spool\r\n3.5049,A2, red , R1\r\n, ,,\r\n0,,blue,r1\r\n"
   ).entries
     == [
-      Entry { name: "R1", wire_name: "red", length: 35_049 },
-      Entry { name: "r1", wire_name: "blue", length: 0 },
+      Entry { name: "R1", wire_name: "red", length: 35_049, row_number: 2 },
+      Entry { name: "r1", wire_name: "blue", length: 0, row_number: 4 },
     ]
 }
 
@@ -39,4 +39,12 @@ test "only the spools of the list's wires go on the shelves" {
     Lot { spool: Spool { wire: 0, length: 30_000, entry: 2 }, count: 1 },
     Lot { spool: Spool { wire: 2, length: 40_000, entry: 3 }, count: 1 },
   ]
+}
+
+test "only the lengths change when the file is rewritten" {
+  before = "\u{feff}Note, Length_M ,wire,spool\r\n\r\n\"two\nlines\", 10 ,red,R1\r\n,,,\r\n=1+1,\"2.5\", blue ,\"B,1\"\r\n007,0.1,red,R2"
+  file = parse(before)
+  draws = file.lots(["red"]).reversed().map(lot => Draw { spool: lot.spool, fed: 1000 })
+  expect file.text_after(draws)
+    == "\u{feff}Note, Length_M ,wire,spool\r\n\r\n\"two\nlines\",9.9000,red,R1\r\n,,,\r\n=1+1,\"2.5000\", blue ,\"B,1\"\r\n007,0.0000,red,R2"
 }
