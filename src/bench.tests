@@ -48,9 +48,10 @@ pub Bench is Line {
 pub data Tally { good: Int = 0, scrap: Int = 0 }
 
 pub Tally is Journal {
-  fn note(edit self, _fed: Int, event: Event) {
+  fn note(edit self, _fed: Int, event: Event) -> Journal.note {
     if event is :accepted(piece) { @good += piece.span.length() }
     if event is :scrapped(span) { @scrap += span.length() }
+    :noted
   }
 }
 

@@ -60,7 +60,8 @@ spec fn Driver.has_every_cut_queued(self) -> Bool {
   every piece in @track.pieces { @queue.has_cut_of(piece, @geometry) }
 }
 
-fn Driver.note(self, event: Event) { Journal.note(@track.fed, event) }
+// The line goes on whether or not anyone is still watching.
+fn Driver.note(self, event: Event) { _ = Journal.note(@track.fed, event) }
 
 // Whether a piece is waiting that can be started on this spool. The next wire's pieces can't be.
 fn Driver.has_tickets(self) -> Bool {
@@ -94,7 +95,7 @@ fn Driver.spoil(edit self, flaw: Span, cause: Cause) {
 
     @queue.cancel(piece)
     @job.spoil(piece.ticket, cause)
-    Journal.note(@track.fed, :spoiled(piece, cause))
+    _ = Journal.note(@track.fed, :spoiled(piece, cause))
   }
 }
 

@@ -14,5 +14,5 @@ pub type Event =
 
 pub port Journal {
   // `fed` is the wire that had been measured by then.
-  note(fed: Int, event: Event)
+  note(fed: Int, event: Event) within forever -> noted
 }

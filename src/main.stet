@@ -18,6 +18,7 @@ import ./stock_file { StockFile }
 import ./units { Millimeters, counts, counts_per_meter, counts_per_mm }
 
 const default_spool_m = 1000
+const log_batch_bytes = 8192
 
 type StationMm = Int
   where line.min_distance / counts_per_mm <= it <= line.max_distance / counts_per_mm
@@ -93,11 +94,34 @@ fn Options.spools_for(self, inputs: Inputs) -> Stock {
   Stock.uniform(list.wire_count(), (@spool_m else default_spool_m) * counts_per_meter, @spools)
 }
 
-type Printer { is_on: Bool, inputs: Inputs }
+// An ordinary print ends the program if its reader has gone. A run that has a stock to save has to
+// finish, so it writes its log in batches, and goes on if one is lost.
+type Printer {
+  is_on: Bool,
+  must_finish: Bool,
+  inputs: Inputs,
+  batch: Text = "",
+  failure: io.Error? = none,
+}
+
+fn Printer.print(edit self, text: Str) {
+  if not @must_finish { return Console.print(text) }
+  @batch.add("{text}\n")
+  if @batch.size >= log_batch_bytes { @flush() }
+}
+
+fn Printer.flush(edit self) {
+  if @failure is none and not @batch.is_empty() {
+    io.write_stdout(@batch) catch e { @failure = e }
+  }
+
+  @batch.clear()
+}
 
 Printer is Journal {
-  fn note(self, fed: Int, event: Event) {
-    if @is_on and report.event_line(fed, event, @inputs) is some(text) { Console.print(text) }
+  fn note(edit self, fed: Int, event: Event) -> Journal.note {
+    if @is_on and report.event_line(fed, event, @inputs) is some(text) { @print(text) }
+    :noted
   }
 }
 
@@ -168,14 +192,18 @@ fn main() -> u8 {
 
   job = Job.new(inputs.list.rows, inputs.list.wire_count(), options.tries)
   var machine = Simulator.new(options.geometry(), options.defects())
-  outcome = with Line = edit machine, Journal = (Printer { is_on: options.log, inputs }) {
+  var printer = Printer { is_on: options.log, must_finish: options.stock_out is not none, inputs }
+  outcome = with Line = edit machine, Journal = edit printer {
     driver.run(job, options.spools_for(inputs), options.geometry())
   }
 
-  if options.log { Console.print("") }
+  if options.log { printer.print("") }
+  printer.flush()
 
-  // The stock is saved first, so that it doesn't depend on whoever reads the report.
+  // The stock is saved whether or not the log and the report reach anyone.
   is_stock_saved = save_stock(options, inputs, outcome)
+  if printer.failure is some(e) { return io.report(3, "wirecut: the log was lost: {e}") }
+
   text = report.text(outcome, inputs, Duration.from_ms(machine.cycles), machine.spools_used)
   io.write_stdout(text) catch e { return io.report(3, "wirecut: the report was lost: {e}") }
 

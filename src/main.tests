@@ -642,14 +642,25 @@ test "a kill, a power cut or a failing disk leaves the old stock or the new one"
   with_stock(() => scenarios.check_all_or_nothing("{job_with_stock} --stock-out stock.csv"))
 }
 
-test "the stock is written even if nobody reads the report" with scenarios {
+test "the stock is written even if nobody reads the report or the log" with scenarios {
+  (option, lost) = each(("", "report"), (" --log", "log"))
   with_stock(() => {
-    command = "- {flawless} --stock stock.csv --stock-out stock.csv"
+    command = "{flawless} --stock stock.csv --stock-out stock.csv{option}"
     tool =
-      start_command(command, piped_input: "{wire_header}A,red,1000,2,,\n", has_piped_output: true)
+      start_command(command, piped_input: "{wire_header}A,red,20,100,,\n", has_piped_output: true)
     tool.close_output()
     tool.close_input()
     expect tool.wait_for_exit(1s) == 3
+      and tool.stderr().starts_with("wirecut: the {lost} was lost: ")
     expect read_file("stock.csv") == "spool,wire,length_m\nR1,red,6.5000\n"
+  })
+}
+
+test "a log of several batches is the same with --stock-out as without" with scenarios {
+  with_stock(() => {
+    input = "{wire_header}A,red,20,300,,\n"
+    plain = run_command("--log --stock stock.csv", input: input)
+    expect plain.stdout.size > 2 * log_batch_bytes
+    expect run_command("--log --stock stock.csv --stock-out next.csv", input: input) == plain
   })
 }
