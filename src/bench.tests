@@ -151,6 +151,23 @@ fn Bench.ledgers(self) -> List<Ledger> {
   ledgers
 }
 
+// Each spool that was loaded has to be one from the stock, and no row that lacked wire may fit on
+// one that's left.
+fn Bench.inspect_stock(self, lots: [Lot], outcome: Outcome, geometry: Geometry) {
+  var left = copy lots
+  for load in @loads {
+    at = left.find_where(lot => lot.spool == load.spool) else panic("that spool isn't in stock")
+    if left[at].count is some(count) {
+      if count == 1 { left.remove(at) } else { left[at].count = count - 1 }
+    }
+  }
+
+  for progress in outcome.job.rows.filter(progress => progress.given_up == :no_spool) {
+    needed = 50 + progress.row.length + geometry.blades
+    expect not left.any(lot => lot.spool.wire == progress.row.wire and lot.spool.length >= needed)
+  }
+}
+
 // The report has to give each row's count in the good bin, and a reason if that's short.
 fn inspect_report(outcome: Outcome, rows: [Row], made: [Int]) {
   lines = report.text(outcome, Inputs { list: CuttingList { rows } }, 0s, 1)
@@ -197,6 +214,7 @@ pub fn run_checked(
   }
 
   bench.inspect_margins()
+  bench.inspect_stock(lots, outcome, geometry)
 
   var made = List.filled(rows.size, 0), good = 0, scrap = 0
   for offcut in bench.offcuts {

@@ -314,7 +314,10 @@ test "with few tries, what's made is sound and what's missing is reported" (
 ) {
   var defects = defects_of(troubles)
   if jam_at is some(position) { defects.push(Defect { position, kind: :jam }) }
-  lots = spools(1 + spool_length, count: 1 + spare_spools)
+
+  // Most spools that are drawn couldn't hold any piece, so longer ones are tried too.
+  length = 1 + spool_length + each(0, layout.geometry().blades + 500)
+  lots = spools(length, count: 1 + spare_spools)
   run = run_checked(rows_of(orders), layout.geometry(), defects, tries: 1 + retries, lots: lots)
   if run.outcome.fault is some(fault) {
     expect fault == :jammed and run.outcome.track.fed == jam_at
@@ -323,8 +326,8 @@ test "with few tries, what's made is sound and what's missing is reported" (
   // A row whose piece fits on a spool lacks wire only once they have all been used up.
   for progress in run.outcome.job.rows {
     if progress.given_up == :no_spool
-        and 50 + progress.row.length + layout.geometry().blades <= 1 + spool_length {
-      expect run.outcome.track.fed == (1 + spool_length) * (1 + spare_spools)
+        and 50 + progress.row.length + layout.geometry().blades <= length {
+      expect run.outcome.track.fed == length * (1 + spare_spools)
     }
   }
 }

@@ -1,0 +1,125 @@
+// Compares the driver's choice of spools with a slow model, which is written from the ticket's
+// words and shares no code with it. The model knows only flawless wire, where pieces lie end to
+// end.
+import ./bench { run_checked, wire_count }
+import ./cutting_list { Row }
+import ./defects { Scatter }
+import ./line { Geometry }
+import ./stock { Lot, Spool }
+
+const geometry = Geometry { detector: 500, marker: 600, blades: 1000 }
+
+// For each row, and for each spool in the order loaded, as its place in the stock and what it fed.
+data Result {
+  made: List<Int>,
+  spoiled: List<Int>,
+  lacks_wire: List<Bool>,
+  draws: List<(Size?, Int)>,
+}
+
+fn holds(spool: Spool, row: Row) -> Bool {
+  spool.wire == row.wire and spool.length >= 50 + row.length + geometry.blades
+}
+
+fn model(rows: [Row], spools: [Spool]) -> Result {
+  // This has a row's number once for each piece that's still to be made.
+  var owed = List<Int>(), shelf = copy spools
+  for wire in 0..wire_count {
+    for index, row in rows {
+      if row.wire == wire { owed.grow_by(row.quantity, index) }
+    }
+  }
+
+  zeros = List.filled(rows.size, 0)
+  var result = Result {
+    made: zeros,
+    spoiled: zeros,
+    lacks_wire: List.filled(rows.size, false),
+    draws: [],
+  }
+
+  loop {
+    for index, row in rows {
+      if owed.has(index) and not shelf.any(spool => holds(spool, row)) {
+        result.lacks_wire[index] = true
+        owed.retain(other => other != index)
+      }
+    }
+
+    next = owed.first() else return result
+    spool =
+      shelf.remove(shelf.find_where(spool => holds(spool, rows[next])) else panic("one holds it"))
+
+    var end = if result.draws.is_empty() { 0 } else { 50 }
+    for index in owed.filter(index => rows[index].wire == spool.wire) {
+      start = end
+      end += rows[index].length
+      if end + geometry.blades <= spool.length {
+        result.made[index] += 1
+        owed.remove(0)
+      } else if start <= spool.length {
+        result.spoiled[index] += 1
+      }
+    }
+
+    result.draws.push((spool.entry, min(end + geometry.blades, spool.length)))
+  }
+}
+
+// Lengths come in a few steps, so that a spool often just holds a piece, or just doesn't.
+type Wire = Size where it < wire_count
+type Few = Size where it <= 4
+type Steps = Size where it <= 12
+type Nudge = Int where -1 <= it <= 1
+data Order { wire: Wire, steps: Few, quantity: Few }
+data Shelved { wire: Wire, steps: Steps, is_trimmed: Bool, nudge: Nudge }
+
+fn rows_of(orders: [Order; 5]) -> List<Row> {
+  List.filled_by(orders.size, index => {
+    Order { wire, steps, quantity } = orders[index]
+    Row {
+      label: "W{index}",
+      wire,
+      length: 300 * (1 + steps),
+      quantity,
+      lead_strip: 0,
+      tail_strip: 0,
+    }
+  })
+}
+
+fn spools_of(stock: [Shelved]) -> List<Spool> {
+  List.filled_by(stock.size, entry => {
+    Shelved { wire, steps, is_trimmed, nudge } = stock[entry]
+    trim = if is_trimmed { 50 } else { 0 }
+    Spool { wire, length: trim + 300 * (1 + steps) + geometry.blades + nudge, entry }
+  })
+}
+
+test "on flawless wire, spools are loaded and rows given up as the model says" (
+  orders: [Order; 5],
+  stock: [Shelved; 9],
+  more_stock: [Shelved],
+) {
+  (rows, spools) = (rows_of(orders), spools_of((copy stock[..]) + more_stock))
+  outcome = run_checked(rows, geometry, tries: 1, lots: spools.map(spool => Lot { spool })).outcome
+  expect model(rows, spools) == Result {
+    made: outcome.job.rows.map(progress => Int(progress.made)),
+    spoiled: outcome.job.rows.map(progress => Int(progress.spoiled)),
+    lacks_wire: outcome.job.rows.map(progress => progress.given_up == :no_spool),
+    draws: outcome.accounts.draws.map(draw => (draw.spool.entry, draw.fed)),
+  }
+}
+
+// The bench checks each piece's wire, each wire's ledger and each row that lacked wire.
+test "on bad wire, each wire is finished before the next is loaded" (
+  orders: [Order; 5],
+  stock: [Shelved; 12],
+  retries: Few,
+  seed: Int,
+) {
+  lots = spools_of(stock).map(spool => Lot { spool })
+  scatter = Scatter { seed, splice_gap: 4000, slip_gap: 3000 }
+  run = run_checked(rows_of(orders), geometry, tries: 1 + retries, lots: lots, scatter: scatter)
+  expect run.outcome.fault is none and run.loads.map(load => load.spool.wire).is_sorted()
+}
