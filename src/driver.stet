@@ -3,10 +3,12 @@
 import ./accounts { Accounts }
 import ./actions { Action, Queue }
 import ./cutting_list { label_width }
-import ./job { Cause, Job, has_same_list, length_made, pieces_made }
+import ./job {
+  Cause, Job, has_same_list, lacks_wire_with_cause, length_made, length_made_of, pieces_made,
+}
 import ./journal { Event, Journal }
 import ./line { Fault, Geometry, Line, Reading, Speed, flaw_margin, scuff_reach }
-import ./monitor { Monitor }
+import ./monitor { Measurement, Monitor }
 import ./motion
 import ./readings { has_every_splice, keeps_every_splice, measured, saw_splice }
 import ./stock { Spool, Stock }
@@ -24,7 +26,6 @@ type Driver {
   track: Track = Track.new(),
   accounts: Accounts,  // these leave out the spool that's loaded
   queue: Queue = Queue.new(),
-  monitor: Monitor,
   fault: Fault? = none,
 }
   // The pieces that the job is waiting for are the ones on the track.
@@ -38,6 +39,30 @@ type Driver {
   }
 
   claim @track.good == length_made(@job)
+
+  // Each has reached the wheel, and is of the wire that's loaded.
+  claim every piece in @track.pieces { piece.span.start <= @track.fed }
+  claim every piece in @track.pieces {
+    @spool is some(spool) and @job.rows.get(piece.ticket.row)?.row.wire == spool.wire
+  }
+
+  // A spool is loaded into an empty machine, and the accounts have all that was fed before it.
+  claim @accounts.total.in_machine == 0
+  claim if @spool is none { @accounts.total == @track.ledger() }
+  claim every wire, ledger in @accounts.by_wire {
+    from_this_spool = if @spool?.wire == wire { @track.good - @accounts.total.good } else { 0 }
+    ledger.good + from_this_spool == length_made_of(@job, wire)
+  }
+
+  // Only a spool change touches the spools, or gives a row up for want of wire.
+  claim every method except [change_spool, pull_out] {
+    @spool == old @spool and @accounts == old @accounts
+  }
+  claim every method except [change_spool] {
+    @stock == old @stock and every index, progress in @job.rows {
+      (progress.given_up == :no_spool) == ((old @job).rows.get(index)?.given_up == :no_spool)
+    }
+  }
 
   // Each method changes no more than it should.
   claim every method except [observe] { @track.fed == old @track.fed }
@@ -99,19 +124,22 @@ fn Driver.spoil(edit self, flaw: Span, cause: Cause) {
   }
 }
 
-fn Driver.observe(edit self, speed: Speed, reading: Reading) {
+fn Driver.observe(edit self, measurement: Measurement, is_spliced: Bool) {
+  require @spool is not none or measurement.counts == 0
+
+  claim @track.fed == old @track.fed + measurement.counts
+  claim (@fault is none) == (old @fault is none and measurement.fault is none)
+
   // When the detector sees a splice, all the wire that passed it in that cycle is reported, with
   // 5 mm either side.
-  claim if reading.saw_splice {
+  claim if is_spliced {
     @track.has_flaw(old @track.fed - @geometry.detector - 50, @track.fed - @geometry.detector + 50)
   }
 
   // So is all that passed the rollers in a cycle that scuffed it, with the scuff's 2 mm and 5 more.
-  claim last Monitor.measure returned measurement
-    and if measurement.is_scuffed { @track.has_flaw(old @track.fed - 70, @track.fed + 70) }
+  claim if measurement.is_scuffed { @track.has_flaw(old @track.fed - 70, @track.fed + 70) }
 
   fed_before = @track.fed
-  measurement = @monitor.measure(speed, reading)
   @track.advance(measurement.counts)
   if @fault is none { @fault = measurement.fault }
   @plan_pieces()
@@ -121,7 +149,7 @@ fn Driver.observe(edit self, speed: Speed, reading: Reading) {
   }
 
   // The detector doesn't say when in the cycle it saw the splice, so all that passed it is suspect.
-  if reading.saw_splice {
+  if is_spliced {
     detector = @geometry.detector
     @spoil(Span { start: fed_before - detector, end: @track.fed - detector }, :splice)
   }
@@ -185,6 +213,8 @@ fn Driver.do_due_actions(edit self) {
     if stroke == :cut(:good) {
       last Track.cut returned :good(piece)
         and piece.span.end == old @track.fed - old @geometry.blades
+        and old @spool is some(spool)
+        and (old @job).rows.get(piece.ticket.row)?.row.wire == spool.wire
         and every flaw in (old @track).flaws { not flaw.overlaps(piece.span) }
     }
   }
@@ -214,15 +244,11 @@ fn Driver.do_due_actions(edit self) {
   if @is_finished() { @trim() }
 }
 
-// Charges the spool with all that has been fed since it was loaded.
-fn Driver.close_account(edit self) {
-  if @spool.take() is some(spool) { @accounts.enter(spool, @track.ledger()) }
-}
-
 // The rollers can't push the last of a spool to the blades, so every piece that's still in the
 // machine is lost. The margin around that wire has the next spool's rough end trimmed off.
 fn Driver.pull_out(edit self) {
   // The ledger has the wire that was pulled out as scrap.
+  claim @spool is none
   claim Line.pull_out.calls.size == 1 and @track.good == old @track.good
   claim @track.scrap == old @track.scrap + old @track.in_machine and @track.in_machine == 0
 
@@ -233,12 +259,24 @@ fn Driver.pull_out(edit self) {
     @note(:scrapped(span))
   }
 
-  @close_account()
+  if @spool.take() is some(spool) { @accounts.enter(spool, @track.ledger()) }
 }
 
 // Empties the machine, gives up the rows that no spool is left for, and loads a spool for the next
 // piece, if there is one.
 fn Driver.change_spool(edit self) {
+  // **A row is given up for want of wire only if no spool in stock can hold its piece,** with 5 mm
+  // and the distance to the blades.
+  claim lacks_wire_with_cause(old @job, @job, old @stock, 50 + @geometry.blades)
+
+  // A spool leaves the stock only to be loaded, and goes into an empty machine.
+  claim Stock.take_spool.calls.size == Line.load.calls.size
+  claim before Line.load(spool) { last Stock.take_spool returned taken and taken == spool }
+  claim @track.in_machine == 0
+  claim Line.pull_out.calls.size == if old @spool is none { 0 } else { 1 }
+  claim Line.load.calls.size == if @spool is none { 0 } else { 1 }
+  claim if @spool is some(spool) { last Line.load(loaded) returned _ and loaded == spool }
+
   // Besides a piece, a spool has to hold the trim and the wire that pushes the piece to the blades.
   overhead = flaw_margin + @geometry.blades
   is_first = @spool is none
@@ -273,7 +311,7 @@ fn Driver.is_finished(self) -> Bool {
 }
 
 fn Driver.next_speed(self, speed: Speed, has_wire: Bool) -> Speed {
-  if @fault is not none or not has_wire { return motion.slower(speed) }
+  if @fault is not none or @spool is none or not has_wire { return motion.slower(speed) }
   if @queue.next_due() is some(due) { return motion.approach(speed, due - @track.fed) }
   if @has_tickets() { motion.faster(speed) } else { motion.slower(speed) }
 }
@@ -308,6 +346,26 @@ pub fn run(take job: Job, take stock: Stock, geometry: Geometry) -> Outcome {
 
   // **The ledger's total is what the wheel measured.**
   claim result.track.fed == measured(Line.feed.calls)
+
+  // **The wires' ledgers add up to it,** and each wire's good length is that of the pieces that
+  // were made for its rows.
+  claim result.accounts.total == result.track.ledger()
+  claim every wire, ledger in result.accounts.by_wire {
+    ledger.good == length_made_of(result.job, wire)
+  }
+
+  // **Each accepted piece is of the wire that its row names.** That's the wire that was loaded
+  // last, and every spool before that one was pulled out first.
+  claim before Line.close_blades(stroke) {
+    if stroke == :cut(:good) {
+      last Track.cut returned :good(piece)
+        and last Line.load(spool) returned _
+        and job.rows.get(piece.ticket.row)?.row.wire == spool.wire
+    }
+  }
+
+  claim before Line.load(_) { Line.pull_out.calls.size == Line.load.calls.size }
+  claim never uses Line.load except [Driver.change_spool]
 
   // Unless a fault stopped the line, all the wire that has passed the blades ends in a bin.
   claim if result.fault is none { result.track.in_machine <= geometry.blades }
@@ -372,8 +430,8 @@ pub fn run(take job: Job, take stock: Stock, geometry: Geometry) -> Outcome {
   }
 
   first = Line.feed(0)
-  accounts = Accounts.new(stock.shelves.size)
-  var driver = Driver { geometry, job, stock, accounts, monitor: Monitor.new(first.wheel) }
+  var monitor = Monitor.new(first.wheel)
+  var driver = Driver { geometry, job, accounts: Accounts.new(stock.shelves.size), stock }
   if first.is_still { driver.change_spool() }
 
   var speed: Speed = 0
@@ -383,12 +441,18 @@ pub fn run(take job: Job, take stock: Stock, geometry: Geometry) -> Outcome {
     invariant has_every_splice(driver.track, Line.feed.calls, geometry.detector)
     invariant (driver.fault is none) == has_had_no_fault()
     invariant driver.track.fed == measured(Line.feed.calls)
-    invariant Line.feed.calls.last()?.result is some(latest)
-      and latest.wheel == driver.monitor.wheel
+    invariant driver.spool is not none or speed == 0
+    invariant Line.load.calls.size
+      == Line.pull_out.calls.size + if driver.spool is none { 0 } else { 1 }
+    invariant if driver.spool is some(spool) {
+      last Line.load(loaded) returned _ and loaded == spool
+    }
+
+    invariant Line.feed.calls.last()?.result is some(latest) and latest.wheel == monitor.wheel
 
     reading = Line.feed(speed)
     spec earlier = driver.track
-    driver.observe(speed, reading)
+    driver.observe(monitor.measure(speed, reading), reading.saw_splice)
 
     // Without this step, the invariant about splices takes a long search.
     proof keeps_every_splice(earlier, driver.track, Line.feed.calls, geometry.detector)
@@ -406,6 +470,7 @@ pub fn run(take job: Job, take stock: Stock, geometry: Geometry) -> Outcome {
     speed = driver.next_speed(speed, reading.has_wire)
   }
 
-  driver.close_account()
-  Outcome { job: driver.job, track: driver.track, accounts: driver.accounts, fault: driver.fault }
+  var accounts = copy driver.accounts
+  if driver.spool is some(spool) { accounts.enter(spool, driver.track.ledger()) }
+  Outcome { job: driver.job, track: driver.track, accounts, fault: driver.fault }
 }

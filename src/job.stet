@@ -64,6 +64,10 @@ pub type Job {
     pieces_made(self) == pieces_made(old self) and length_made(self) == length_made(old self)
   }
 
+  claim every method except [finish] {
+    every wire: Int { length_made_of(self, wire) == length_made_of(old self, wire) }
+  }
+
   // The list itself never changes.
   claim every method { has_same_list(old self, self) }
 
@@ -76,6 +80,25 @@ pub spec fn pieces_made(job: Job) -> Int { job.rows.sum(progress => progress.mad
 
 pub spec fn length_made(job: Job) -> Int {
   job.rows.sum(progress => progress.made * progress.row.length)
+}
+
+pub spec fn length_made_of(job: Job, wire: Int) -> Int {
+  job.rows.sum(progress => if progress.row.wire == wire {
+    progress.made * progress.row.length
+  } else {
+    0
+  })
+}
+
+// Whether each row that `later` has given up for want of wire had been already in `earlier`, or
+// else has a piece that, with `overhead` more, is longer than every spool of its wire in `stock`.
+pub spec fn lacks_wire_with_cause(earlier: Job, later: Job, stock: Stock, overhead: Int) -> Bool {
+  every index, progress in later.rows {
+    if progress.given_up == :no_spool {
+      earlier.rows.get(index)?.given_up == :no_spool
+        or not stock.could_supply(progress.row.wire, progress.row.length + overhead)
+    }
+  }
 }
 
 spec fn one_if(condition: Bool) -> Int {
@@ -122,15 +145,15 @@ pub fn Job.has_tickets(self) -> Bool {
   not @remakes.is_empty() or not @to_start.is_empty()
 }
 
+fn Job.upcoming_index(self) -> Size? { @remakes.first()?.row else @to_start.first() }
+
 // The row of the piece that `next_ticket` would hand out.
-pub fn Job.upcoming_row(self) -> read Row? {
-  index = try (@remakes.first()?.row else @to_start.first())
-  @rows[index].row
-}
+pub fn Job.upcoming_row(self) -> read Row? { @rows[try @upcoming_index()].row }
 
 // Remakes come first, so that each is cut as near as it can be to the rest of its row.
 pub fn Job.next_ticket(edit self) -> Ticket? {
   claim (result is not none) == (old self).has_tickets()
+  claim result?.row == (old self).upcoming_index()
   claim every index, progress in @rows {
     was = (old @rows)[index]
     progress.made == was.made and progress.in_making == was.in_making + one_if(result?.row == index)
@@ -158,6 +181,11 @@ pub fn Job.finish(edit self, ticket: Ticket) {
 
   claim pieces_made(self) == pieces_made(old self) + 1
   claim length_made(self) == length_made(old self) + @rows[ticket.row].row.length
+  claim every wire: Int {
+    row = @rows[ticket.row].row
+    length_made_of(self, wire)
+      == length_made_of(old self, wire) + if row.wire == wire { row.length } else { 0 }
+  }
 
   @rows[ticket.row].in_making -= 1
   @rows[ticket.row].made += 1
@@ -202,6 +230,15 @@ pub fn Job.spoil(edit self, ticket: Ticket, cause: Cause) {
 
 // Starts no more of a row, if any of it is waiting.
 fn Job.give_up(edit self, index: Size, reason: Reason) {
+  claim every other, progress in @rows {
+    was = (old @rows)[other]
+    is_ended =
+      other == index and was.given_up is none and was.made + was.in_making < was.row.quantity
+    progress.made == was.made
+      and progress.in_making == was.in_making
+      and if is_ended { progress.given_up == reason } else { progress.given_up == was.given_up }
+  }
+
   edit progress = @rows[index]
   if progress.is_given_up() or progress.made + progress.in_making == progress.row.quantity {
     return
@@ -216,6 +253,17 @@ fn Job.give_up(edit self, index: Size, reason: Reason) {
 // Gives up each unfinished row of a wire if no spool in stock can hold its piece and `overhead`
 // more. Call it only while the machine is empty.
 pub fn Job.give_up_without_spool(edit self, wire: Size, stock: Stock, overhead: Int) {
+  claim lacks_wire_with_cause(old self, self, stock, overhead)
+
+  // It ends no row for any other reason.
+  claim every index, progress in @rows {
+    was = (old @rows)[index]
+    progress.made == was.made
+      and progress.in_making == was.in_making
+      and (progress.given_up == was.given_up
+        or (was.given_up is none and progress.given_up == :no_spool))
+  }
+
   // A spool that holds the longest piece holds the rest, so a long list isn't read at every load.
   while @by_length[wire].last() is some(index) {
     row = @rows[index].row

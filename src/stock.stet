@@ -11,10 +11,33 @@ pub type Count = Int where it >= 1
 
 // Each wire has a shelf, with its spools in the order that they were listed.
 pub type Stock { pub readonly shelves: List<Deque<Lot>> }
+  claim every wire, shelf in @shelves {
+    every lot in shelf { lot.spool.wire == wire }
+  }
+
+// Whether any spool that's still unloaded is of this wire, and at least this long.
+pub spec fn Stock.could_supply(self, wire: Int, length: Int) -> Bool {
+  any shelf in @shelves {
+    any lot in shelf { lot.spool.wire == wire and lot.spool.length >= length }
+  }
+}
 
 pub fn Stock.new(wire_count: Size, lots: [Lot]) -> Stock {
+  // Each lot goes on its wire's shelf, in order.
+  claim result.shelves.size == wire_count
+  claim every wire, shelf in result.shelves {
+    shelf.items() == lots.filter(lot => lot.spool.wire == wire)
+  }
+
   var shelves = List.filled_by(wire_count, _ => Deque<Lot>())
-  for lot in lots { shelves[lot.spool.wire].push_back(lot) }
+  for done, lot in lots {
+    invariant every wire, shelf in shelves {
+      shelf.items() == lots[..done].filter(other => other.spool.wire == wire)
+    }
+
+    shelves[lot.spool.wire].push_back(lot)
+  }
+
   Stock { shelves }
 }
 
@@ -28,11 +51,31 @@ pub fn Stock.uniform(wire_count: Size, length: Int, count: Count?) -> Stock {
 
 // Whether a spool of a wire that's still unloaded is at least this long.
 pub fn Stock.has_spool(self, wire: Size, length: Int) -> Bool {
+  claim result == @could_supply(wire, length)
+
   @shelves[wire].any(lot => lot.spool.length >= length)
 }
 
 // Takes the first listed spool of a wire that's at least this long off its shelf.
 pub fn Stock.take_spool(edit self, wire: Size, length: Int) -> Spool? {
+  claim (result is not none) == (old self).could_supply(wire, length)
+  claim if result is some(spool) { spool.wire == wire and spool.length >= length }
+
+  // No other spool leaves the stock.
+  claim @shelves.size == old @shelves.size
+  claim every other, shelf in @shelves {
+    if other != wire or result is none { shelf == (old @shelves)[other] }
+  }
+
+  claim if result is some(spool) {
+    before = (old @shelves)[wire].items()
+    any at in 0..before.size {
+      before[at].spool == spool
+        and (every earlier in before[..at] { earlier.spool.length < length })
+        and is_less_one(before, at, @shelves[wire].items())
+    }
+  }
+
   edit shelf = @shelves[wire]
   at = try first_place(shelf, length)
   Lot { spool, count } = shelf[at]
@@ -43,6 +86,17 @@ pub fn Stock.take_spool(edit self, wire: Size, length: Int) -> Spool? {
   }
 
   spool
+}
+
+// Whether `after` is `before` with one spool gone from the lot at `at`.
+spec fn is_less_one(before: [Lot], at: Int, after: [Lot]) -> Bool {
+  lot = before.get(at) else return false
+  count = lot.count else return after == before
+  if count == 1 { return after == before[..at] + before[at + 1..] }
+  after.size == before.size and every i in 0..after.size {
+    after[i].spool == before[i].spool
+      and if i == at { after[i].count == count - 1 } else { after[i].count == before[i].count }
+  }
 }
 
 fn first_place(shelf: Deque<Lot>, length: Int) -> Int? {
