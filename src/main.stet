@@ -182,6 +182,11 @@ fn main() -> u8 {
       and any progress in outcome.job.rows { progress.made < progress.row.quantity }
   }
 
+  // Every run is followed by saving the stock, and the exit code is 3 if that failed.
+  claim after driver.run(_, _, _) returned _ { save_stock called }
+  claim before save_stock(_, _, _) { driver.run returned _ }
+  claim if save_stock returned false { result == 3 }
+
   options = cli.read<Options>("wirecut") catch e { return cli.report(e) }
   inputs = read_inputs(options) catch e {
     return match e {
