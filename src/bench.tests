@@ -162,6 +162,13 @@ fn Bench.inspect_stock(self, lots: [Lot], outcome: Outcome, geometry: Geometry) 
     }
   }
 
+  // A spool makes way for another of its wire only once it has run out.
+  for at, load in @loads {
+    if @loads.get(at + 1) is some(next) and next.spool.wire == load.spool.wire {
+      expect next.start - load.start == load.spool.length
+    }
+  }
+
   for progress in outcome.job.rows.filter(progress => progress.given_up == :no_spool) {
     needed = 50 + progress.row.length + geometry.blades
     expect not left.any(lot => lot.spool.wire == progress.row.wire and lot.spool.length >= needed)
