@@ -1,8 +1,9 @@
 # Notes
 
 ## Open questions about the spec
-- **May two runs share a stock file at the same time?** One line is assumed. Each run reads the stock
-  once, at its start, so both would load the same spools, and the last `--stock-out` would win.
+- **May two runs share a stock file at the same time?** One line is assumed. Each run reads the
+  stock once, at its start, so both would load the same spools, and the last `--stock-out` would
+  win.
 
 ## Rules that must always hold
 1. No accepted piece contains a detected splice.
@@ -14,10 +15,10 @@
    rollers slip.
 6. I get as many pieces as I asked for and never more, or else I'm told which are missing and why.
 7. Every accepted piece is wholly of the wire that its row names.
-8. For each wire, what its spools lost equals its good lengths plus scrap plus what's in the machine,
-   in whole counts.
-9. A row is given up for want of wire only if no spool of its wire that's still unloaded can hold its
-   piece.
+8. For each wire, what its spools lost equals its good lengths plus scrap plus what's in the
+   machine, in whole counts.
+9. A row is given up for want of wire only if no spool of its wire that's still unloaded can hold
+   its piece.
 
 ## Other rules
 - The wire within 5 mm of a splice or a scuff counts as part of it.
@@ -35,18 +36,18 @@
   until all of this one's pieces, remakes included, are cut or given up.
 - Within a wire, pieces are made in the list's order, except that remakes go ahead of pieces not yet
   started.
-- A spool can hold a piece if it's at least 5 mm plus the piece plus the distance to the blades. That
-  goes for the run's first spool too, although it isn't trimmed.
+- A spool can hold a piece if it's at least 5 mm plus the piece plus the distance to the blades.
+  That goes for the run's first spool too, although it isn't trimmed.
 - At the start, and whenever work remains and the spool has run out or its wire is finished:
   1. What's in the machine is pulled out as scrap, and its pieces are remade. What's still on the
      spool goes back on the shelf, and isn't loaded again in this run.
-  2. Each unfinished row, of any wire, is given up if no spool of its wire that's not yet been loaded
-     can hold its piece. So lack of wire never stops the line.
+  2. Each unfinished row, of any wire, is given up if no spool of its wire that's not yet been
+     loaded can hold its piece. So lack of wire never stops the line.
   3. If work remains, the first listed such spool that can hold the next piece is loaded. Each load
      but the run's first takes 90 s and a 5 mm trim.
 - Without `--stock`, each wire has the spools that `--spool-m` and `--spools` give.
-- Positions, in the log and for defects, run on along all the wire fed. So a scuff in the last 2 mm of
-  one spool adds up to 2 mm to the next one's trim, and a jam outlasts a spool change.
+- Positions, in the log and for defects, run on along all the wire fed. So a scuff in the last 2 mm
+  of one spool adds up to 2 mm to the next one's trim, and a jam outlasts a spool change.
 - A spoiled piece is scrapped only up to the wheel, so the rest of a long piece isn't wasted.
 - A piece uses a try each time that a splice or a slip spoils it. A spool change never uses one.
 - After a piece's last try (10 by default), no more of its row is started. The row's pieces in the
@@ -54,8 +55,8 @@
 - A list or a stock with a mistake is refused whole, before any wire is fed. That includes a missing
   column, a label or a name that's unprintable or has nothing visible in it, a piece too short for
   its stripped ends and one label with 5 mm either side, and two spools with the same name.
-- Labels and the names of wires and spools lose the spaces and tabs around them, and are then compared
-  exactly.
+- Labels and the names of wires and spools lose the spaces and tabs around them, and are then
+  compared exactly.
 - Column names may be in any order and case, but no two may be the same. Other columns are ignored,
   a quantity may be 0, and rows may share a label.
 - A length is at most 100 km, and a quantity fits in 32 bits. Stations are 50 mm to 10 m past the
@@ -63,5 +64,6 @@
 - A run ends at its last cut, and the wire between the wheel and the blades stays in the machine.
   If the last row runs out of tries, that cut takes what has passed the blades off as scrap. If the
   last rows are given up for want of wire, the machine has been emptied already.
-- `--stock-out` is written after any run, even one that a fault stopped. Each `length_m` gets four
-  decimal places, whether or not its spool was loaded, and the rest of the file stays as it was.
+- `--stock-out` is written after any run, even one that a fault stopped or whose output nobody
+  reads, but not one that's killed. Each `length_m` gets four decimal places, whether or not its
+  spool was loaded, and the rest of the file stays as it was.

@@ -35,8 +35,9 @@ To place the trouble yourself, and watch each action:
 
 `--help` lists the options, which also move the stations and set the spools and the random defects.
 The same options always give the same run. The exit code is 0 if every piece was made, 1 if some
-are missing, 2 for a wrong list or option, and 3 if the report couldn't be written. A `--log`
-whose reader goes away, as with `| head`, ends the run with 141.
+are missing, 2 for a wrong list, stock or option, and 3 if the report or the stock couldn't be
+written. A `--log` whose reader goes away, as with `| head`, ends the run with 141. With
+`--stock-out`, that run finishes instead, writes the stock and exits with 3.
 
 The list is a CSV file with these five columns. Lengths are in millimeters, to one decimal place,
 which is one encoder count. The lead is the end that's fed first, and an empty strip cell leaves
@@ -49,15 +50,47 @@ that end unstripped.
 A label takes 2 mm a character. It's printed 5 mm inside each stripped end, or once in the middle if
 two wouldn't be 5 mm apart.
 
+### Several wires, and a stock of spools
+A list may also have a column `wire`. The wires then run one after another, in the order of their
+first rows, and the report has a ledger line for each. Each wire has the spools that `--spool-m` and
+`--spools` give, unless `--stock` names a CSV file of the spools on the shelf:
+
+    spool,wire,length_m,shelf
+    K1,2.5 black,250,A1
+    R1,0.5 red,1.8,A2
+
+The line loads the first listed spool that can hold the next piece, and loads no spool twice. If
+none that's left can hold a row's piece, the report says `No spool left for LABEL`, and the other
+rows go on. NOTES.md has the exact rules.
+
+    $ tmp/wirecut examples/loom.csv --stock examples/stock.csv --stock-out tmp/stock.csv
+    ...
+    wire         good m  scrap m  in machine m  measured m
+    0.5 red    110.0000   4.4450        0.0000    114.4450
+    2.5 black   60.0250   0.0050        1.5000     61.5300
+
+    spool  wire         fed m    left m
+    R2     0.5 red    42.5000    0.0000
+    R3     0.5 red    71.9450   28.0550
+    K1     2.5 black  61.5300  188.4700
+    ...
+
+`--stock-out` writes the stock for the next job, with each length less what was fed. It may name the
+same file as `--stock`, which is replaced whole or not at all. Two runs mustn't share it at once.
+
 ## How it works
 Each millisecond, the driver (src/driver.stet) turns the rollers by a few counts and reads the
 sensors, through the port in src/line.stet. The monitor compares the rollers with the wheel, and
 only the wheel's count is used as a position. The track gives each piece a stretch of wire as it
 reaches the wheel, and the piece's actions go in a queue that's ordered by position. The feed ramps
 down to stop exactly on the first of them. A flaw scraps the pieces that it touches and cancels
-their actions, while the pieces behind keep their places and their labels.
+their actions, while the pieces behind keep their places and their labels. The stock
+(src/stock.stet) holds the spools that are still unloaded, and the accounts (src/accounts.stet)
+split the ledger by wire as each spool comes off.
 
 The example's 4,000 pieces take under 0.1 s to simulate, and a million one-meter pieces about 11 s.
+200,000 pieces from as many listed spools take 3 s. Each load looks past the spools of its wire that
+are too short, so 100,000 loads behind 100,000 empty spools take 40 s.
 
 ## What's proved
 These hold whatever the sensors say, unless a check in the next section stops the program. A
@@ -78,6 +111,18 @@ position is what the wheel measured, which src/readings.stet works out again fro
   rollers or turned backward. Each cut in the ledger is one stroke of the blades into that bin, of
   the wire that was past them. The only other entry is the wire that's pulled out at a spool change.
   Unless a fault stopped the line, a run ends with no wire past the blades.
+- **Wires.** Each accepted piece is for a row that names the wire that was loaded last. A spool is
+  loaded only into an empty machine, once the one before it has been pulled out.
+- **Each wire's ledger.** What's recorded as fed from a wire's spools equals its good lengths plus
+  scrap plus what's in the machine. Its good length is that of the pieces that were made for its
+  rows, and the wires add up to the whole ledger. Which of a wire's spools is charged, and the
+  lengths that `--stock-out` writes, are only tested.
+- **Lack of wire.** A row is given up for want of wire only if no spool of its wire that's still in
+  stock has 5 mm plus the piece plus the distance to the blades. A spool leaves the stock only to be
+  loaded, and a spool change never uses a try. Filling the stock from the file or the options is
+  only tested.
+- **The next job.** Every run that ends is followed by the step that saves the stock, and the exit
+  code is 3 if that step says that it failed. What the step does is only tested.
 - **Lengths and quantities.** Each accepted piece has its row's length, and the pieces that count as
   made are the strokes into the good bin. A run ends with no row over its quantity, and none under
   it unless the row was given up or a fault stopped the line. The exit code is then 0 only if every
@@ -89,19 +134,25 @@ position is what the wheel measured, which src/readings.stet works out again fro
 
 ## What's checked at run time
 Each label lies on its own piece, no cut falls inside a piece, and there's room to brake for the
-next action. The simulator panics if a tool is used on moving wire, or the speed jumps.
+next action. No wire is measured while no spool is loaded, and the next piece has a spool once the
+rows that have none are given up. The simulator panics if a tool is used on moving wire, the speed
+jumps, or a spool is loaded behind the old wire.
 
 ## What's only tested
 The proofs stop at the port to the line, so they take the wheel and the detector at their word. The
 simulator keeps its own record of the wire. Over generated lists, lines and defects, the tests
-measure both bins, and inspect each good piece for its length, labels and stripped ends, and for
-5 mm of clear wire between it and any splice or scuff. These are only tested too:
+measure both bins, and inspect each good piece for its wire, length, labels and stripped ends, and
+for 5 mm of clear wire between it and any splice or scuff. These are only tested too:
 
 - That a piece has had all its labels and strips by the time that it's accepted.
 - That a jam, or rollers that won't come to rest, are found to be a fault.
 - That sound wire isn't scrapped, nor a row given up, nor the line stopped, without cause. Every row
-  that fits on a spool is made in full if it's allowed more tries than there are flaws.
+  that fits on a spool is made in full if the spools don't run out and it's allowed more tries than
+  there are flaws.
+- The order of the wires, which spool is loaded, and that each row with no spool is given up at the
+  first chance. On flawless wire, these are compared with a slow model in src/loading.tests.
+- That the old stock stays whole if a write fails, the program is killed or the power is cut.
 - That a run ends on the simulated line, and with sensors that flicker for a while. NOTES.md has two
-  lasting failures of a real line on which it wouldn't.
-- Reading the list and the options, and the report, including the reason that it gives for each
-  missing piece.
+  lasting failures of a real line on which it wouldn't until the stock did.
+- Reading the list, the stock and the options, and the report, including the reason that it gives
+  for each missing piece.
