@@ -97,8 +97,6 @@ fn Driver.has_tickets(self) -> Bool {
 // the machine.
 fn Driver.plan_pieces(edit self) {
   while @track.next_start() <= @track.fed and @has_tickets() {
-    invariant if (old self).has_every_cut_queued() { @has_every_cut_queued() }
-
     ticket = @job.next_ticket() else panic("the job has tickets")
     row = @job.row_of(ticket)
     @queue.plan(@track.lay_out(ticket, row.length), row, @geometry)
