@@ -1,16 +1,19 @@
 # Notes
 
 ## Open questions about the spec
-- **May two runs share a stock file at the same time?** One line is assumed. Each run reads the
-  stock once, at its start, so both would load the same spools, and the last `--stock-out` would
-  win.
+- **Should a stretch with a scuff in it be wound back?** It is, as the ticket says, since no rule
+  that must always hold forbids it. But no sensor finds an old scuff, so the next job may put it in
+  a good piece. At the default rate of slips, about one stretch in 100 has one.
+- **Is it right to keep a stretch off its spool for the sake of rules 1 and 2?** The ticket doesn't
+  list that exception. It arises only when a row runs out of tries as its wire finishes. See the
+  rules for `--wind-back` below.
 
 ## Rules that must always hold
 1. No accepted piece contains a detected splice.
 2. No accepted piece carries another piece's label.
 3. The blades close only while the feed is stopped.
 4. Measured wire fed equals good lengths plus scrap plus what remains in the machine, in whole
-   encoder counts.
+   encoder counts. Wire that's wound back no longer counts as fed.
 5. Every accepted piece has the length, label and stripped ends that the list asks for, however the
    rollers slip.
 6. I get as many pieces as I asked for and never more, or else I'm told which are missing and why.
@@ -19,6 +22,7 @@
    machine, in whole counts.
 9. A row is given up for want of wire only if no spool of its wire that's still unloaded can hold
    its piece.
+10. With `--wind-back`, a run makes the same pieces as it would without.
 
 ## Other rules
 - The wire within 5 mm of a splice or a scuff counts as part of it.
@@ -39,15 +43,24 @@
 - A spool can hold a piece if it's at least 5 mm plus the piece plus the distance to the blades.
   That goes for the run's first spool too, although it isn't trimmed.
 - At the start, and whenever work remains and the spool has run out or its wire is finished:
-  1. What's in the machine is pulled out as scrap, and its pieces are remade. What's still on the
-     spool goes back on the shelf, and isn't loaded again in this run.
+  1. What's in the machine and isn't wound back is pulled out as scrap, and its pieces are remade.
+     What's still on the spool goes back on the shelf, and isn't loaded again in this run.
   2. Each unfinished row, of any wire, is given up if no spool of its wire that's not yet been
      loaded can hold its piece. So lack of wire never stops the line.
   3. If work remains, the first listed such spool that can hold the next piece is loaded. Each load
      but the run's first takes 90 s and a 5 mm trim.
 - Without `--stock`, each wire has the spools that `--spool-m` and `--spools` give.
-- Positions, in the log and for defects, run on along all the wire fed. So a scuff in the last 2 mm
-  of one spool adds up to 2 mm to the next one's trim, and a jam outlasts a spool change.
+- With `--wind-back`, when a wire is finished, the last one too, the stretch between the wheel and
+  the blades goes back on its spool, in no line time. That's shorter if the wire hasn't reached the
+  blades. Any spoiled wire that's past the blades is scrap.
+- Nothing is wound back, and the machine is left or emptied as it is without the option, if:
+  - the spool has run out, even at the very last cut, or a fault stopped the line.
+  - any of a label is on the stretch, since the next job's piece would carry it (rule 2).
+  - the stretch starts in a detected splice or the 5 mm behind one, since the next job's detector
+    might not see that splice (rule 1). One that's further in is wound back, to be detected again.
+- Positions, in the log and for defects, run on along all the wire that has passed the wheel, even
+  if it's wound back. So a scuff in the last 2 mm of one spool adds up to 2 mm to the next one's
+  trim, and a jam outlasts a spool change.
 - A spoiled piece is scrapped only up to the wheel, so the rest of a long piece isn't wasted.
 - A piece uses a try each time that a splice or a slip spoils it. A spool change never uses one.
 - After a piece's last try (10 by default), no more of its row is started. The row's pieces in the
@@ -61,9 +74,10 @@
   a quantity may be 0, and rows may share a label.
 - A length is at most 100 km, and a quantity fits in 32 bits. Stations are 50 mm to 10 m past the
   wheel, with the blades last, and the detector at least 5 mm ahead of them.
-- A run ends at its last cut, and the wire between the wheel and the blades stays in the machine.
-  If the last row runs out of tries, that cut takes what has passed the blades off as scrap. If the
-  last rows are given up for want of wire, the machine has been emptied already.
+- A run ends at its last cut, and the wire between the wheel and the blades stays in the machine,
+  unless it's wound back. If the last row runs out of tries, that cut takes what has passed the
+  blades off as scrap. If the last rows are given up for want of wire, the machine has been emptied
+  already.
 - `--stock-out` is written after any run, even one that a fault stopped or whose output nobody
   reads, but not one that's killed. Each `length_m` gets four decimal places, whether or not its
   spool was loaded, and the rest of the file stays as it was.
