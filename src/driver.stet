@@ -10,7 +10,10 @@ import ./journal { Event, Journal }
 import ./line { Fault, Geometry, Line, Reading, Speed, flaw_margin, scuff_reach }
 import ./monitor { Measurement, Monitor }
 import ./motion
-import ./readings { has_every_splice, keeps_every_splice, measured, saw_splice }
+import ./readings {
+  found_scuff, has_every_scuff, has_every_splice, keeps_every_scuff, keeps_every_splice, measured,
+  saw_splice,
+}
 import ./stock { Spool, Stock }
 import ./track { Label, Piece, Track }
 import ./units { Span }
@@ -427,6 +430,27 @@ pub fn run(take job: Job, take stock: Stock, geometry: Geometry) -> Outcome {
     }
   }
 
+  // **Every scuff that the monitor finds is recorded as a flaw,** and the monitor is shown each
+  // cycle as it was.
+  claim has_every_scuff(result.track, Line.feed.calls, Monitor.measure.calls)
+  claim before Monitor.measure(_, speed, reading) {
+    last Line.feed(turned) returned sensed and speed == turned and reading == sensed
+  }
+
+  // No accepted piece is within 7 mm of wire that passed the rollers in such a cycle.
+  claim before Line.close_blades(stroke) {
+    if stroke == :cut(:good) {
+      last Track.cut returned :good(piece)
+        and Monitor.measure.calls.size == Line.feed.calls.size - 1
+        and every at in 1..Line.feed.calls.size {
+          if found_scuff(Monitor.measure.calls[at - 1]) {
+            piece.span.end + 70 <= measured(Line.feed.calls[..at])
+              or measured(Line.feed.calls[..at + 1]) + 70 <= piece.span.start
+          }
+        }
+    }
+  }
+
   first = Line.feed(0)
   var monitor = Monitor.new(first.wheel)
   var driver = Driver { geometry, job, accounts: Accounts.new(stock.shelves.size), stock }
@@ -437,6 +461,7 @@ pub fn run(take job: Job, take stock: Stock, geometry: Geometry) -> Outcome {
     invariant driver.has_every_cut_queued() and has_same_list(old job, driver.job)
     invariant driver.geometry == geometry and pieces_made(driver.job) == good_cuts()
     invariant has_every_splice(driver.track, Line.feed.calls, geometry.detector)
+    invariant has_every_scuff(driver.track, Line.feed.calls, Monitor.measure.calls)
     invariant (driver.fault is none) == has_had_no_fault()
     invariant driver.track.fed == measured(Line.feed.calls)
     invariant driver.spool is not none or speed == 0
@@ -452,8 +477,9 @@ pub fn run(take job: Job, take stock: Stock, geometry: Geometry) -> Outcome {
     spec earlier = driver.track
     driver.observe(monitor.measure(speed, reading), reading.saw_splice)
 
-    // Without this step, the invariant about splices takes a long search.
+    // Without these steps, the invariants about splices and scuffs take a long search.
     proof keeps_every_splice(earlier, driver.track, Line.feed.calls, geometry.detector)
+    proof keeps_every_scuff(earlier, driver.track, Line.feed.calls, Monitor.measure.calls)
 
     // After a fault the wire may not be where the driver thinks, so no tool is used again.
     if speed == 0 and driver.fault is not none { break }
