@@ -181,7 +181,8 @@ fn Driver.at_blades(self) -> Int { @track.fed - @geometry.blades }
 
 fn Driver.cut(edit self) {
   // There's one stroke, and the ledger has the wire past the blades in the bin that it fell into.
-  spec dropped = old @track.fed - old @geometry.blades - (old @track.good + old @track.scrap)
+  spec dropped =
+    old @track.fed - old @geometry.blades - (old @track.good + old @track.scrap + old @track.wound)
   claim Line.close_blades.calls.size == 1
   claim last Line.close_blades(stroke) returned _ and match stroke {
     :cut(:good) => @track.good == old @track.good + dropped and @track.scrap == old @track.scrap

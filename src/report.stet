@@ -1,6 +1,6 @@
 // Words the events and the result of a run.
 import unicode
-import ./accounts { Accounts }
+import ./accounts { Accounts, Ledger }
 import ./cutting_list { CuttingList, Row }
 import ./driver { Outcome }
 import ./job { Cause, Job }
@@ -8,7 +8,7 @@ import ./journal { Event }
 import ./line { Fault }
 import ./stock { Spool }
 import ./stock_file { StockFile }
-import ./track { Piece, Track }
+import ./track { Piece }
 import ./units { meters_text, mm_text }
 
 // The files that give the run's rows, wires and spools their names.
@@ -41,13 +41,13 @@ fn pieces_table(job: Job, wire_names: List<Text>?) -> Text {
 
 fn ledger_line(name: Str, length: Int) -> List<Text> { [name, "{length}", meters_text(length)] }
 
-fn ledger_table(track: Track) -> Text {
+fn ledger_table(ledger: Ledger) -> Text {
   lines: List<List<Text>> = [
     ["wire", "counts", "meters"],
-    ledger_line("good pieces", track.good),
-    ledger_line("scrap", track.scrap),
-    ledger_line("in the machine", track.in_machine),
-    ledger_line("measured in all", track.fed),
+    ledger_line("good pieces", ledger.good),
+    ledger_line("scrap", ledger.scrap),
+    ledger_line("in the machine", ledger.in_machine),
+    ledger_line("measured in all", ledger.fed),
   ]
 
   unicode.format_table(lines, [:left, :right, :right])
@@ -130,7 +130,10 @@ fn troubles(job: Job, fault: Fault?) -> Text {
 
 pub fn text(outcome: Outcome, inputs: Inputs, line_time: Duration, spools_used: Int) -> Text {
   job = outcome.job
-  var parts: List<Text> = [pieces_table(job, inputs.list.wire_names), ledger_table(outcome.track)]
+  var parts: List<Text> = [
+    pieces_table(job, inputs.list.wire_names),
+    ledger_table(outcome.track.ledger()),
+  ]
   if inputs.list.wire_names is some(names) {
     parts.push(wires_table(outcome.accounts, names))
     if inputs.stock_file is some(file) { parts.push(spools_table(outcome.accounts, names, file)) }

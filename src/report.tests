@@ -1,3 +1,5 @@
+import ./track { Track }
+
 fn empty_report(fault: Fault? = none, line_time: Duration = 0s) -> Text {
   job = Job.new([], 1, 10)
   outcome = Outcome { job, track: Track.new(), accounts: Accounts.new(1), fault }

@@ -1,5 +1,6 @@
 // Knows which stretch of the wire in the machine belongs to which piece, and accounts for every
-// count that's measured. Only `cut` can accept a piece. Wire that's in no piece is scrap.
+// count that's measured. Only `cut` can accept a piece. Wire that's in no piece is scrap,
+// unless it's wound back.
 import ./accounts { Ledger }
 import ./job { Ticket }
 import ./lemmas { filter_keeps_order }
@@ -13,7 +14,9 @@ pub type Offcut = good(Piece) | scrap(Span)
 pub data Label { span: Span, owner: Piece }
 
 pub type Track {
+  // The position at the wheel. Unlike the ledger's total, it includes wire that was wound back.
   pub readonly fed: Int = 0,
+  pub readonly wound: Int = 0,
   pub readonly good: Int = 0,
   pub readonly scrap: Int = 0,
   pub readonly in_machine: Int = 0,
@@ -21,12 +24,14 @@ pub type Track {
   pub readonly pieces: Deque<Piece> = Deque(),
   // No new piece may start before this position.
   clean_from: Int = 0,
+  // No label reaches past this one.
+  pub readonly labeled_to: Int = 0,
   pub readonly labels: ProofOnly<List<Label>> = proof_only([]),
   pub readonly flaws: ProofOnly<List<Span>> = proof_only([]),
 }
   // **The ledger balances.**
-  claim @fed == @good + @scrap + @in_machine
-  claim @good >= 0 and @scrap >= 0 and @in_machine >= 0
+  claim @fed - @wound == @good + @scrap + @in_machine
+  claim @good >= 0 and @scrap >= 0 and @in_machine >= 0 and @wound >= 0
 
   // **A piece contains no flaw that has been reported.**
   claim every piece in @pieces {
@@ -42,7 +47,7 @@ pub type Track {
 
   // These say why a new piece can't land on an old piece, flaw or label.
   claim every flaw in @flaws { flaw.end <= @clean_from }
-  claim every piece in @pieces { @good + @scrap <= piece.span.start < piece.span.end }
+  claim every piece in @pieces { @good + @scrap + @wound <= piece.span.start < piece.span.end }
   claim every i in 0..@pieces.size {
     every j in i + 1..@pieces.size { @pieces[i].span.end <= @pieces[j].span.start }
   }
@@ -51,7 +56,8 @@ pub type Track {
     label.span.end <= @fed and label.span.end <= free_from(@pieces, @clean_from)
   }
 
-  claim @good + @scrap <= free_from(@pieces, @clean_from)
+  claim @good + @scrap + @wound <= free_from(@pieces, @clean_from)
+  claim every label in @labels { label.span.end <= @labeled_to }
 
   // No label or flaw is ever forgotten.
   claim every method {
@@ -60,6 +66,7 @@ pub type Track {
 
   // Only a cut moves wire into a bin.
   claim every method except [cut] { @good == old @good and @scrap == old @scrap }
+  claim every method except [wind_back] { @wound == old @wound }
 
 fn free_from(pieces: Deque<Piece>, clean_from: Int) -> Int {
   if pieces.last() is some(last) { max(last.span.end, clean_from) } else { clean_from }
@@ -68,11 +75,11 @@ fn free_from(pieces: Deque<Piece>, clean_from: Int) -> Int {
 pub fn Track.new() -> Track { Track {} }
 
 pub fn Track.ledger(self) -> Ledger {
-  Ledger { fed: @fed, good: @good, scrap: @scrap, in_machine: @in_machine }
+  Ledger { fed: @fed - @wound, good: @good, scrap: @scrap, in_machine: @in_machine }
 }
 
-// The position of the wire's free end, where it was last cut.
-pub fn Track.lead_end(self) -> Int { @good + @scrap }
+// The position of the wire's free end, where it was last cut or loaded.
+pub fn Track.lead_end(self) -> Int { @good + @scrap + @wound }
 
 // Whether all of a stretch of wire has been reported as a flaw.
 pub spec fn Track.has_flaw(self, start: Int, end: Int) -> Bool {
@@ -116,6 +123,7 @@ pub fn Track.note_label(edit self, owner: Piece, span: Span) {
   claim @labels == old @labels + [Label { span, owner }]
 
   @labels = proof_only(@labels + [Label { span, owner }])
+  @labeled_to = max(@labeled_to, span.end)
 }
 
 // Turns every piece that a flaw touches into scrap, and returns those pieces. The others keep their
@@ -193,4 +201,17 @@ pub fn Track.cut(edit self, position: Int) -> Offcut {
 
   @scrap += span.length()
   :scrap(span)
+}
+
+// Accounts for all the wire in the machine going back on its spool, and returns that stretch.
+pub fn Track.wind_back(edit self) -> Span {
+  require @pieces.is_empty(), @labeled_to <= @lead_end()
+  claim result == Span { start: old @lead_end(), end: @fed } and @fed == old @fed
+  claim @wound == old @wound + old @in_machine and @in_machine == 0
+
+  span = Span { start: @lead_end(), end: @fed }
+  @wound += @in_machine
+  @in_machine = 0
+  @clean_from = max(@clean_from, @fed)
+  span
 }

@@ -41,7 +41,22 @@ test "after a long piece is spoiled, the next starts on wire that can't have bee
   expect track.next_start() == 950
 }
 
-type Mistake = short_cut | long_cut | stray_label
+test "wire that's wound back leaves the ledger, and positions run on" {
+  var track = Track.new()
+  first = track.lay_out(ticket, 300)
+  track.advance(1000)
+  track.note_label(first, Span { start: 260, end: 300 })
+  expect track.cut(300) == :good(first)
+  expect track.wind_back() == Span { start: 300, end: 1000 }
+  expect track.ledger() == Ledger { fed: 300, good: 300 } and track.wound == 700
+
+  second = track.lay_out(ticket, 200)
+  track.advance(900)
+  expect second.span.start == 1000 and track.cut(1200) == :good(second)
+  expect track.ledger() == Ledger { fed: 1200, good: 500, in_machine: 700 }
+}
+
+type Mistake = short_cut | long_cut | stray_label | wound_piece | wound_label
 
 fn make(mistake: Mistake) {
   var track = Track.new()
@@ -51,10 +66,17 @@ fn make(mistake: Mistake) {
     :short_cut => _ = track.cut(299)
     :long_cut => _ = track.cut(301)
     :stray_label => track.note_label(piece, Span { start: 261, end: 301 })
+    :wound_piece => _ = track.wind_back()
+    :wound_label => {
+      track.note_label(piece, Span { start: 60, end: 100 })
+      _ = track.spoil(piece.span)
+      _ = track.cut(99)
+      _ = track.wind_back()
+    }
   }
 }
 
-test "a cut or a label that's out by one count panics" {
+test "a cut or a label that's out by one count panics, as does winding back a piece or a label" {
   mistake = each(Mistake.all)
   sim.allow_panics(1)
   expect tasks.isolated(() => make(mistake)) fails tasks.StopReport { .. }
