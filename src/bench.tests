@@ -8,15 +8,22 @@ import ./job { Job, Tries }
 import ./journal { Event, Journal }
 import ./line { Geometry, Line, Reading, Speed, Stroke }
 import ./report { Inputs }
-import ./simulator { Mark, Offcut, Simulator }
+import ./simulator { Feature, Mark, Offcut, Simulator }
 import ./stock { Count, Lot, Spool, Stock }
 import ./units { Span }
 
 // A spool that was loaded, and the position of its first count.
 pub data Load { spool: Spool, start: Int }
 
-// A simulator whose bins keep what falls in them.
-pub data Bench { machine: Simulator, offcuts: List<Offcut> = [], loads: List<Load> = [] }
+// A simulator whose bins keep what falls in them. It also keeps each stretch that's wound back, and
+// the marks on those.
+pub data Bench {
+  machine: Simulator,
+  offcuts: List<Offcut> = [],
+  loads: List<Load> = [],
+  windings: List<Span> = [],
+  wound_features: List<Feature> = [],
+}
 
 pub Bench is Line {
   fn feed(edit self, speed: Speed) -> Reading { @machine.feed(speed) }
@@ -30,9 +37,15 @@ pub Bench is Line {
     }
   }
 
-  fn pull_out(edit self) {
-    has_wire = @machine.lead_end < @machine.fed
-    @machine.pull_out()
+  fn pull_out(edit self, wound: Size) {
+    stretch = Span { start: @machine.fed - wound, end: @machine.fed }
+    if wound > 0 {
+      @windings.push(stretch)
+      @wound_features += @machine.features.filter(feature => feature.span.end > stretch.start)
+    }
+
+    has_wire = @machine.lead_end < stretch.start
+    @machine.pull_out(wound)
     if has_wire {
       @offcuts.push(@machine.last_offcut else panic("the old wire came out"))
     }
@@ -44,13 +57,15 @@ pub Bench is Line {
   }
 }
 
-// Adds up the wire that the driver says it has put in each bin.
-pub data Tally { good: Int = 0, scrap: Int = 0 }
+// Adds up the wire that the driver says it has put in each bin, and lists what it has wound
+// back.
+pub data Tally { good: Int = 0, scrap: Int = 0, windings: List<Span> = [] }
 
 pub Tally is Journal {
   fn note(edit self, _fed: Int, event: Event) -> Journal.note {
     if event is :accepted(piece) { @good += piece.span.length() }
     if event is :scrapped(span) { @scrap += span.length() }
+    if event is :wound(span) { @windings.push(span) }
     :noted
   }
 }
@@ -89,34 +104,66 @@ fn inspect(offcut: Offcut, rows: [Row]) -> Int {
   index
 }
 
-// Joins the offcuts and the wire in the machine end to end again, and finds each mark of one kind.
-fn Bench.spans_of(self, mark: Mark) -> List<Span> {
-  var spans = List<Span>(), lead = 0
+// Joins the offcuts end to end again, with gaps for what was wound back, and gives each one's
+// place.
+fn Bench.placed_offcuts(self) -> List<(Span, Offcut)> {
+  var placed = List<(Span, Offcut)>(), lead = 0
   for offcut in @offcuts {
-    // A mark that was cut through is on both offcuts, and each has only its own part.
-    for feature in offcut.features.filter(feature => feature.mark == mark) {
-      start = lead + max(feature.span.start, 0)
-      spans.push(Span { start, end: lead + min(feature.span.end, offcut.length) })
+    for winding in @windings {
+      if winding.start == lead { lead = winding.end }
     }
 
+    placed.push((Span { start: lead, end: lead + offcut.length }, offcut))
     lead += offcut.length
   }
 
-  spans + @machine.features.filter(feature => feature.mark == mark).map(feature => feature.span)
+  placed
+}
+
+// Finds each mark of one kind, on the offcuts, in the machine or back on a spool.
+fn Bench.spans_of(self, is_wanted: fn(Mark) -> Bool) -> List<Span> {
+  var spans = List<Span>()
+  for (place, offcut) in @placed_offcuts() {
+    // A mark that was cut through is on both offcuts, and each has only its own part.
+    for feature in offcut.features.filter(feature => is_wanted(feature.mark)) {
+      start = place.start + max(feature.span.start, 0)
+      spans.push(Span { start, end: place.start + min(feature.span.end, offcut.length) })
+    }
+  }
+
+  uncut = @machine.features + @wound_features
+  spans + uncut.filter(feature => is_wanted(feature.mark)).map(feature => feature.span)
 }
 
 // The wire within 5 mm of a flaw counts as part of it, even if the flaw is on another offcut.
 fn Bench.inspect_margins(self) {
-  flaws = @spans_of(:splice) + @spans_of(:scuff)
-  var lead = 0
-  for offcut in @offcuts {
-    tail = lead + offcut.length
+  flaws = @spans_of(mark => mark is :splice | :scuff)
+  for (place, offcut) in @placed_offcuts() {
     if offcut.bin is :good {
-      for flaw in flaws { expect flaw.end + 50 <= lead or tail + 50 <= flaw.start }
+      for flaw in flaws {
+        expect flaw.end + 50 <= place.start or place.end + 50 <= flaw.start
+      }
     }
-
-    lead = tail
   }
+}
+
+// Each spool gets back its wire between the wheel and the blades, unless it ran out, a fault
+// stopped the line or the next job's piece would carry a label from this one.
+fn Bench.inspect_windings(self, outcome: Outcome, geometry: Geometry) {
+  labels = @spans_of(mark => mark is :label(_))
+  var expected = List<Span>()
+  for at, load in @loads {
+    end = @loads.get(at + 1)?.start else @machine.fed
+    start = max(load.start, end - geometry.blades)
+    has_run_out = end - load.start == load.spool.length
+    is_stopped = at == @loads.size - 1 and outcome.fault is not none
+    is_labeled = labels.any(label => label.start < end and start < label.end)
+    if start < end and not (has_run_out or is_stopped or is_labeled) {
+      expected.push(Span { start, end })
+    }
+  }
+
+  expect @windings == expected
 }
 
 // The wire that a stretch was fed from. No stretch in a bin comes from two spools.
@@ -127,17 +174,22 @@ fn Bench.wire_of(self, span: Span) -> Size {
 }
 
 // Measures each wire in the bins and in the machine, and what was fed between one load and the
-// next.
+// next and not wound back.
 fn Bench.ledgers(self) -> List<Ledger> {
   var ledgers = List.filled(wire_count, Ledger {}), lead = 0
-  for offcut in @offcuts {
-    edit ledger = ledgers[@wire_of(Span { start: lead, end: lead + offcut.length })]
+  for (place, offcut) in @placed_offcuts() {
+    edit ledger = ledgers[@wire_of(place)]
     match offcut.bin {
       :good => ledger.good += offcut.length
       :scrap => ledger.scrap += offcut.length
     }
 
-    lead += offcut.length
+    lead = place.end
+  }
+
+  for winding in @windings {
+    ledgers[@wire_of(winding)].fed -= winding.length()
+    lead = max(lead, winding.end)
   }
 
   if lead < @machine.fed {
@@ -203,7 +255,13 @@ pub fn spools(length: Int = 1_000_000_000, count: Count? = none, wire: Size = 0)
 
 pub const wire_count = 3
 
-pub data Run { outcome: Outcome, offcuts: List<Offcut>, loads: List<Load>, made: List<Int> }
+pub data Run {
+  outcome: Outcome,
+  offcuts: List<Offcut>,
+  loads: List<Load>,
+  windings: List<Span>,
+  made: List<Int>,
+}
 
 // Runs a job, and checks every rule that has to hold whatever goes wrong.
 pub fn run_checked(
@@ -213,19 +271,21 @@ pub fn run_checked(
   tries: Tries = 10,
   lots: List<Lot> = spools(),
   scatter: Scatter = Scatter {},
+  winds_back: Bool = false,
 ) -> Run {
   var bench = Bench { machine: Simulator.new(geometry, Defects.new(defects, scatter)) }
   var tally = Tally {}
   outcome = with Line = edit bench, Journal = edit tally {
-    driver.run(Job.new(rows, wire_count, tries), Stock.new(wire_count, lots), geometry)
+    driver.run(Job.new(rows, wire_count, tries), Stock.new(wire_count, lots), geometry, winds_back)
   }
 
   bench.inspect_margins()
   bench.inspect_stock(lots, outcome, geometry)
+  if winds_back { bench.inspect_windings(outcome, geometry) } else { expect bench.windings == [] }
 
   var made = List.filled(rows.size, 0), good = 0, scrap = 0
-  for offcut in bench.offcuts {
-    wire = bench.wire_of(Span { start: good + scrap, end: good + scrap + offcut.length })
+  for (place, offcut) in bench.placed_offcuts() {
+    wire = bench.wire_of(place)
     match offcut.bin {
       :good => {
         index = inspect(offcut, rows)
@@ -256,7 +316,8 @@ pub fn run_checked(
     expect draws.sum(draw => draw.fed) == ledger.fed
   }
 
-  expect tally == Tally { good, scrap }
+  expect tally == Tally { good, scrap, windings: bench.windings }
+  expect track.wound == bench.windings.sum(span => span.length())
   expect track.in_machine == machine.fed - machine.lead_end
-  Run { outcome, offcuts: bench.offcuts, loads: bench.loads, made }
+  Run { outcome, offcuts: bench.offcuts, loads: bench.loads, windings: bench.windings, made }
 }

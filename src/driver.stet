@@ -23,6 +23,7 @@ pub data Outcome { job: Job, track: Track, accounts: Accounts, fault: Fault? }
 
 type Driver {
   geometry: Geometry,
+  winds_back: Bool,
   job: Job,
   stock: Stock,
   spool: Spool? = none,  // the one that's loaded
@@ -246,19 +247,40 @@ fn Driver.do_due_actions(edit self) {
   if @is_finished() { @trim() }
 }
 
-// The rollers can't push the last of a spool to the blades, so every piece that's still in the
-// machine is lost. The margin around that wire has the next spool's rough end trimmed off.
-fn Driver.pull_out(edit self) {
-  // The ledger has the wire that was pulled out as scrap.
+// How much of a finished wire goes back on its spool: the stretch between the wheel and the blades,
+// or none of it.
+fn Driver.length_to_wind_back(self) -> Size {
+  if not @winds_back { return 0 }
+  start = max(@track.lead_end(), @at_blades())
+
+  // A row that was given up may have left a label there, which the next job's piece would carry.
+  if start < @track.labeled_to { return 0 }
+  @track.fed - start
+}
+
+// Empties the machine, with its last `wound` counts going back on the spool. The rollers can't push
+// the last of a spool to the blades, so every piece that's still in the machine is lost. The margin
+// around that wire has the next spool's rough end trimmed off.
+fn Driver.pull_out(edit self, wound: Size) {
+  require wound <= @track.in_machine
+
+  // The ledger has the wire that was pulled out as scrap, and loses what was wound back.
   claim @spool is none
   claim Line.pull_out.calls.size == 1 and @track.good == old @track.good
-  claim @track.scrap == old @track.scrap + old @track.in_machine and @track.in_machine == 0
+  claim @track.scrap == old @track.scrap + old @track.in_machine - wound and @track.in_machine == 0
+  claim @track.wound == old @track.wound + wound
 
-  Line.pull_out()
+  Line.pull_out(wound)
   @spoil(Span { start: @track.lead_end(), end: @track.fed }, :spool_change)
-  if @track.in_machine > 0 {
-    :scrap(span) = @track.cut(@track.fed) else panic("every piece in the machine was spoiled")
+  if @track.in_machine > wound {
+    :scrap(span) =
+      @track.cut(@track.fed - wound) else panic("every piece in the machine was spoiled")
     @note(:scrapped(span))
+  }
+
+  if wound > 0 {
+    span = @track.wind_back()
+    @note(:wound(span))
   }
 
   if @spool.take() is some(spool) { @accounts.enter(spool, @track.ledger()) }
@@ -266,7 +288,7 @@ fn Driver.pull_out(edit self) {
 
 // Empties the machine, gives up the rows that no spool is left for, and loads a spool for the next
 // piece, if there is one.
-fn Driver.change_spool(edit self) {
+fn Driver.change_spool(edit self, wound: Size = 0) {
   // **A row is given up for want of wire only if no spool in stock can hold its piece,** with 5 mm
   // and the distance to the blades.
   claim lacks_wire_with_cause(old @job, @job, old @stock, 50 + @geometry.blades)
@@ -283,7 +305,7 @@ fn Driver.change_spool(edit self) {
   overhead = flaw_margin + @geometry.blades
   is_first = @spool is none
   if @spool is some(last) {
-    @pull_out()
+    @pull_out(wound)
 
     // No other wire has lost a spool since the last change.
     @job.give_up_without_spool(last.wire, @stock, overhead)
@@ -326,7 +348,12 @@ spec fn has_had_no_fault() -> Bool {
   every Monitor.measure returned measurement { measurement.fault is none }
 }
 
-pub fn run(take job: Job, take stock: Stock, geometry: Geometry) -> Outcome {
+pub fn run(
+  take job: Job,
+  take stock: Stock,
+  geometry: Geometry,
+  winds_back: Bool = false,
+) -> Outcome {
   proved require every progress in job.rows { progress.made == 0 and progress.in_making == 0 }
 
   // **Each row gets as many pieces as it asks for and never more,** unless it was given up or a
@@ -401,7 +428,7 @@ pub fn run(take job: Job, take stock: Stock, geometry: Geometry) -> Outcome {
     last Line.feed(speed) returned reading and speed == 0 and reading.is_still
   }
 
-  claim before Line.pull_out() {
+  claim before Line.pull_out(_) {
     last Line.feed(speed) returned reading and speed == 0 and reading.is_still
   }
 
@@ -454,7 +481,14 @@ pub fn run(take job: Job, take stock: Stock, geometry: Geometry) -> Outcome {
 
   first = Line.feed(0)
   var monitor = Monitor.new(first.wheel)
-  var driver = Driver { geometry, job, accounts: Accounts.new(stock.shelves.size), stock }
+  var driver = Driver {
+    geometry,
+    winds_back,
+    job,
+    accounts: Accounts.new(stock.shelves.size),
+    stock,
+  }
+
   if first.is_still { driver.change_spool() }
 
   var speed: Speed = 0
@@ -488,8 +522,15 @@ pub fn run(take job: Job, take stock: Stock, geometry: Geometry) -> Outcome {
       // The claims about where a piece is cut are far quicker to prove with this step.
       prove driver.track.fed == measured(Line.feed.calls) and driver.geometry == geometry
       driver.do_due_actions()
-      if driver.is_finished() { break }
-      if not reading.has_wire or driver.is_wire_finished() { driver.change_spool() }
+      if not reading.has_wire or driver.is_wire_finished() {
+        wound = if reading.has_wire { driver.length_to_wind_back() } else { 0 }
+        if driver.is_finished() {
+          if wound > 0 { driver.pull_out(wound) }
+          break
+        }
+
+        driver.change_spool(wound)
+      }
     }
 
     speed = driver.next_speed(speed, reading.has_wire)

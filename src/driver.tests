@@ -186,6 +186,46 @@ test "a later wire's row that no spool holds is given up at the start, before an
   expect run.outcome.job.rows.map(progress => progress.given_up) == [none, none, :no_spool]
 }
 
+fn Run.wound(self) -> List<(Int, Int)> { @windings.map(span => (span.start, span.length())) }
+
+test "each wire's last stretch is wound back, and the next spool is still trimmed" {
+  rows = [row("A", 300), row("B", 400, 2, wire: 1), row("C", 500)]
+  run = run_checked(rows, short_line, lots: two_wires, winds_back: true)
+  expect run.lengths() == [300, 500, 50, 400, 400] and run.wound() == [(800, 3000), (4650, 3000)]
+}
+
+test "a spool that runs out at the very last cut isn't wound back, and one with a count left is" {
+  (length, wound) = each((4000, 0), (4001, 3000))
+  rows = [row("A", 500, 2), row("B", 400, each(0, 1), wire: 1)]
+  run = run_checked(
+    rows,
+    short_line,
+    lots: spools(length) + spools(3450, wire: 1),
+    winds_back: true,
+  )
+  expect run.outcome.track.wound == wound and run.outcome.job.is_complete()
+}
+
+test "a spoiled piece is scrap as far as it's past the blades, and the rest is wound back" {
+  rows = [row("A", 50_000), row("B", 400, each(0, 1), wire: 1)]
+  run = run_checked(rows, short_line, [splice(20_000)], tries: 1, lots: two_wires, winds_back: true)
+  expect run.wound()[0] == (run.lengths()[0], 3000) and run.made[0] == 0
+}
+
+test "wire that hasn't reached the blades is all wound back" {
+  geometry = Geometry { detector: 500, marker: 2900, blades: 3000 }
+  run = run_checked([row("A", 5000)], geometry, [splice(100)], tries: 1, winds_back: true)
+  expect run.offcuts.is_empty() and run.wound() == [(0, run.outcome.track.fed)]
+  expect run.outcome.track.ledger().fed == 0
+}
+
+test "a stretch that carries a spoiled piece's label isn't wound back" {
+  rows = [row("A", 1000), row("B", 5000), row("C", 400, each(0, 1), wire: 1)]
+  run = run_checked(rows, short_line, [splice(2500)], tries: 1, lots: two_wires, winds_back: true)
+  expect run.made[..2] == [1, 0] and run.windings.size == run.made[2]
+  expect run.outcome.accounts.by_wire[0].fed == 4000
+}
+
 // A line whose sensors always say the same, apart from a wheel that turns by `drift` each cycle.
 type BrokenLine { drift: u16, is_still: Bool, wheel: u16 = 0 }
 
@@ -197,7 +237,7 @@ BrokenLine is Line {
 
   fn stamp(self, _label: Str) {}
   fn close_blades(self, _stroke: line.Stroke) {}
-  fn pull_out(self) {}
+  fn pull_out(self, _wound: Size) {}
   fn load(self, _spool: Spool) {}
 }
 
@@ -367,7 +407,7 @@ FlickeringLine is Line {
 
   fn stamp(self, _label: Str) {}
   fn close_blades(self, _stroke: line.Stroke) {}
-  fn pull_out(self) {}
+  fn pull_out(self, _wound: Size) {}
   fn load(self, _spool: Spool) {}
 }
 

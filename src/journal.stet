@@ -10,6 +10,7 @@ pub type Event =
   | accepted(Piece)
   | spoiled(Piece, Cause)
   | scrapped(Span)
+  | wound(Span)
   | loaded(Spool, is_first: Bool)
 
 pub port Journal {

@@ -55,8 +55,9 @@ pub port Line {
   // Closes the blades and opens them again.
   close_blades(stroke: Stroke)
 
-  // Has the operator pull any wire out of the machine, and take its spool off.
-  pull_out()
+  // Has the operator wind the last `wound` counts back onto their spool, pull any other wire out of
+  // the machine, and take the spool off.
+  pull_out(wound: Size)
 
   // Has the operator put a spool's end at the wheel of an empty machine.
   load(spool: Spool)

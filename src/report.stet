@@ -9,7 +9,7 @@ import ./line { Fault }
 import ./stock { Spool }
 import ./stock_file { StockFile }
 import ./track { Piece }
-import ./units { meters_text, mm_text }
+import ./units { Span, meters_text, mm_text }
 
 // The files that give the run's rows, wires and spools their names.
 pub data Inputs { list: CuttingList, stock_file: StockFile? = none }
@@ -148,6 +148,8 @@ fn piece_text(piece: Piece, rows: [Row]) -> Text {
   "{rows[piece.ticket.row].label} at {meters_text(piece.span.start)} m"
 }
 
+fn span_text(span: Span) -> Text { "{mm_text(span.length())} mm at {meters_text(span.start)} m" }
+
 // A list with no wire column has only its spool changes logged.
 fn load_text(spool: Spool, is_first: Bool, inputs: Inputs) -> Text? {
   names = inputs.list.wire_names else return if is_first { none } else { "a new spool" }
@@ -163,7 +165,8 @@ pub fn event_line(fed: Int, event: Event, inputs: Inputs) -> Text? {
     :stripped(piece) => "strip   {piece_text(piece, rows)}"
     :accepted(piece) => "accept  {piece_text(piece, rows)}"
     :spoiled(piece, cause) => "spoil   {piece_text(piece, rows)} ({cause.name.replace("_", " ")})"
-    :scrapped(span) => "scrap   {mm_text(span.length())} mm at {meters_text(span.start)} m"
+    :scrapped(span) => "scrap   {span_text(span)}"
+    :wound(span) => "wind    {span_text(span)}"
     :loaded(spool, is_first) => "load    {try load_text(spool, is_first, inputs)}"
   }
 

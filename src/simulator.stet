@@ -153,9 +153,12 @@ pub Simulator is Line {
     }
   }
 
-  pub fn pull_out(edit self) {
+  pub fn pull_out(edit self, wound: Size) {
     if not @is_still() { panic("the operator reached into a running feed") }
-    if @lead_end < @fed { @drop_wire(@fed, :scrap) }
+    if wound > 0 and @left_on_spool() == 0 { panic("wire was wound onto a spool that had run out") }
+    if @fed - wound < @lead_end { panic("more wire was wound back than the machine held") }
+    if @lead_end < @fed - wound { @drop_wire(@fed - wound, :scrap) }
+    @lead_end = @fed
     @features.clear()
     @undetected.clear()
     @spool_end = @fed

@@ -58,16 +58,24 @@ test "the detector sees each count of a splice as it passes" {
 test "each spool runs out at its length, and one that's taken off feeds no more"
     with Line = machine() {
   expect creep(4999).has_wire and not creep(50).has_wire and Line.fed == 5000
-  Line.pull_out()
+  Line.pull_out(0)
   expect Line.last_offcut?.length == 5000
   Line.load(spool)
   expect creep(0).has_wire and not creep(6000).has_wire and Line.fed == 10_000
 
-  Line.pull_out()
+  Line.pull_out(0)
   Line.load(spool)
   expect creep(100).has_wire
-  Line.pull_out()
+  Line.pull_out(0)
   expect not creep(100).has_wire and Line.fed == 10_100 and Line.lead_end == 10_100
+}
+
+test "wire that's wound back goes in no bin, and takes no time" with Line = machine() {
+  _ = creep(1300)
+  cycles = Line.cycles
+  Line.pull_out(1000)
+  expect Line.last_offcut == Offcut { bin: :scrap, length: 300, features: [] }
+  expect Line.cycles == cycles and Line.fed == 1300 and Line.lead_end == 1300
 }
 
 type Abuse =
@@ -77,6 +85,8 @@ type Abuse =
   | jump_in_speed
   | pull_while_feeding
   | load_behind_old_wire
+  | wind_too_much
+  | wind_after_running_out
 
 fn commit(abuse: Abuse) {
   with Line = machine() {
@@ -90,10 +100,18 @@ fn commit(abuse: Abuse) {
       }
       :stamp_while_feeding => Line.stamp("A")
       :jump_in_speed => _ = Line.feed(3)
-      :pull_while_feeding => Line.pull_out()
+      :pull_while_feeding => Line.pull_out(0)
       :load_behind_old_wire => {
         _ = creep(0)
         Line.load(spool)
+      }
+      :wind_too_much => {
+        _ = creep(0)
+        Line.pull_out(2002)
+      }
+      :wind_after_running_out => {
+        _ = creep(3000)
+        Line.pull_out(1)
       }
     }
   }
