@@ -148,9 +148,11 @@ fn Bench.inspect_margins(self) {
 }
 
 // Each spool gets back its wire between the wheel and the blades, unless it ran out, a fault
-// stopped the line or the next job's piece would carry a label from this one.
+// stopped the line, or the next job's piece could carry a label or the end of a splice from this
+// one.
 fn Bench.inspect_windings(self, outcome: Outcome, geometry: Geometry) {
   labels = @spans_of(mark => mark is :label(_))
+  splices = @spans_of(mark => mark is :splice)
   var expected = List<Span>()
   for at, load in @loads {
     end = @loads.get(at + 1)?.start else @machine.fed
@@ -158,9 +160,19 @@ fn Bench.inspect_windings(self, outcome: Outcome, geometry: Geometry) {
     has_run_out = end - load.start == load.spool.length
     is_stopped = at == @loads.size - 1 and outcome.fault is not none
     is_labeled = labels.any(label => label.start < end and start < label.end)
-    if start < end and not (has_run_out or is_stopped or is_labeled) {
-      expected.push(Span { start, end })
-    }
+    if start == end or has_run_out or is_stopped or is_labeled { continue }
+
+    on_spool = splices.filter(splice => load.start <= splice.start < end)
+    if on_spool.any(splice => splice.start < start < splice.end + 50) { continue }
+
+    // The detector's answer is for a whole cycle, so a splice may seem longer by all that's fed in
+    // one.
+    stretch = Span { start, end }
+    is_in_doubt = on_spool.any(splice => {
+      splice.start - line.top_speed < start < splice.end + 50 + line.top_speed
+    })
+
+    if not is_in_doubt or @windings.has(stretch) { expected.push(stretch) }
   }
 
   expect @windings == expected

@@ -31,6 +31,9 @@ type Driver {
   accounts: Accounts,  // these leave out the spool that's loaded
   queue: Queue = Queue.new(),
   fault: Fault? = none,
+  // What passed the detector in each cycle that saw a splice, with the margin behind it. One is
+  // kept at least until it has passed the blades.
+  splices: Deque<Span> = Deque(),
 }
   // The pieces that the job is waiting for are the ones on the track.
   claim every index, progress in @job.rows {
@@ -153,7 +156,10 @@ fn Driver.observe(edit self, measurement: Measurement, is_spliced: Bool) {
   // The detector doesn't say when in the cycle it saw the splice, so all that passed it is suspect.
   if is_spliced {
     detector = @geometry.detector
-    @spoil(Span { start: fed_before - detector, end: @track.fed - detector }, :splice)
+    suspect = Span { start: fed_before - detector, end: @track.fed - detector }
+    @spoil(suspect, :splice)
+    while @splices.first() is some(splice) and splice.end <= @at_blades() { @splices.pop_front() }
+    @splices.push_back(Span { ..suspect, end: suspect.end + flaw_margin })
   }
 }
 
@@ -253,8 +259,10 @@ fn Driver.length_to_wind_back(self) -> Size {
   if not @winds_back { return 0 }
   start = max(@track.lead_end(), @at_blades())
 
-  // A row that was given up may have left a label there, which the next job's piece would carry.
+  // A row that was given up may have left a label there, which the next job's piece would carry,
+  // or the end of a splice, which its detector might not see. It will see a whole one again.
   if start < @track.labeled_to { return 0 }
+  if @splices.any(splice => splice.start < start < splice.end) { return 0 }
   @track.fed - start
 }
 

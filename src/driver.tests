@@ -226,6 +226,19 @@ test "a stretch that carries a spoiled piece's label isn't wound back" {
   expect run.outcome.accounts.by_wire[0].fed == 4000
 }
 
+test "a splice is wound back only if the next job's detector is sure to see it" {
+  // The line brakes for about 45 mm once the splice is seen, which takes it past the nearer blades.
+  var windings = Set<Int>()
+  for detector in 2300..=2950 by 10 {
+    geometry = Geometry { detector, marker: 1000, blades: 3000 }
+    run = run_checked([row("A", 50_000)], geometry, [splice(9000)], tries: 1, winds_back: true)
+    windings.add(run.windings.size)
+    for span in run.windings { expect span.start < 9000 or span.start >= 9250 }
+  }
+
+  expect windings.size == 2
+}
+
 // A line whose sensors always say the same, apart from a wheel that turns by `drift` each cycle.
 type BrokenLine { drift: u16, is_still: Bool, wheel: u16 = 0 }
 
