@@ -40,6 +40,7 @@ data Options {
   stock_out: cli.File?,  // write what's left of the stock here, which may be the same file
   spool_m: SpoolMeters?,  // meters of wire on each spool, if not 1000
   spools: Count?,  // how many spools each wire has, if they can run out
+  wind_back: Bool,  // wind each finished wire's last stretch back onto its spool
   splice_every_m: GapMeters = 250,  // average meters between random splices, or 0 for none
   slip_every_m: GapMeters = 100,  // average meters between random slips, or 0 for none
   seed: Int = 1,  // chooses the random splices and slips
@@ -199,7 +200,7 @@ fn main() -> u8 {
   var machine = Simulator.new(options.geometry(), options.defects())
   var printer = Printer { is_on: options.log, must_finish: options.stock_out is not none, inputs }
   outcome = with Line = edit machine, Journal = edit printer {
-    driver.run(job, options.spools_for(inputs), options.geometry())
+    driver.run(job, options.spools_for(inputs), options.geometry(), options.wind_back)
   }
 
   if options.log { printer.print("") }
@@ -209,7 +210,8 @@ fn main() -> u8 {
   is_stock_saved = save_stock(options, inputs, outcome)
   if printer.failure is some(e) { return io.report(3, "wirecut: the log was lost: {e}") }
 
-  text = report.text(outcome, inputs, Duration.from_ms(machine.cycles), machine.spools_used)
+  line_time = Duration.from_ms(machine.cycles)
+  text = report.text(outcome, inputs, line_time, machine.spools_used, options.wind_back)
   io.write_stdout(text) catch e { return io.report(3, "wirecut: the report was lost: {e}") }
 
   if not is_stock_saved { return 3 }

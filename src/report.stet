@@ -128,7 +128,13 @@ fn troubles(job: Job, fault: Fault?) -> Text {
   lines
 }
 
-pub fn text(outcome: Outcome, inputs: Inputs, line_time: Duration, spools_used: Int) -> Text {
+pub fn text(
+  outcome: Outcome,
+  inputs: Inputs,
+  line_time: Duration,
+  spools_used: Int,
+  winds_back: Bool = false,
+) -> Text {
   job = outcome.job
   var parts: List<Text> = [
     pieces_table(job, inputs.list.wire_names),
@@ -139,7 +145,8 @@ pub fn text(outcome: Outcome, inputs: Inputs, line_time: Duration, spools_used: 
     if inputs.stock_file is some(file) { parts.push(spools_table(outcome.accounts, names, file)) }
   }
 
-  parts.push(troubles(job, outcome.fault) + summary(job, line_time, spools_used))
+  wound = if winds_back { "Wound back {meters_text(outcome.track.wound)} m of wire.\n" } else { "" }
+  parts.push(troubles(job, outcome.fault) + wound + summary(job, line_time, spools_used))
   parts.join("\n")
 }
 
