@@ -41,7 +41,12 @@ pub Bench is Line {
     stretch = Span { start: @machine.fed - wound, end: @machine.fed }
     if wound > 0 {
       @windings.push(stretch)
-      @wound_features += @machine.features.filter(feature => feature.span.end > stretch.start)
+
+      // The part of a mark that hasn't reached the wheel leaves with its spool.
+      for feature in @machine.features.filter(feature => feature.span.end > stretch.start) {
+        span = Span { ..feature.span, end: min(feature.span.end, stretch.end) }
+        @wound_features.push(Feature { ..feature, span })
+      }
     }
 
     has_wire = @machine.lead_end < stretch.start
@@ -273,6 +278,7 @@ pub data Run {
   loads: List<Load>,
   windings: List<Span>,
   made: List<Int>,
+  cycles: Int,
 }
 
 // Runs a job, and checks every rule that has to hold whatever goes wrong.
@@ -331,5 +337,31 @@ pub fn run_checked(
   expect tally == Tally { good, scrap, windings: bench.windings }
   expect track.wound == bench.windings.sum(span => span.length())
   expect track.in_machine == machine.fed - machine.lead_end
-  Run { outcome, offcuts: bench.offcuts, loads: bench.loads, windings: bench.windings, made }
+  Run {
+    outcome,
+    offcuts: bench.offcuts,
+    loads: bench.loads,
+    windings: bench.windings,
+    made,
+    cycles: machine.cycles,
+  }
+}
+
+// Runs a job with and without winding back, which may only save wire and change nothing else.
+pub fn compare_winding(
+  rows: [Row],
+  geometry: Geometry,
+  defects: [Defect],
+  tries: Tries,
+  lots: List<Lot>,
+  scatter: Scatter = Scatter {},
+) {
+  plain = run_checked(rows, geometry, defects, tries, lots, scatter)
+  wound = run_checked(rows, geometry, defects, tries, lots, scatter, winds_back: true)
+  expect wound.offcuts.filter(offcut => offcut.bin is :good)
+    == plain.offcuts.filter(offcut => offcut.bin is :good)
+  expect wound.outcome.job.rows == plain.outcome.job.rows
+  expect wound.outcome.fault == plain.outcome.fault
+  expect wound.loads == plain.loads and wound.cycles == plain.cycles
+  expect wound.outcome.track.fed == plain.outcome.track.fed
 }

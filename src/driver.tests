@@ -1,4 +1,4 @@
-import ./bench { Run, Tally, run_checked, spools }
+import ./bench { Run, Tally, compare_winding, run_checked, spools }
 import ./cutting_list { Row }
 import ./defects { Defect, Scatter }
 import ./stock { Lot }
@@ -239,6 +239,23 @@ test "a splice is wound back only if the next job's detector is sure to see it" 
   expect windings.size == 2
 }
 
+test "a splice that's under the wheel goes back on its spool, and doesn't touch the next wire" {
+  rows = [row("A", 300), row("B", 300, wire: 1)]
+  defects = [slip(0, 21), splice(0)]
+  run = run_checked(rows, short_line, defects, tries: 1, lots: two_wires, winds_back: true)
+  expect run.made == [0, 1] and run.windings[0].end < 200
+}
+
+test "wherever a flaw ends a row, winding back makes the same pieces and keeps labels off the spool" {
+  geometry = Geometry { detector: each(500, 1450), marker: each(500, 1400), blades: 1500 }
+  rows = [row("A", 300), row("B", 2500), row("C", 300, wire: 1)]
+  for position in 0..3000 by 13 {
+    for flaw in [splice(position), slip(position, 30)] {
+      compare_winding(rows, geometry, [flaw], 1, two_wires)
+    }
+  }
+}
+
 // A line whose sensors always say the same, apart from a wheel that turns by `drift` each cycle.
 type BrokenLine { drift: u16, is_still: Bool, wheel: u16 = 0 }
 
@@ -385,6 +402,24 @@ test "with few tries, what's made is sound and what's missing is reported" (
   }
 }
 
+test "winding back makes the same pieces on any line, whatever goes wrong" (
+  orders: [Order],
+  layout: Layout,
+  troubles: [Trouble],
+  jam_at: Position?,
+  spool_spare: Position,
+) {
+  var defects = defects_of(troubles)
+  if jam_at is some(position) { defects.push(Defect { position, kind: :jam }) }
+
+  var rows = rows_of(orders)
+  for index in 0..rows.size { rows[index].wire = index % 2 }
+
+  length = layout.geometry().blades + 500 + spool_spare
+  lots = spools(length, count: 2, wire: 0) + spools(length, count: 2, wire: 1)
+  compare_winding(rows, layout.geometry(), defects, each(1, 3), lots)
+}
+
 // For a few cycles, the rollers lose some counts of each turn, and the sensors say what they like.
 type Burst = Int where 1 <= it <= 30
 
@@ -430,7 +465,8 @@ test "sensors that flicker trip no run-time check, and the list is still made" (
   glitches: [Glitch],
 ) {
   with Line = (FlickeringLine { glitches }), Journal = (Tally {}) {
-    outcome = run(Job.new(rows_of(orders), 1, 1_000_000), Stock.new(1, spools()), layout.geometry())
+    job = Job.new(rows_of(orders), 1, 1_000_000)
+    outcome = run(job, Stock.new(1, spools()), layout.geometry(), winds_back: each(false, true))
     expect outcome.fault is none and outcome.job.is_complete()
   }
 }

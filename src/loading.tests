@@ -1,7 +1,7 @@
 // Compares the driver's choice of spools with a slow model, which is written from the ticket's
 // words and shares no code with it. The model knows only flawless wire, where pieces lie end to
 // end.
-import ./bench { run_checked, wire_count }
+import ./bench { compare_winding, run_checked, wire_count }
 import ./cutting_list { Row }
 import ./defects { Scatter }
 import ./line { Geometry }
@@ -21,7 +21,7 @@ fn holds(spool: Spool, row: Row) -> Bool {
   spool.wire == row.wire and spool.length >= 50 + row.length + geometry.blades
 }
 
-fn model(rows: [Row], spools: [Spool]) -> Result {
+fn model(rows: [Row], spools: [Spool], winds_back: Bool) -> Result {
   // This has a row's number once for each piece that's still to be made.
   var owed = List<Int>(), shelf = copy spools
   for wire in 0..wire_count {
@@ -62,7 +62,9 @@ fn model(rows: [Row], spools: [Spool]) -> Result {
       }
     }
 
-    result.draws.push((spool.entry, min(end + geometry.blades, spool.length)))
+    has_run_out = end + geometry.blades >= spool.length
+    fed = if has_run_out { spool.length } else if winds_back { end } else { end + geometry.blades }
+    result.draws.push((spool.entry, fed))
   }
 }
 
@@ -102,8 +104,10 @@ test "on flawless wire, spools are loaded and rows given up as the model says" (
   more_stock: [Shelved],
 ) {
   (rows, spools) = (rows_of(orders), spools_of((copy stock[..]) + more_stock))
-  outcome = run_checked(rows, geometry, tries: 1, lots: spools.map(spool => Lot { spool })).outcome
-  expect model(rows, spools) == Result {
+  lots = spools.map(spool => Lot { spool })
+  winds_back = each(false, true)
+  outcome = run_checked(rows, geometry, tries: 1, lots: lots, winds_back: winds_back).outcome
+  expect model(rows, spools, winds_back) == Result {
     made: outcome.job.rows.map(progress => Int(progress.made)),
     spoiled: outcome.job.rows.map(progress => Int(progress.spoiled)),
     lacks_wire: outcome.job.rows.map(progress => progress.given_up == :no_spool),
@@ -122,4 +126,15 @@ test "on bad wire, each wire is finished before the next is loaded" (
   scatter = Scatter { seed, splice_gap: 4000, slip_gap: 3000 }
   run = run_checked(rows_of(orders), geometry, tries: 1 + retries, lots: lots, scatter: scatter)
   expect run.outcome.fault is none and run.loads.map(load => load.spool.wire).is_sorted()
+}
+
+test "on bad wire, winding back changes no piece and no load" (
+  orders: [Order; 5],
+  stock: [Shelved; 12],
+  retries: Few,
+  seed: Int,
+) {
+  lots = spools_of(stock).map(spool => Lot { spool })
+  scatter = Scatter { seed, splice_gap: 4000, slip_gap: 3000 }
+  compare_winding(rows_of(orders), geometry, [], 1 + retries, lots, scatter)
 }
