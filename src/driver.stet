@@ -63,7 +63,7 @@ type Driver {
 
   // Only a spool change touches the spools, or gives a row up for want of wire.
   claim every method except [change_spool, pull_out] {
-    @spool == old @spool and @accounts == old @accounts
+    @spool == old @spool and @accounts == old @accounts and @track.wound == old @track.wound
   }
   claim every method except [change_spool] {
     @stock == old @stock and every index, progress in @job.rows {
@@ -79,6 +79,9 @@ type Driver {
   claim every method { (old @track).labels.is_prefix_of(@track.labels) }
   claim every method { (old @track).flaws.is_prefix_of(@track.flaws) }
   claim every method { has_same_list(old @job, @job) and @geometry == old @geometry }
+  claim every method {
+    @winds_back == old @winds_back and old @track.labeled_to <= @track.labeled_to
+  }
   claim every method {
     if (old self).has_every_cut_queued() { @has_every_cut_queued() }
   }
@@ -113,11 +116,13 @@ fn Driver.plan_pieces(edit self) {
 // Scraps the pieces on or near a stretch of bad wire, and has them made again.
 fn Driver.spoil(edit self, flaw: Span, cause: Cause) {
   claim @track.has_flaw(flaw.start - 50, flaw.end + 50)
+  claim if (old @track).pieces.is_empty() { @job.rows == (old @job).rows }
 
   spoiled = @track.spoil(Span { start: flaw.start - flaw_margin, end: flaw.end + flaw_margin })
   for done, piece in spoiled {
     invariant if (old self).has_every_cut_queued() { @has_every_cut_queued() }
     invariant has_same_list(old @job, @job)
+    invariant if spoiled.is_empty() { @job.rows == (old @job).rows }
     invariant every index, progress in @job.rows {
       progress.in_making
         == pieces_of(index, @track.pieces.items()) + pieces_of(index, spoiled[done..])
@@ -217,6 +222,7 @@ inline fn Driver.trim(edit self) {
 
 fn Driver.do_due_actions(edit self) {
   claim if @is_finished() { @track.in_machine <= @geometry.blades }
+  claim has_every_label(@track)
   claim pieces_made(@job) == pieces_made(old @job) + good_cuts()
   claim before Line.close_blades(stroke) {
     if stroke == :cut(:good) {
@@ -230,6 +236,7 @@ fn Driver.do_due_actions(edit self) {
 
   while @queue.take_due(@track.fed) is some(action) {
     invariant @track.fed == old @track.fed and @geometry == old @geometry
+    invariant has_every_label(@track) and old @track.labeled_to <= @track.labeled_to
     invariant pieces_made(@job) == pieces_made(old @job) + good_cuts()
     invariant if (old self).has_every_cut_queued() { @has_every_cut_queued() }
 
@@ -256,6 +263,8 @@ fn Driver.do_due_actions(edit self) {
 // How much of a finished wire goes back on its spool: the stretch between the wheel and the blades,
 // or none of it.
 fn Driver.length_to_wind_back(self) -> Size {
+  claim @track.labeled_to <= @track.fed - result
+
   if not @winds_back { return 0 }
   start = max(@track.lead_end(), @at_blades())
 
@@ -271,12 +280,16 @@ fn Driver.length_to_wind_back(self) -> Size {
 // around that wire has the next spool's rough end trimmed off.
 fn Driver.pull_out(edit self, wound: Size) {
   require wound <= @track.in_machine
+  proved require wound == 0 or @track.pieces.is_empty()
 
   // The ledger has the wire that was pulled out as scrap, and loses what was wound back.
   claim @spool is none
   claim Line.pull_out.calls.size == 1 and @track.good == old @track.good
   claim @track.scrap == old @track.scrap + old @track.in_machine - wound and @track.in_machine == 0
-  claim @track.wound == old @track.wound + wound
+  claim @track.wound == old @track.wound + wound and wound_back() == wound
+
+  // Winding back costs no piece.
+  claim if wound > 0 { @job.rows == (old @job).rows }
 
   Line.pull_out(wound)
   @spoil(Span { start: @track.lead_end(), end: @track.fed }, :spool_change)
@@ -297,6 +310,8 @@ fn Driver.pull_out(edit self, wound: Size) {
 // Empties the machine, gives up the rows that no spool is left for, and loads a spool for the next
 // piece, if there is one.
 fn Driver.change_spool(edit self, wound: Size = 0) {
+  proved require wound == 0 or @track.pieces.is_empty()
+
   // **A row is given up for want of wire only if no spool in stock can hold its piece,** with 5 mm
   // and the distance to the blades.
   claim lacks_wire_with_cause(old @job, @job, old @stock, 50 + @geometry.blades)
@@ -304,7 +319,7 @@ fn Driver.change_spool(edit self, wound: Size = 0) {
   // A spool leaves the stock only to be loaded, and goes into an empty machine.
   claim Stock.take_spool.calls.size == Line.load.calls.size
   claim before Line.load(spool) { last Stock.take_spool returned taken and taken == spool }
-  claim @track.in_machine == 0
+  claim @track.in_machine == 0 and @track.wound == old @track.wound + wound_back()
   claim Line.pull_out.calls.size == if old @spool is none { 0 } else { 1 }
   claim Line.load.calls.size == if @spool is none { 0 } else { 1 }
   claim if @spool is some(spool) { last Line.load(loaded) returned _ and loaded == spool }
@@ -329,7 +344,12 @@ fn Driver.change_spool(edit self, wound: Size = 0) {
   @note(:loaded(spool, is_first))
 }
 
-fn Driver.is_wire_finished(self) -> Bool { @queue.actions.is_empty() and not @has_tickets() }
+fn Driver.is_wire_finished(self) -> Bool {
+  claim if result and @has_every_cut_queued() { @track.pieces.is_empty() }
+
+  prove if @queue.actions.is_empty() and @has_every_cut_queued() { @track.pieces.first() is none }
+  @queue.actions.is_empty() and not @has_tickets()
+}
 
 fn Driver.is_finished(self) -> Bool {
   claim if result and @has_every_cut_queued() {
@@ -350,6 +370,13 @@ fn Driver.next_speed(self, speed: Speed, has_wire: Bool) -> Speed {
 
 spec fn good_cuts() -> Int {
   Line.close_blades.calls.count(call => call.args.stroke == :cut(:good))
+}
+
+spec fn wound_back() -> Int { Line.pull_out.calls.sum(call => call.args.wound) }
+
+// Whether a track knows how far the labels reach.
+spec fn has_every_label(track: Track) -> Bool {
+  every Track.note_label(_, _, span) returned _ { span.end <= track.labeled_to }
 }
 
 spec fn has_had_no_fault() -> Bool {
@@ -381,8 +408,27 @@ pub fn run(
   claim never uses Line.stamp except [Driver.do_due_actions]
   claim never uses Line.close_blades except [Driver.do_due_actions]
 
-  // **The ledger's total is what the wheel measured.**
+  // **The ledger's total is what the wheel measured,** less what the operator wound back.
   claim result.track.fed == measured(Line.feed.calls)
+  claim result.track.wound == wound_back()
+  claim result.accounts.total.fed == measured(Line.feed.calls) - wound_back()
+
+  // Wire is wound back only if that was asked for, from behind the blades, onto a spool that hasn't
+  // run out, and never after a fault.
+  claim before Line.pull_out(wound) {
+    if wound > 0 {
+      last Line.feed(_) returned reading
+        and reading.has_wire
+        and winds_back
+        and wound <= geometry.blades
+        and has_had_no_fault()
+    }
+  }
+
+  // **No label goes back on a spool,** where it would end up on a piece of the next job.
+  claim before Line.pull_out(wound) {
+    every Track.note_label(_, _, span) returned _ { span.end <= measured(Line.feed.calls) - wound }
+  }
 
   // **The wires' ledgers add up to it,** and each wire's good length is that of the pieces that
   // were made for its rows.
@@ -416,6 +462,7 @@ pub fn run(
   claim never uses Line.close_blades except [Driver.cut, Driver.strip]
   claim never uses Line.pull_out except [Driver.pull_out]
   claim never uses Track.cut except [Driver.cut, Driver.pull_out]
+  claim never uses Track.wind_back except [Driver.pull_out]
 
   // **Each label is recorded as it's printed:** all of it, at 2 mm a character, ending at the
   // marker. Its text is that of the piece that it's recorded for.
@@ -507,6 +554,8 @@ pub fn run(
     invariant has_every_scuff(driver.track, Line.feed.calls, Monitor.measure.calls)
     invariant (driver.fault is none) == has_had_no_fault()
     invariant driver.track.fed == measured(Line.feed.calls)
+    invariant driver.track.wound == wound_back() and driver.winds_back == winds_back
+    invariant has_every_label(driver.track)
     invariant driver.spool is not none or speed == 0
     invariant Line.load.calls.size
       == Line.pull_out.calls.size + if driver.spool is none { 0 } else { 1 }

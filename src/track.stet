@@ -57,14 +57,14 @@ pub type Track {
   }
 
   claim @good + @scrap + @wound <= free_from(@pieces, @clean_from)
-  claim every label in @labels { label.span.end <= @labeled_to }
+  claim @labeled_to <= @fed and every label in @labels { label.span.end <= @labeled_to }
 
   // No label or flaw is ever forgotten.
   claim every method {
     (old @labels).is_prefix_of(@labels) and (old @flaws).is_prefix_of(@flaws)
   }
 
-  // Only a cut moves wire into a bin.
+  // Only a cut moves wire into a bin, and only winding moves it back to a spool.
   claim every method except [cut] { @good == old @good and @scrap == old @scrap }
   claim every method except [wind_back] { @wound == old @wound }
 
