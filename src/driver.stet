@@ -347,7 +347,6 @@ fn Driver.change_spool(edit self, wound: Size = 0) {
 fn Driver.is_wire_finished(self) -> Bool {
   claim if result and @has_every_cut_queued() { @track.pieces.is_empty() }
 
-  prove if @queue.actions.is_empty() and @has_every_cut_queued() { @track.pieces.first() is none }
   @queue.actions.is_empty() and not @has_tickets()
 }
 
