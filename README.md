@@ -76,7 +76,25 @@ rows go on. NOTES.md has the exact rules.
     ...
 
 `--stock-out` writes the stock for the next job, with each length less what was fed. It may name the
-same file as `--stock`, which is replaced whole or not at all. Two runs mustn't share it at once.
+same file as `--stock`, which is replaced whole or not at all. One run at a time may use it.
+
+### Winding back
+Each change of wire scraps the 1.5 m between the wheel and the blades, and the last wire's stays in
+the machine. With `--wind-back`, the operator winds that stretch back onto its spool once its wire
+is finished. It then no longer counts as fed, and `--stock-out` leaves it for the next job. The
+pieces, their positions and the line time are the same as without the option.
+
+    $ tmp/wirecut examples/loom.csv --stock examples/stock.csv --wind-back --log
+    ...
+      114.4450 m  wind    1500 mm at 112.9450 m
+    ...
+    Wound back 3.0000 m of wire.
+    Made 190 of 190 pieces from 3 spools in 0:05:15 of line time.
+
+Nothing is wound back if the spool has run out or a fault stopped the line. Nor is a stretch that
+carries a spoiled piece's label, or starts in a splice or just behind one, since that could spoil a
+piece of the next job unseen. A stretch with a scuff is wound back, and the next job won't know of
+the scuff. NOTES.md has the exact rules.
 
 ## How it works
 Each millisecond, the driver (src/driver.stet) turns the rollers by a few counts and reads the
@@ -102,15 +120,21 @@ position is what the wheel measured, which src/readings.stet works out again fro
 - **Splices.** When a piece goes in the good bin, all of it and the 5 mm behind it have passed the
   detector, and it's 5 mm clear of all wire that passed while the detector saw a splice.
 - **Scuffs.** When the monitor finds a scuff, the wire within 7 mm of the rollers is recorded as a
-  flaw, and no piece that touches it is accepted. Which slips count as scuffs is only tested.
+  flaw, and the run accepts no piece that touches it. The monitor is shown every cycle after the
+  first reading. Which slips count as scuffs is only tested.
 - **Labels.** Each label that's printed is recorded whole, at the marker's position, and has the
   text of the piece that it's recorded for. No accepted piece shares a count with another piece's
   label. This rests on the run-time check that each label lies on its own piece.
 - **The ledger.** Wire fed equals good lengths plus scrap plus what's in the machine, in whole
   counts. Wire fed is the sum of the wheel's readings, leaving out a cycle in which it outran the
-  rollers or turned backward. Each cut in the ledger is one stroke of the blades into that bin, of
-  the wire that was past them. The only other entry is the wire that's pulled out at a spool change.
-  Unless a fault stopped the line, a run ends with no wire past the blades.
+  rollers or turned backward, less what the operator was told to wind back. Each cut in the ledger
+  is one stroke of the blades into that bin, of the wire that was past them. The only other entry is
+  the wire that's pulled out at a spool change. Unless a fault stopped the line, a run ends with no
+  wire past the blades.
+- **Winding back.** Wire is wound back only if the run was asked to, with the feed stopped, no fault
+  found and the sensor still seeing wire. It's no longer than the distance to the blades, no label
+  that the run printed is on it, and winding it spoils no piece. That it is wound back whenever the
+  rules say so, and not if it starts in a splice or just behind one, is only tested.
 - **Wires.** Each accepted piece is for a row that names the wire that was loaded last. A spool is
   loaded only into an empty machine, once the one before it has been pulled out.
 - **Each wire's ledger.** What's recorded as fed from a wire's spools equals its good lengths plus
@@ -136,7 +160,7 @@ position is what the wheel measured, which src/readings.stet works out again fro
 Each label lies on its own piece, no cut falls inside a piece, and there's room to brake for the
 next action. No wire is measured while no spool is loaded, and the next piece has a spool once the
 rows that have none are given up. The simulator panics if a tool is used on moving wire, the speed
-jumps, or a spool is loaded behind the old wire.
+jumps, a spool is loaded behind the old wire, or wire is wound onto a spool that has run out.
 
 ## What's only tested
 The proofs stop at the port to the line, so they take the wheel and the detector at their word. The
@@ -151,6 +175,7 @@ for 5 mm of clear wire between it and any splice or scuff. These are only tested
   there are flaws.
 - The order of the wires, which spool is loaded, and that each row with no spool is given up at the
   first chance. On flawless wire, these are compared with a slow model in src/loading.tests.
+- That `--wind-back` changes no piece, position, load or line time. Generated jobs are run both ways.
 - That the old stock stays whole if a write fails, the program is killed or the power is cut.
 - That a run ends on the simulated line, and with sensors that flicker for a while. NOTES.md has two
   lasting failures of a real line on which it wouldn't until the stock did.
