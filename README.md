@@ -111,50 +111,50 @@ The example's 4,000 pieces take under 0.1 s to simulate, and a million one-meter
 are too short, so 100,000 loads behind 100,000 empty spools take 40 s.
 
 ## What's proved
-These hold whatever the sensors say, unless a check in the next section stops the program. A
-position is what the wheel measured, which src/readings.stet works out again from the readings.
+These hold whatever the sensors say, unless a check in the next section stops the program. Positions
+and lengths are as the wheel measured them. The proofs start from the list, the stock and the
+options as the driver is given them, and end before anything is printed or written. So reading those
+inputs, matching wires by name, the report and the new stock file are only tested.
 
 - **Blades.** They close only while the feed is stopped: the last command to the rollers was speed
   0, and the drive answered that they were at rest. The same goes for the marker and a spool change.
-  Neither the blades nor the marker is used after a fault.
+  Neither the blades nor the marker is used once a fault is found.
 - **Splices.** When a piece goes in the good bin, all of it and the 5 mm behind it have passed the
   detector, and it's 5 mm clear of all wire that passed while the detector saw a splice.
-- **Scuffs.** When the monitor finds a scuff, the wire within 7 mm of the rollers is recorded as a
-  flaw, and the run accepts no piece that touches it. The monitor is shown every cycle after the
-  first reading. Which slips count as scuffs is only tested.
-- **Labels.** Each label that's printed is recorded whole, at the marker's position, and has the
-  text of the piece that it's recorded for. No accepted piece shares a count with another piece's
-  label. This rests on the run-time check that each label lies on its own piece.
+- **Scuffs.** The monitor checks every cycle after the first reading. When it finds a scuff, the
+  wire within 7 mm of the rollers is recorded as a flaw, and the run accepts no piece that touches
+  that wire. Which slips count as scuffs is only tested.
+- **Labels.** No accepted piece carries any part of a label that the run printed for another piece,
+  and each label has its own piece's text. This rests on the run-time check that each label lies on
+  its own piece.
 - **The ledger.** Wire fed equals good lengths plus scrap plus what's in the machine, in whole
-  counts. Wire fed is the sum of the wheel's readings, leaving out a cycle in which it outran the
-  rollers or turned backward, less what the operator was told to wind back. Each cut in the ledger
-  is one stroke of the blades into that bin, of the wire that was past them. The only other entry is
-  the wire that's pulled out at a spool change. Unless a fault stopped the line, a run ends with no
-  wire past the blades.
+  counts. Wire fed is what the wheel measured, less what was wound back. A cycle in which the wheel
+  outran the rollers or turned backward isn't counted. Wire counts as good or scrap only when the
+  blades drop it in that bin, or as scrap when it's pulled out of the machine. Unless a fault
+  stopped the line, a run ends with no wire past the blades.
 - **Winding back.** Wire is wound back only if the run was asked to, with the feed stopped, no fault
   found and the sensor still seeing wire. It's no longer than the distance to the blades, no label
   that the run printed is on it, and winding it spoils no piece. That it is wound back whenever the
   rules say so, and not if it starts in a splice or just behind one, is only tested.
-- **Wires.** Each accepted piece is for a row that names the wire that was loaded last. A spool is
-  loaded only into an empty machine, once the one before it has been pulled out.
-- **Each wire's ledger.** What's recorded as fed from a wire's spools equals its good lengths plus
-  scrap plus what's in the machine. Its good length is that of the pieces that were made for its
-  rows, and the wires add up to the whole ledger. Which of a wire's spools is charged, and the
-  lengths that `--stock-out` writes, are only tested.
+- **Wires.** Each accepted piece is cut while its row's wire is loaded. A spool is loaded only into
+  an empty machine, once the one before it has been pulled out.
+- **Each wire's ledger.** A wire's line in the ledger balances, and agrees with what's charged to
+  its spools. Its good length is that of the pieces made for its rows, and the wires add up to the
+  whole ledger. That scrap and what's in the machine are charged to the right wire, and that the
+  right spool is charged, are only tested.
 - **Lack of wire.** A row is given up for want of wire only if no spool of its wire that's still in
   stock has 5 mm plus the piece plus the distance to the blades. A spool leaves the stock only to be
-  loaded, and a spool change never uses a try. Filling the stock from the file or the options is
-  only tested.
-- **The next job.** Every run that ends is followed by the step that saves the stock, and the exit
-  code is 3 if that step says that it failed. What the step does is only tested.
-- **Lengths and quantities.** Each accepted piece has its row's length, and the pieces that count as
-  made are the strokes into the good bin. A run ends with no row over its quantity, and none under
-  it unless the row was given up or a fault stopped the line. The exit code is then 0 only if every
+  loaded. That a spool change never uses one of a piece's tries is only tested.
+- **The next job.** After every run that ends, the program calls the step that saves the stock, and
+  exits with 3 if that step reports a failure.
+- **Lengths and quantities.** Each accepted piece has its row's length, and as many pieces count as
+  made as were cut into the good bin. A run ends with no row over its quantity, and none under it
+  unless the row was given up or a fault stopped the line. The exit code is then 0 only if every
   piece was made, and 1 only if some are missing.
-- **The queue.** It stays in order of position, gains each action that a piece needs and no other,
-  and loses one only when it's taken as due or its own piece is canceled. That no action is queued
-  twice, and whether a piece needs one label or two, are only tested.
-- **The speed ramp** neither passes its target nor stops short.
+- **The queue.** It stays in order of position, gains just the actions that it's asked to plan for a
+  piece, and loses one only when it's due or its piece is canceled. That each piece then gets the
+  right labels and strips, once each and in the right places, is only tested.
+- **The speed ramp** neither passes its target nor stops short, given room to brake.
 
 ## What's checked at run time
 Each label lies on its own piece, no cut falls inside a piece, and there's room to brake for the
