@@ -41,3 +41,48 @@ with `--splice-every-m 0 --slip-every-m 0`.
    from BIG. L is then started on BIG's last 7 m, which are scrapped, and is given up. Loading SMALL
    first would have made both.
 6. **An interrupted run leaves the stock as it was,** so the wire that it fed is still on the books.
+
+## 2027-01-09, at 0555b56
+**No bug found.** This review looked where the one above didn't, and left README.md's "What's
+proved" alone.
+
+### What was tried
+- 20,000 chains of eight jobs on one spool with `--wind-back`, each job starting from the last one's
+  `--stock-out`. Splices stayed on the spool, so those that were wound back came round again. No
+  accepted piece was within 5 mm of one, no label was wound back, and the stock always added up.
+  That leaves out a splice at or past the wheel when a job ended with nothing wound back.
+- In those jobs, each piece spoiled by a splice or a slip had one beside it. Unless the spool gave
+  out, the order of remakes and the count of tries were replayed from the log. Two logs that the
+  replay couldn't put in order were read by hand, and were right.
+- 10,000 random jobs without `--wind-back`, against a build from before it (75a9ce1). The logs,
+  reports, new stocks and exit codes were the same, byte for byte.
+- 20,000 generated stocks with mixed LF and CRLF, blank rows, unnamed columns and notes that look
+  like rows. Each was rewritten with only its lengths changed, or refused at the line of its planted
+  mistake. Lines that end in a bare CR are refused, with the reason.
+- Repeated, empty and dash-like options. `--stock-out` to a pipe, standard output, a folder, a
+  dangling link, and very long and non-UTF-8 names, and under a file size limit. A slow reader on a
+  non-blocking pipe. The figures in README.md's examples.
+- 80,000 rows, wires and spools with `--log`, 16,384 columns, a million blank rows and 40,000 listed
+  splices. None took over 4 s.
+
+### For the owner to decide
+These go on from the six above, with the same columns, and `--splice-every-m 0 --slip-every-m 0`.
+Each exits with 0 and gives no warning.
+
+7. **Ditto marks in a notes column drop a row.** Add a column `note`, and the rows
+   `A,red,1000,1,,,door`, `B,red,1000,1,,,"` and `C,red,1000,1,,,"`. The report says `Made 2 of 2
+   pieces`, and C isn't in it. That's right as CSV, where the two marks quote all between them, and
+   only a file that's typed by hand would have it. Should a note that holds a whole row be refused?
+8. **A second `--stock` replaces the first, which can then be overwritten.** With `R,red,100` in
+   a.csv and `S,red,50` in b.csv, run `A,red,1000,1,,` with
+   `--stock a.csv --stock b.csv --stock-out a.csv`. Now a.csv has only `S,red,47.5000`, and R is in
+   neither file. Likewise only the last `--jam-at-mm` counts, although splices and slips add up.
+   Should a repeated option be refused?
+9. **`--stock-out` may name the cutting list.** `l.csv --stock s.csv --stock-out l.csv` replaces the
+   list with the stock. If the report is redirected to the `--stock-out` file, the report is lost.
+10. **Case 3 can happen with a heading that looks right.** If `wire` has a no-break space after it,
+    as text pasted from a web page may, the column is ignored. Without `--stock`, `A,red,1000,1,,`
+    and `B,black,1000,1,,` are then cut from one spool.
+11. **A hard link to the stock keeps the old lengths.** After `ln s.csv h.csv` and a run with
+    `--stock s.csv --stock-out s.csv`, h.csv still lists the wire that was fed. That comes with
+    replacing the file whole. A symbolic link is followed.
