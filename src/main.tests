@@ -932,3 +932,116 @@ test "a spoiled piece's label doesn't go back on the shelf" with scenarios {
     expect read_file("next.csv") == "spool,wire,length_m\nR1,red,7.5000\n"
   })
 }
+
+test "a scuff that spoiled no piece doesn't go back on the shelf" with scenarios {
+  expected = """
+    label  wire  length mm  wanted  made  spoiled
+    A      red        1000       2     2        0
+
+    wire             counts  meters
+    good pieces       20000  2.0000
+    scrap                 0  0.0000
+    in the machine    15000  1.5000
+    measured in all   35000  3.5000
+
+    wire  good m  scrap m  in machine m  measured m
+    red   2.0000   0.0000        1.5000      3.5000
+
+    spool  wire   fed m   left m
+    R1     red   3.5000  96.5000
+
+    Wound back 0.0000 m of wire.
+    Made 2 of 2 pieces from 1 spool in 0:00:02 of line time.
+
+    """
+
+  with_tool(() => {
+    write_file("stock.csv", "spool,wire,length_m\nR1,red,100.0000\n")
+    options = "{flawless} --stock stock.csv --wind-back --slip-at-mm 2700 --stock-out stock.csv"
+    expect run_command(options, input: "{wire_header}A,red,1000,2,6,6\n")
+      == CommandResult { stdout: expected }
+    expect read_file("stock.csv") == "spool,wire,length_m\nR1,red,96.5000\n"
+  })
+}
+
+test "a scuff keeps its own stretch off the spool, and not one that's clear of it" with scenarios {
+  expected = """
+        0.0000 m  load    red from R1
+        0.4110 m  label   IGN at 0.0000 m
+        1.5950 m  label   IGN at 0.0000 m
+        2.7000 m  accept  IGN at 0.0000 m
+        2.7000 m  scrap   1500 mm at 1.2000 m
+        2.7000 m  load    black from K1
+        3.0000 m  spoil   GND at 2.7050 m (slip)
+        3.4185 m  label   GND at 3.0075 m
+        4.2025 m  label   GND at 3.0075 m
+        4.5075 m  scrap   307.5 mm at 2.7000 m
+        5.3075 m  accept  GND at 3.0075 m
+        5.3075 m  wind    1500 mm at 3.8075 m
+
+    label  wire   length mm  wanted  made  spoiled
+    IGN    red         1200       1     1        0
+    GND    black        800       1     1        1
+
+    wire             counts  meters
+    good pieces       20000  2.0000
+    scrap             18075  1.8075
+    in the machine        0  0.0000
+    measured in all   38075  3.8075
+
+    wire   good m  scrap m  in machine m  measured m
+    red    1.2000   1.5000        0.0000      2.7000
+    black  0.8000   0.3075        0.0000      1.1075
+
+    spool  wire    fed m   left m
+    R1     red    2.7000  17.3000
+    K1     black  1.1075  18.8925
+
+    Pieces spoiled by slips: 1
+    Wound back 1.5000 m of wire.
+    Made 2 of 2 pieces from 2 spools in 0:01:32 of line time.
+
+    """
+
+  with_tool(() => {
+    write_file("stock.csv", "spool,wire,length_m\nR1,red,20.0000\nK1,black,20.0000\n")
+    options = "{flawless} --log --stock stock.csv --wind-back --slip-at-mm 2000 --slip-at-mm 3000"
+    expect run_command(options, input: "{wire_header}IGN,red,1200,1,,\nGND,black,800,1,,\n")
+      == CommandResult { stdout: expected }
+  })
+}
+
+test "wire that jams on a last try doesn't go back on the shelf" with scenarios {
+  expected = """
+        0.0000 m  load    red from R1
+        0.3000 m  spoil   A at 0.0000 m (slip)
+
+    label  wire  length mm  wanted  made  spoiled
+    A      red        1200       1     0        1
+
+    wire             counts  meters
+    good pieces           0  0.0000
+    scrap                 0  0.0000
+    in the machine     3000  0.3000
+    measured in all    3000  0.3000
+
+    wire  good m  scrap m  in machine m  measured m
+    red   0.0000   0.0000        0.3000      0.3000
+
+    spool  wire   fed m   left m
+    R1     red   0.3000  19.7000
+
+    Pieces spoiled by slips: 1
+    Gave up on A after 1 try at one piece: 1 missing
+    Wound back 0.0000 m of wire.
+    Made 0 of 1 piece from 1 spool in 0:00:00 of line time.
+
+    """
+
+  with_tool(() => {
+    write_file("stock.csv", "spool,wire,length_m\nR1,red,20.0000\n")
+    options = "{flawless} --log --tries 1 --stock stock.csv --wind-back --jam-at-mm 300"
+    expect run_command(options, input: "{wire_header}A,red,1200,1,,\n")
+      == CommandResult { exit_code: 1, stdout: expected }
+  })
+}
