@@ -12,8 +12,9 @@ import ./simulator { Feature, Mark, Offcut, Simulator }
 import ./stock { Count, Lot, Spool, Stock }
 import ./units { Span }
 
-// A spool that was loaded, and the position of its first count.
-pub data Load { spool: Spool, start: Int }
+// A spool that was loaded, the position of its first count, and all of its wire that the wheel
+// showed might be scuffed.
+pub data Load { spool: Spool, start: Int, scuffs: List<Span> = [] }
 
 // A simulator whose bins keep what falls in them. It also keeps each stretch that's wound back, and
 // the marks on those.
@@ -23,10 +24,21 @@ pub data Bench {
   loads: List<Load> = [],
   windings: List<Span> = [],
   wound_features: List<Feature> = [],
+  slip: Int = 0,  // how far the rollers have slipped in one go
 }
 
 pub Bench is Line {
-  fn feed(edit self, speed: Speed) -> Reading { @machine.feed(speed) }
+  fn feed(edit self, speed: Speed) -> Reading {
+    start = @machine.fed
+    reading = @machine.feed(speed)
+    lost = speed - (@machine.fed - start)
+    if not reading.has_wire or (speed > 0 and lost == 0) { @slip = 0 } else { @slip += lost }
+    if lost > 0 and @slip > 20 {
+      @loads[@loads.size - 1].scuffs.push(Span { start: start - 20, end: @machine.fed + 20 })
+    }
+
+    reading
+  }
 
   fn stamp(edit self, label: Str) { @machine.stamp(label) }
 
@@ -153,8 +165,8 @@ fn Bench.inspect_margins(self) {
 }
 
 // Each spool gets back its wire between the wheel and the blades, unless it ran out, a fault
-// stopped the line, or the next job's piece could carry a label or the end of a splice from this
-// one.
+// stopped the line, or the next job's piece could carry a label, a scuff or the end of a splice
+// from this one.
 fn Bench.inspect_windings(self, outcome: Outcome, geometry: Geometry) {
   labels = @spans_of(mark => mark is :label(_))
   splices = @spans_of(mark => mark is :splice)
@@ -165,7 +177,8 @@ fn Bench.inspect_windings(self, outcome: Outcome, geometry: Geometry) {
     has_run_out = end - load.start == load.spool.length
     is_stopped = at == @loads.size - 1 and outcome.fault is not none
     is_labeled = labels.any(label => label.start < end and start < label.end)
-    if start == end or has_run_out or is_stopped or is_labeled { continue }
+    is_scuffed = load.scuffs.any(scuff => scuff.start - 50 < end and start < scuff.end + 50)
+    if start == end or has_run_out or is_stopped or is_labeled or is_scuffed { continue }
 
     on_spool = splices.filter(splice => load.start <= splice.start < end)
     if on_spool.any(splice => splice.start < start < splice.end + 50) { continue }

@@ -373,6 +373,13 @@ spec fn good_cuts() -> Int {
 
 spec fn wound_back() -> Int { Line.pull_out.calls.sum(call => call.args.wound) }
 
+// Whether each scuff so far is 7 mm short of a position, or has left the line with its spool.
+spec fn has_no_scuff_past(position: Int) -> Bool {
+  after Driver.observe(driver, measurement, _) returned _ {
+    if measurement.is_scuffed { Line.pull_out called or driver.track.fed + 70 <= position }
+  }
+}
+
 // Whether a track knows how far the labels reach.
 spec fn has_every_label(track: Track) -> Bool {
   every Track.note_label(_, _, span) returned _ { span.end <= track.labeled_to }
@@ -427,6 +434,19 @@ pub fn run(
   // **No label goes back on a spool,** where it would end up on a piece of the next job.
   claim before Line.pull_out(wound) {
     every Track.note_label(_, _, span) returned _ { span.end <= measured(Line.feed.calls) - wound }
+  }
+
+  // **Nor does any wire within 7 mm of a scuff that was found on that spool.**
+  claim before Line.pull_out(wound) {
+    if wound > 0 { has_no_scuff_past(measured(Line.feed.calls) - wound) }
+  }
+
+  // The driver is told all that the monitor finds, and knows where the wire is.
+  claim before Line.pull_out(_) { Driver.observe.calls.size == Monitor.measure.calls.size }
+  claim before Driver.observe(driver, measurement, _) {
+    last Monitor.measure returned found
+      and measurement == found
+      and driver.track.fed + measurement.counts == measured(Line.feed.calls)
   }
 
   // **The wires' ledgers add up to it,** and each wire's good length is that of the pieces that

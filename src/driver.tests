@@ -241,9 +241,43 @@ test "a splice is wound back only if the next job's detector is sure to see it" 
 
 test "a splice that's under the wheel goes back on its spool, and doesn't touch the next wire" {
   rows = [row("A", 300), row("B", 300, wire: 1)]
+  run = run_checked(rows, short_line, [splice(3250)], tries: 1, lots: two_wires, winds_back: true)
+  expect run.made == [1, 1] and run.wound()[0] == (300, 3000)
+
+  // With a scuff beside it, the wire that has passed the wheel is scrap.
   defects = [slip(0, 21), splice(0)]
-  run = run_checked(rows, short_line, defects, tries: 1, lots: two_wires, winds_back: true)
-  expect run.made == [0, 1] and run.windings[0].end < 200
+  scuffed = run_checked(rows, short_line, defects, tries: 1, lots: two_wires, winds_back: true)
+  expect scuffed.made == [0, 1] and scuffed.lengths()[0] < 200 and scuffed.windings.size == 1
+}
+
+test "a slip keeps a stretch off its spool only if it scuffs the wire in it or within 5 mm" {
+  // The piece ends at 1000, and then the stretch runs to 4000.
+  (position, counts, wound) = each((1100, 21, 0), (3990, 100, 0), (2000, 20, 3000), (500, 21, 3000))
+  defects = [slip(position, u16(counts))]
+  run = run_checked([row("A", 1000)], short_line, defects, winds_back: true)
+  expect run.made == [1] and run.outcome.track.wound == wound
+}
+
+test "a scuff at the end of one spool doesn't keep the next spool's first wire off the shelf" {
+  geometry = Geometry { detector: 500, marker: 2900, blades: 3000 }
+  rows = [row("A", 1000), row("B", 5000, wire: 1)]
+  defects = [slip(3990, 100), splice(4200)]
+  run = run_checked(rows, geometry, defects, tries: 1, lots: two_wires, winds_back: true)
+  expect run.made == [1, 0] and run.wound() == [(4000, run.outcome.track.fed - 4000)]
+}
+
+test "a stretch may start 5 mm behind a scuff, and no nearer" {
+  // The splice takes the last try, so the line stops in the same place wherever the blades are.
+  // A scuff may seem longer by all that's fed in one cycle.
+  var starts = List<Int>()
+  for blades in 700..=1000 {
+    geometry = Geometry { detector: 500, marker: blades - 1, blades }
+    defects = [slip(9000, 100), splice(9100)]
+    run = run_checked([row("A", 50_000)], geometry, defects, tries: 2, winds_back: true)
+    starts.extend(run.windings.map(span => span.start))
+  }
+
+  expect starts.min() is some(nearest) and 9070 <= nearest <= 9070 + line.top_speed
 }
 
 test "wherever a flaw ends a row, winding back makes the same pieces and keeps labels off the spool" {
