@@ -1,12 +1,7 @@
 # Notes
 
 ## Open questions about the spec
-- **Should a stretch with a scuff in it be wound back?** It is, as the ticket says, since no rule
-  that must always hold forbids it. But no sensor finds an old scuff, so the next job may put it in
-  a good piece. At the default rate of slips, about one stretch in 100 has one.
-- **Is it right to keep a stretch off its spool for the sake of rules 1 and 2?** The ticket doesn't
-  list that exception. It arises only when a row runs out of tries as its wire finishes. See the
-  rules for `--wind-back` below.
+None.
 
 ## Rules that must always hold
 1. No accepted piece contains a detected splice.
@@ -23,6 +18,7 @@
 9. A row is given up for want of wire only if no spool of its wire that's still unloaded can hold
    its piece.
 10. With `--wind-back`, a run makes the same pieces as it would without.
+11. No wire that a run found scuffed is wound back.
 
 ## Other rules
 - The wire within 5 mm of a splice or a scuff counts as part of it.
@@ -55,6 +51,8 @@
   blades. Any spoiled wire that's past the blades is scrap.
 - Nothing is wound back, and the machine is left or emptied as it is without the option, if:
   - the spool has run out, even at the very last cut, or a fault stopped the line.
+  - any of a scuff that the run found, or of the 5 mm around one, is on the stretch (rule 11). That
+    includes a jam that passed for a slip. A scuff on the spool before doesn't count.
   - any of a label is on the stretch, since the next job's piece would carry it (rule 2).
   - the stretch starts in a detected splice or the 5 mm behind one, since the next job's detector
     might not see that splice (rule 1). One that's further in is wound back, to be detected again.

@@ -92,9 +92,9 @@ pieces, their positions and the line time are the same as without the option.
     Made 190 of 190 pieces from 3 spools in 0:05:15 of line time.
 
 Nothing is wound back if the spool has run out or a fault stopped the line. Nor is a stretch that
-carries a spoiled piece's label, or starts in a splice or just behind one, since that could spoil a
-piece of the next job unseen. A stretch with a scuff is wound back, and the next job won't know of
-the scuff. NOTES.md has the exact rules.
+has any of a scuff that the run found or of the 5 mm around one, carries a spoiled piece's label, or
+starts in a splice or just behind one, since that could spoil a piece of the next job unseen.
+NOTES.md has the exact rules.
 
 ## How it works
 Each millisecond, the driver (src/driver.stet) turns the rollers by a few counts and reads the
@@ -134,8 +134,9 @@ inputs, matching wires by name, the report and the new stock file are only teste
   stopped the line, a run ends with no wire past the blades.
 - **Winding back.** Wire is wound back only if the run was asked to, with the feed stopped, no fault
   found and the sensor still seeing wire. It's no longer than the distance to the blades, no label
-  that the run printed is on it, and winding it spoils no piece. That it is wound back whenever the
-  rules say so, and not if it starts in a splice or just behind one, is only tested.
+  that the run printed is on it, and winding it spoils no piece. None of it was within 7 mm of the
+  rollers when the monitor found a scuff on that spool. That it is wound back whenever the rules say
+  so, and not if it starts in a splice or just behind one, is only tested.
 - **Wires.** Each accepted piece is cut while its row's wire is loaded. A spool is loaded only into
   an empty machine, once the one before it has been pulled out.
 - **Each wire's ledger.** A wire's line in the ledger balances, and agrees with what's charged to

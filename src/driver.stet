@@ -34,6 +34,8 @@ type Driver {
   // What passed the detector in each cycle that saw a splice, with the margin behind it. One is
   // kept at least until it has passed the blades.
   splices: Deque<Span> = Deque(),
+  // No scuff that was found on the loaded spool reaches past this position, even with its margin.
+  scuffed_to: Int = 0,
 }
   // The pieces that the job is waiting for are the ones on the track.
   claim every index, progress in @job.rows {
@@ -73,6 +75,7 @@ type Driver {
 
   // Each method changes no more than it should.
   claim every method except [observe] { @track.fed == old @track.fed }
+  claim every method except [observe, change_spool, pull_out] { @scuffed_to == old @scuffed_to }
   claim every method except [cut, trim, do_due_actions] {
     pieces_made(@job) == pieces_made(old @job)
   }
@@ -148,6 +151,8 @@ fn Driver.observe(edit self, measurement: Measurement, is_spliced: Bool) {
 
   // So is all that passed the rollers in a cycle that scuffed it, with the scuff's 2 mm and 5 more.
   claim if measurement.is_scuffed { @track.has_flaw(old @track.fed - 70, @track.fed + 70) }
+  claim @scuffed_to >= old @scuffed_to
+  claim if measurement.is_scuffed { @scuffed_to >= @track.fed + 70 }
 
   fed_before = @track.fed
   @track.advance(measurement.counts)
@@ -155,7 +160,9 @@ fn Driver.observe(edit self, measurement: Measurement, is_spliced: Bool) {
   @plan_pieces()
 
   if measurement.is_scuffed {
-    @spoil(Span { start: fed_before - scuff_reach, end: @track.fed + scuff_reach }, :slip)
+    scuff = Span { start: fed_before - scuff_reach, end: @track.fed + scuff_reach }
+    @spoil(scuff, :slip)
+    @scuffed_to = max(@scuffed_to, scuff.end + flaw_margin)
   }
 
   // The detector doesn't say when in the cycle it saw the splice, so all that passed it is suspect.
@@ -264,9 +271,13 @@ fn Driver.do_due_actions(edit self) {
 // or none of it.
 fn Driver.length_to_wind_back(self) -> Size {
   claim @track.labeled_to <= @track.fed - result
+  claim if result > 0 { @scuffed_to <= @track.fed - result }
 
   if not @winds_back { return 0 }
   start = max(@track.lead_end(), @at_blades())
+
+  // No sensor would find a scuff again, so the next job could put it in a good piece.
+  if start < @scuffed_to { return 0 }
 
   // A row that was given up may have left a label there, which the next job's piece would carry,
   // or the end of a splice, which its detector might not see. It will see a whole one again.
@@ -305,6 +316,7 @@ fn Driver.pull_out(edit self, wound: Size) {
   }
 
   if @spool.take() is some(spool) { @accounts.enter(spool, @track.ledger()) }
+  @scuffed_to = 0
 }
 
 // Empties the machine, gives up the rows that no spool is left for, and loads a spool for the next
@@ -321,6 +333,7 @@ fn Driver.change_spool(edit self, wound: Size = 0) {
   claim before Line.load(spool) { last Stock.take_spool returned taken and taken == spool }
   claim @track.in_machine == 0 and @track.wound == old @track.wound + wound_back()
   claim Line.pull_out.calls.size == if old @spool is none { 0 } else { 1 }
+  claim Line.pull_out called or @scuffed_to == old @scuffed_to
   claim Line.load.calls.size == if @spool is none { 0 } else { 1 }
   claim if @spool is some(spool) { last Line.load(loaded) returned _ and loaded == spool }
 
@@ -575,6 +588,8 @@ pub fn run(
     invariant driver.track.fed == measured(Line.feed.calls)
     invariant driver.track.wound == wound_back() and driver.winds_back == winds_back
     invariant has_every_label(driver.track)
+    invariant has_no_scuff_past(driver.scuffed_to)
+    invariant Driver.observe.calls.size == Monitor.measure.calls.size
     invariant driver.spool is not none or speed == 0
     invariant Line.load.calls.size
       == Line.pull_out.calls.size + if driver.spool is none { 0 } else { 1 }
