@@ -1045,3 +1045,12 @@ test "wire that jams on a last try doesn't go back on the shelf" with scenarios 
       == CommandResult { exit_code: 1, stdout: expected }
   })
 }
+
+test "a list whose wire column is misnamed isn't cut from one spool" with scenarios {
+  heading = each("Wire Type", "wire\u{a0}")
+  with_tool(() => {
+    columns = "label,{heading},length_mm,quantity,lead_strip_mm,tail_strip_mm\n"
+    expect run_command("", input: "{columns}A,red,1000,1,,\nB,black,1000,1,,\n")
+      == refused("there's no column named wire, but one is headed \"{heading}\"")
+  })
+}
