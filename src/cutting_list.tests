@@ -29,6 +29,37 @@ test "a list with no wire column has one wire, and an empty list with one has no
   expect parse("wire,{header}").wire_names == [] and parse("wire,{header}").wire_count() == 0
 }
 
+// What a person might put around a word in a heading.
+type Affix = Int where 0 <= it < affixes.size
+
+const affixes: List<Text> = ["", " ", "\t", "\u{a0}", "\u{200b}", "_", "s", "Type", "2", ",", "Ω"]
+
+test "any heading that mentions wire keeps the wires apart, or the list is refused" (
+  before: Affix,
+  is_capital: [Bool; 4],
+  after: Affix,
+  is_first: Bool,
+) {
+  word = List.filled_by(4, at => if is_capital[at] { "WIRE"[at] } else { "wire"[at] })
+  heading = "{affixes[before]}{word.utf8_lossy()}{affixes[after]}"
+  text = if is_first {
+    "\"{heading}\",{header}red,A,50,1,,\nblack,B,50,1,,\n"
+  } else {
+    "{header.trim()},\"{heading}\"\nA,50,1,,,red\nB,50,1,,,black\n"
+  }
+
+  if "{affixes[before]}{affixes[after]}".is_blank() {
+    expect parse(text).wire_names == ["red", "black"]
+  } else {
+    expect refusal(text) == "there's no column named wire, but one is headed \"{heading}\""
+  }
+}
+
+test "a heading is ignored beside a real wire column, or if it doesn't mention wire" {
+  expect parse("wire no,Wire,Wire Type,{header}17,red,flry,A,50,1,,\n").wire_names == ["red"]
+  expect parse("color,{header}red wire,A,50,1,,\n").wire_names is none
+}
+
 test "a wire that's blank or can't be printed is refused" {
   expect refusal("wire,{header}red,A,50,1,,\n{each("", " ", "\u{a0}", "\u{ad}")},B,50,0,,")
     == "line 3: the wire is blank"
