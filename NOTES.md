@@ -69,7 +69,9 @@ None.
 - Labels and the names of wires and spools lose the spaces and tabs around them, and are then
   compared exactly.
 - Column names may be in any order and case, but no two may be the same. Other columns are ignored,
-  a quantity may be 0, and rows may share a label.
+  unless a list has no `wire` column and one's heading contains `wire`. Then the list is refused,
+  with the first such heading.
+- A quantity may be 0, and rows may share a label.
 - A length is at most 100 km, and a quantity fits in 32 bits. Stations are 50 mm to 10 m past the
   wheel, with the blades last, and the detector at least 5 mm ahead of them.
 - A run ends at its last cut, and the wire between the wheel and the blades stays in the machine,

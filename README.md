@@ -52,8 +52,12 @@ two wouldn't be 5 mm apart.
 
 ### Several wires, and a stock of spools
 A list may also have a column `wire`. The wires then run one after another, in the order of their
-first rows, and the report has a ledger line for each. Each wire has the spools that `--spool-m` and
-`--spools` give, unless `--stock` names a CSV file of the spools on the shelf:
+first rows, and the report has a ledger line for each. A list without that column is refused if
+another heading contains `wire` in any case, as `Wire Type` does. A heading such as `color` isn't
+noticed, and all the rows are then cut from one wire.
+
+Each wire has the spools that `--spool-m` and `--spools` give, unless `--stock` names a CSV file of
+the spools on the shelf:
 
     spool,wire,length_m,shelf
     K1,2.5 black,250,A1

@@ -1,6 +1,6 @@
 // Reads the cutting list, and says where a piece's labels go.
 import csv
-import ./sheet
+import ./sheet { Mistake }
 import ./units { Millimeters, counts, counts_per_mm }
 
 const character_width = 2 * counts_per_mm
@@ -69,7 +69,7 @@ fn Row.problem(self) -> Text? {
 
 pub fn parse(text: Str) -> CuttingList {
   var rows = List<Row>(), wires = Map<Text, Size>()
-  names = sheet.read_rows(text, csv.column_names<Columns>(), reader => {
+  header = sheet.read_rows(text, csv.column_names<Columns>(), reader => {
     columns = reader.decode<Columns>(csv.RecordOptions { trim_cells: true })
     var row = Row {
       label: sheet.read_name(reader, "label"),
@@ -87,5 +87,13 @@ pub fn parse(text: Str) -> CuttingList {
     rows.push(row)
   })
 
-  CuttingList { rows, wire_names: if names.has("wire") { wires.keys() } else { none } }
+  if header.names.has("wire") { return CuttingList { rows, wire_names: wires.keys() } }
+
+  // A misnamed wire column would otherwise be ignored, and every row cut from one wire.
+  if header.names.find_where(name => name.contains("wire")) is some(column) {
+    heading = header.headings[column]
+    fail Mistake { message: "there's no column named wire, but one is headed \"{heading}\"" }
+  }
+
+  CuttingList { rows }
 }

@@ -48,7 +48,7 @@ test "any heading that mentions wire keeps the wires apart, or the list is refus
     "{header.trim()},\"{heading}\"\nA,50,1,,,red\nB,50,1,,,black\n"
   }
 
-  if "{affixes[before]}{affixes[after]}".is_blank() {
+  if [before, after].all(affix => affixes[affix] is "" | " " | "\t") {
     expect parse(text).wire_names == ["red", "black"]
   } else {
     expect refusal(text) == "there's no column named wire, but one is headed \"{heading}\""

@@ -7,6 +7,9 @@ const padding = ascii_set(" \t")
 
 pub data Mistake { message: Text }
 
+// Each column's heading as it was typed, and its name, which is trimmed and in lower case.
+pub data Header { headings: List<Text>, names: List<Text> }
+
 pub fn mistake_at(reader: csv.Reader, problem: Str) -> Mistake {
   Mistake { message: "line {reader.line}: {problem}" }
 }
@@ -25,14 +28,15 @@ pub fn read_name(reader: csv.Reader, column: Str) -> Text {
   name
 }
 
-// Passes on each row that isn't blank, and returns the names of all the columns, in lower case.
+// Passes on each row that isn't blank.
 pub fn read_rows(
   text: Str,
   required: [Text],
   handle: fn(csv.Reader) fails Mistake | csv.RecordError,
-) -> List<Text> {
+) -> Header {
   {
     var reader = csv.named_reader(text, ',')
+    headings = reader.names
     reader.rename_columns(name => name.trim().lower_ascii())
 
     // A misspelled strip column would otherwise be ignored, and leave every end unstripped.
@@ -44,7 +48,7 @@ pub fn read_rows(
       if not reader.row.all(cell => cell.is_blank()) { handle(reader) }
     }
 
-    reader.names
+    Header { headings, names: reader.names }
   } catch e {
     fail match e {
       Mistake(mistake) => mistake

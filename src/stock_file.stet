@@ -18,7 +18,7 @@ pub data StockFile { text: Text, length_column: Size, entries: List<Entry> }
 
 pub fn parse(text: Str) -> StockFile {
   var entries = List<Entry>(), names = Set<Text>()
-  column_names = sheet.read_rows(text, csv.column_names<Columns>(), reader => {
+  header = sheet.read_rows(text, csv.column_names<Columns>(), reader => {
     columns = reader.decode<Columns>(csv.RecordOptions { trim_cells: true })
     name = sheet.read_name(reader, "spool")
     wire_name = sheet.read_name(reader, "wire")
@@ -35,7 +35,7 @@ pub fn parse(text: Str) -> StockFile {
     })
   })
 
-  length_column = column_names.find("length_m") else panic("the column was found")
+  length_column = header.names.find("length_m") else panic("the column was found")
   StockFile { text, length_column, entries }
 }
 
