@@ -1054,3 +1054,53 @@ test "a list whose wire column is misnamed isn't cut from one spool" with scenar
       == refused("there's no column named wire, but one is headed \"{heading}\"")
   })
 }
+
+test "ditto marks don't make a row of the list or the stock vanish" with scenarios {
+  problem = "quotes here enclose a line break and enough commas to hide a whole row"
+  with_tool(() => {
+    columns = "label,note,wire,length_mm,quantity,lead_strip_mm,tail_strip_mm\n"
+    input = "{columns}A,door,red,1000,1,,\nB,\",red,800,2,,\nC,\",red,1200,3,,\n"
+    expect run_command("", input: input) == refused("line 3: {problem}")
+
+    stock = "spool,note,wire,length_m\nR1,\",red,10\nR2,\",red,20\n"
+    write_file("s.csv", stock)
+    expect run_command("--stock s.csv --stock-out s.csv", input: "{wire_header}A,red,1000,1,,\n")
+      == refused("the stock \"s.csv\": line 2: {problem}")
+    expect read_file("s.csv") == stock
+  })
+}
+
+test "honest notes, a wire number and several slips are still accepted" with scenarios {
+  expected = """
+    label  wire   length mm  wanted  made  spoiled
+    A      red         1000       2     2        2
+    B      black        800       1     1        0
+
+    wire             counts  meters
+    good pieces       28000  2.8000
+    scrap             27120  2.7120
+    in the machine    15000  1.5000
+    measured in all   70120  7.0120
+
+    wire   good m  scrap m  in machine m  measured m
+    red    2.0000   2.7070        0.0000      4.7070
+    black  0.8000   0.0050        1.5000      2.3050
+
+    Pieces spoiled by slips: 2
+    Made 3 of 3 pieces from 2 spools in 0:01:33 of line time.
+
+    """
+
+  input = """
+    label,wire,length_mm,quantity,lead_strip_mm,tail_strip_mm,wire no,note
+    A,red,1000,2,,,17,"door, left, front, upper, inner, 1, 2, 3"
+    B,black,800,1,,,18,"1, 2, 3, 4,
+    5, 6, 7"
+
+    """
+
+  with_tool(() => {
+    expect run_command("{flawless} --slip-at-mm 500 --slip-at-mm 1200", input: input)
+      == CommandResult { stdout: expected }
+  })
+}
