@@ -19,6 +19,7 @@ None.
    its piece.
 10. With `--wind-back`, a run makes the same pieces as it would without.
 11. No wire that a run found scuffed is wound back.
+12. Every row of my list is in the report, or the list is refused.
 
 ## Other rules
 - The wire within 5 mm of a splice or a scuff counts as part of it.
@@ -66,6 +67,8 @@ None.
 - A list or a stock with a mistake is refused whole, before any wire is fed. That includes a missing
   column, a label or a name that's unprintable or has nothing visible in it, a piece too short for
   its stripped ends and one label with 5 mm either side, and two spools with the same name.
+- The limit on a cell with a line break and a whole row's commas applies to headings too, and a
+  lone CR counts as a line break. The refusal names the line where that cell's row starts.
 - Labels and the names of wires and spools lose the spaces and tabs around them, and are then
   compared exactly.
 - Column names may be in any order and case, but no two may be the same. Other columns are ignored,

@@ -50,6 +50,10 @@ that end unstripped.
 A label takes 2 mm a character. It's printed 5 mm inside each stripped end, or once in the middle if
 two wouldn't be 5 mm apart.
 
+CSV reads two ditto marks (`"`) as the quotes around one cell, which would swallow a row. So a list
+or a stock is refused if a cell has both a line break and enough commas for a whole row, which is
+one fewer than the file has columns, or more. That refuses an honest note of that shape too.
+
 ### Several wires, and a stock of spools
 A list may also have a column `wire`. The wires then run one after another, in the order of their
 first rows, and the report has a ledger line for each. A list without that column is refused if

@@ -28,6 +28,19 @@ pub fn read_name(reader: csv.Reader, column: Str) -> Text {
   name
 }
 
+// Two stray quotes, such as ditto marks, make one cell of all that's between them, and so one row
+// of several.
+fn refuse_hidden_row(reader: csv.Reader, cells: [Text]) {
+  if cells.any(cell => has_line_break(cell) and cell.count(",") >= cells.size - 1) {
+    fail mistake_at(
+      reader,
+      "quotes here enclose a line break and enough commas to hide a whole row",
+    )
+  }
+}
+
+fn has_line_break(cell: Str) -> Bool { cell.has('\n') or cell.has('\r') }
+
 // Passes on each row that isn't blank.
 pub fn read_rows(
   text: Str,
@@ -37,6 +50,7 @@ pub fn read_rows(
   {
     var reader = csv.named_reader(text, ',')
     headings = reader.names
+    refuse_hidden_row(reader, headings)
     reader.rename_columns(name => name.trim().lower_ascii())
 
     // A misspelled strip column would otherwise be ignored, and leave every end unstripped.
@@ -45,6 +59,7 @@ pub fn read_rows(
     }
 
     while reader.next() {
+      refuse_hidden_row(reader, reader.row)
       if not reader.row.all(cell => cell.is_blank()) { handle(reader) }
     }
 
