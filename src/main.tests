@@ -1104,3 +1104,18 @@ test "honest notes, a wire number and several slips are still accepted" with sce
       == CommandResult { stdout: expected }
   })
 }
+
+test "three ditto marks in each of two rows don't make the second vanish" with scenarios {
+  input = """
+    label,length_mm,quantity,lead_strip_mm,tail_strip_mm,car,side,note
+    A,1000,1,,,van,left,door
+    B,800,2,,,",","
+    C,1200,3,,,",","
+
+    """
+
+  with_tool(() => {
+    expect run_command("", input: input)
+      == refused("line 3: quotes here enclose a line break and enough commas to hide a whole row")
+  })
+}

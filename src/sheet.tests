@@ -46,3 +46,17 @@ test "a cell is refused only if it has both a line break and the commas of a who
   expect ids_or_refusal(text)
     == if is_refused { "refused: line {line}: {hidden_row}" } else { "R1 R2" }
 }
+
+test "ditto marks in any of three notes columns never lose a row" {
+  id_column = each(0..4)
+  var text = ""
+  for id in ["id", "R1", "R2", "R3"] {
+    var cells: List<Text> = ["x", "y", "z"]
+    if id != "id" { cells = cells.map(note => each(note, "\"")) }
+    cells.insert(id_column, id)
+    text.add("{cells.join(",")}\n")
+  }
+
+  answer = ids_or_refusal(text)
+  expect answer == "R1 R2 R3" or (text.has('"') and answer.starts_with("refused: "))
+}
