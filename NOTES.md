@@ -1,7 +1,10 @@
 # Notes
 
 ## Open questions about the spec
-None.
+- **Is it right to refuse ditto marks that the limit on one cell's commas would let through?** The
+  ticket has other quoted cells read as before. But `B,800,2,,,",","` above `C,1200,3,,,",","` spreads
+  C's commas over three cells, and C would vanish, against rule 12. So where a cell with a line break
+  both begins and ends with a comma or a line break, the commas in all its row's cells are counted.
 
 ## Rules that must always hold
 1. No accepted piece contains a detected splice.

@@ -28,10 +28,8 @@ pub fn read_name(reader: csv.Reader, column: Str) -> Text {
   name
 }
 
-// Two stray quotes, such as ditto marks, make one cell of all that's between them, and so one row
-// of several.
 fn refuse_hidden_row(reader: csv.Reader, cells: [Text]) {
-  if cells.any(cell => has_line_break(cell) and cell.count(",") >= cells.size - 1) {
+  if may_hide_row(cells) {
     fail mistake_at(
       reader,
       "quotes here enclose a line break and enough commas to hide a whole row",
@@ -39,7 +37,24 @@ fn refuse_hidden_row(reader: csv.Reader, cells: [Text]) {
   }
 }
 
+// Two stray quotes, such as ditto marks, make one cell of all that's between them, and so one row
+// of several.
+fn may_hide_row(cells: [Text]) -> Bool {
+  row_commas = cells.size - 1
+  if cells.any(cell => has_line_break(cell) and cell.count(",") >= row_commas) { return true }
+
+  // More ditto marks on the same lines spread the hidden row's commas over several cells.
+  cells.any(cell => has_line_break(cell) and is_between_dittos(cell))
+    and cells.sum(cell => cell.count(",")) >= row_commas
+}
+
 fn has_line_break(cell: Str) -> Bool { cell.has('\n') or cell.has('\r') }
+
+// Whether each of a cell's quotes was typed as a cell by itself.
+fn is_between_dittos(cell: Str) -> Bool {
+  inside = cell.trim_chars(padding).bytes
+  [inside.first(), inside.last()].all(edge => edge is some(',' | '\n' | '\r'))
+}
 
 // Passes on each row that isn't blank.
 pub fn read_rows(

@@ -60,3 +60,17 @@ test "ditto marks in any of three notes columns never lose a row" {
   answer = ids_or_refusal(text)
   expect answer == "R1 R2 R3" or (text.has('"') and answer.starts_with("refused: "))
 }
+
+test "other cells' commas count only against a cell that runs from one ditto mark to another" {
+  (note, other, is_refused) = each(
+    (",\n,", "1,2", true),
+    (" \n, ", "1,2,3", true),
+    (",\n,", "1", false),
+    (",\n,b", "1,2,3", false),
+    ("a,\n,", "1,2,3", false),
+    (",,", "1,2,3", false),
+  )
+
+  expect ids_or_refusal("id,x,y,z\nR1,\"{note}\",\"{other}\",\n")
+    == if is_refused { "refused: line 2: {hidden_row}" } else { "R1" }
+}
