@@ -1119,3 +1119,13 @@ test "three ditto marks in each of two rows don't make the second vanish" with s
       == refused("line 3: quotes here enclose a line break and enough commas to hide a whole row")
   })
 }
+
+test "the stock isn't written over the cutting list" with scenarios {
+  with_stock(() => {
+    before = read_file("list.csv")
+    result = run_command("list.csv --log --stock stock.csv --stock-out {each("", "./")}list.csv")
+    expect result.exit_code == 2 and result.stdout == ""
+    expect result.stderr.contains("--stock-out is the same file as the cutting list")
+    expect read_file("list.csv") == before
+  })
+}
