@@ -188,6 +188,16 @@ fn main() -> u8 {
   claim before save_stock(_, _, _) { driver.run returned _ }
   claim if save_stock returned false { result == 3 }
 
+  // **No file is written until it's known not to be the list that was named.**
+  claim never uses files except [files.read, io.save_or_print]
+  claim before io.save_or_print(out, _) {
+    any cli.read<Options>(_, _, _, _, _) returned options {
+      if options.list?.path() is some(list) and out is some(target) {
+        io.is_same_file(list, target) returned false
+      }
+    }
+  }
+
   options = cli.read<Options>("wirecut") catch e { return cli.report(e) }
   inputs = read_inputs(options) catch e {
     return match e {
