@@ -23,6 +23,7 @@
 10. With `--wind-back`, a run makes the same pieces as it would without.
 11. No wire that a run found scuffed is wound back.
 12. Every row of my list is in the report, or the list is refused.
+13. A run never overwrites the cutting list that it was given by name.
 
 ## Other rules
 - The wire within 5 mm of a splice or a scuff counts as part of it.
@@ -87,3 +88,5 @@
 - `--stock-out` is written after any run, even one that a fault stopped or whose output nobody
   reads, but not one that's killed. Each `length_m` gets four decimal places, whether or not its
   spool was loaded, and the rest of the file stays as it was.
+- `--stock-out` is compared with the list before the run, and again before it's written. If it can't
+  be looked up, or has come to be the list, the stock isn't written and the exit code is 3.

@@ -87,6 +87,9 @@ rows go on. NOTES.md has the exact rules.
 `--stock-out` writes the stock for the next job, with each length less what was fed. It may name the
 same file as `--stock`, which is replaced whole or not at all. One run at a time may use it.
 
+A `--stock-out` that's the same file as the list is refused, however either is spelled or linked.
+Files that the shell redirects, as with `< list.csv` or `> report.txt`, aren't checked.
+
 ### Winding back
 Each change of wire scraps the 1.5 m between the wheel and the blades, and the last wire's stays in
 the machine. With `--wind-back`, the operator winds that stretch back onto its spool once its wire
@@ -122,8 +125,8 @@ are too short, so 100,000 loads behind 100,000 empty spools take 40 s.
 ## What's proved
 These hold whatever the sensors say, unless a check in the next section stops the program. Positions
 and lengths are as the wheel measured them. The proofs start from the list, the stock and the
-options as the driver is given them, and end before anything is printed or written. So reading those
-inputs, matching wires by name, the report and the new stock file are only tested.
+options as the driver is given them, and don't cover what's printed or written. So reading those
+inputs, matching wires by name, the report and the new stock file's contents are only tested.
 
 - **Blades.** They close only while the feed is stopped: the last command to the rollers was speed
   0, and the drive answered that they were at rest. The same goes for the marker and a spool change.
@@ -157,6 +160,9 @@ inputs, matching wires by name, the report and the new stock file are only teste
   loaded. That a spool change never uses one of a piece's tries is only tested.
 - **The next job.** After every run that ends, the program calls the step that saves the stock, and
   exits with 3 if that step reports a failure.
+- **The cutting list.** If the list was given by name, no file is written until the system has
+  answered that it's a different file from the list. That the answer sees through links, and that
+  the refusal comes before any wire is fed, are only tested.
 - **Lengths and quantities.** Each accepted piece has its row's length, and as many pieces count as
   made as were cut into the good bin. A run ends with no row over its quantity, and none under it
   unless the row was given up or a fault stopped the line. The exit code is then 0 only if every

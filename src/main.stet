@@ -142,7 +142,19 @@ fn read_stock(file: cli.File) -> StockFile {
   }
 }
 
+// Fails if --stock-out leads to the file that was named as the list, or if that can't be told.
+fn protect_list(options: Options) {
+  list = options.list?.path() else return
+  out = options.stock_out else return
+  if io.is_same_file(list, out.path()) {
+    fail Mistake { message: "--stock-out is the same file as the cutting list" }
+  }
+}
+
 fn read_inputs(options: Options) -> Inputs {
+  // A --stock-out that can't be looked up doesn't stop the run. `save_stock` asks again.
+  protect_list(options) catch io.Error(_) {}
+
   list = read_list(options.list)
   file = options.stock else return Inputs { list }
   if list.wire_names is none {
@@ -156,8 +168,16 @@ fn read_inputs(options: Options) -> Inputs {
 fn save_stock(options: Options, inputs: Inputs, outcome: driver.Outcome) -> Bool {
   out = options.stock_out else return true
   file = inputs.stock_file else panic("--stock-out needs --stock")
-  io.save_or_print(out.path(), add => add(file.text_after(outcome.accounts.draws))) catch e {
-    io.print_error("wirecut: the stock wasn't written: {e}")
+  {
+    protect_list(options)
+    io.save_or_print(out.path(), add => add(file.text_after(outcome.accounts.draws)))
+  } catch e {
+    reason = match e {
+      Mistake(mistake) => mistake.message
+      io.Error(error) => "{error}"
+    }
+
+    io.print_error("wirecut: the stock wasn't written: {reason}")
     return false
   }
 

@@ -1123,9 +1123,8 @@ test "three ditto marks in each of two rows don't make the second vanish" with s
 test "the stock isn't written over the cutting list" with scenarios {
   with_stock(() => {
     before = read_file("list.csv")
-    result = run_command("list.csv --log --stock stock.csv --stock-out {each("", "./")}list.csv")
-    expect result.exit_code == 2 and result.stdout == ""
-    expect result.stderr.contains("--stock-out is the same file as the cutting list")
+    expect run_command("list.csv --log --stock stock.csv --stock-out {each("", "./")}list.csv")
+      == refused("--stock-out is the same file as the cutting list")
     expect read_file("list.csv") == before
   })
 }

@@ -42,6 +42,12 @@ expect_exit 3 "$PROGRAM" wires.csv $flawless --stock stock.csv --stock-out missi
 expect_text out 'Made 20,000 of 20,000 pieces'
 expect_text err "the stock wasn't written"
 
+# The run also goes ahead if --stock-out can't even be compared with the list.
+ln -s loop.csv loop.csv
+expect_exit 3 "$PROGRAM" wires.csv $flawless --stock stock.csv --stock-out loop.csv
+expect_text out 'Made 20,000 of 20,000 pieces'
+expect_text err "the stock wasn't written"
+
 expect_exit 2 "$PROGRAM" missing
 expect_text err 'no such file or folder'
 
