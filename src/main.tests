@@ -1128,3 +1128,18 @@ test "the stock isn't written over the cutting list" with scenarios {
     expect read_file("list.csv") == before
   })
 }
+
+test "a second --stock or --jam-at-mm doesn't replace the first unseen" with scenarios {
+  with_stock(() => {
+    write_file("b.csv", "spool,wire,length_m\nS1,red,50\n")
+    (options, name) = each(
+      ("--stock b.csv --stock-out stock.csv", "--stock"),
+      ("--jam-at-mm 500 --jam-at-mm 9000 --stock-out stock.csv", "--jam-at-mm"),
+    )
+
+    result = run_command("{job_with_stock} {options}")
+    expect result.exit_code == 2 and result.stdout == ""
+    expect result.stderr.contains("{name} was given twice")
+    expect read_file("stock.csv") == small_stock
+  })
+}
