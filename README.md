@@ -34,10 +34,13 @@ To place the trouble yourself, and watch each action:
     tmp/wirecut examples/harness.csv --log --splice-at-mm 1000 --slip-at-mm 6000 --jam-at-mm 12000
 
 `--help` lists the options, which also move the stations and set the spools and the random defects.
-The same options always give the same run. The exit code is 0 if every piece was made, 1 if some
-are missing, 2 for a wrong list, stock or option, and 3 if the report or the stock couldn't be
-written. A `--log` whose reader goes away, as with `| head`, ends the run with 141. With
-`--stock-out`, that run finishes instead, writes the stock and exits with 3.
+The same options always give the same run. An option that takes a value is refused if it's given
+twice, except that `--splice-at-mm` and `--slip-at-mm` add up.
+
+The exit code is 0 if every piece was made, 1 if some are missing, 2 for a wrong list, stock or
+option, and 3 if the report or the stock couldn't be written. A `--log` whose reader goes away,
+as with `| head`, ends the run with 141. With `--stock-out`, that run finishes instead, writes the
+stock and exits with 3.
 
 The list is a CSV file with these five columns. Lengths are in millimeters, to one decimal place,
 which is one encoder count. The lead is the end that's fed first, and an empty strip cell leaves

@@ -218,7 +218,7 @@ fn main() -> u8 {
     }
   }
 
-  options = cli.read<Options>("wirecut") catch e { return cli.report(e) }
+  options = cli.read<Options>("wirecut", reject_repeats: true) catch e { return cli.report(e) }
   inputs = read_inputs(options) catch e {
     return match e {
       Mistake(mistake) => io.report(2, "wirecut: {system.unquoted_line(mistake.message)}")

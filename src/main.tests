@@ -1143,3 +1143,29 @@ test "a second --stock or --jam-at-mm doesn't replace the first unseen" with sce
     expect read_file("stock.csv") == small_stock
   })
 }
+
+test "each option in the help that takes one value is refused twice, even with the same value"
+    with scenarios {
+  with_stock(() => {
+    var refusals = 0
+    for text in run_command("--help").stdout.lines() {
+      [name, "N" | "FILE", ..] = text.words().list() else continue
+      if name is "--splice-at-mm" | "--slip-at-mm" { continue }
+      expect run_command("list.csv {name} 500 --log {name}=500")
+        == refused("{name} was given twice (see --help)")
+      refusals += 1
+    }
+
+    expect refusals == 12
+  })
+}
+
+test "splices and slips add up, and a repeated flag is harmless" with scenarios {
+  with_stock(() => {
+    flaws = "--splice-at-mm 100 --slip-at-mm 900 --splice-at-mm 1300 --slip-at-mm 2100"
+    command = "{job_with_stock} {flaws} --log --wind-back"
+    once = run_command(command)
+    expect once.stdout.contains("by splices: 2\nPieces spoiled by slips: 2\n")
+    expect run_command("{command} --wind-back --log") == once
+  })
+}
