@@ -88,7 +88,8 @@ rows go on. NOTES.md has the exact rules.
     ...
 
 `--stock-out` writes the stock for the next job, with each length less what was fed. It may name the
-same file as `--stock`, which is replaced whole or not at all. One run at a time may use it.
+same file as `--stock`, which is replaced whole or not at all. Nobody else may change a stock file
+during a run, whether with another run or by hand, since that change could be lost.
 
 A `--stock-out` that's the same file as the list is refused, however either is spelled or linked.
 Files that the shell redirects, as with `< list.csv` or `> report.txt`, aren't checked.
@@ -199,4 +200,5 @@ for 5 mm of clear wire between it and any splice or scuff. These are only tested
 - That a run ends on the simulated line, and with sensors that flicker for a while. NOTES.md has two
   lasting failures of a real line on which it wouldn't until the stock did.
 - Reading the list, the stock and the options, and the report, including the reason that it gives
-  for each missing piece.
+  for each missing piece. So it's only tested that every row is in the report or the list is
+  refused, and that a misnamed wire column or a repeated option is refused.
