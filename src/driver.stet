@@ -597,6 +597,13 @@ pub fn run(
       last Line.load(loaded) returned _ and loaded == spool
     }
 
+    // The driver's own claim about this takes a long search to carry round the loop.
+    invariant every wire, ledger in driver.accounts.by_wire {
+      unentered = driver.track.good - driver.accounts.total.good
+      from_this_spool = if driver.spool?.wire == wire { unentered } else { 0 }
+      ledger.good + from_this_spool == length_made_of(driver.job, wire)
+    }
+
     invariant Line.feed.calls.last()?.result is some(latest) and latest.wheel == monitor.wheel
 
     reading = Line.feed(speed)
