@@ -5,6 +5,9 @@
   ticket has other quoted cells read as before. But `B,800,2,,,",","` above `C,1200,3,,,",","` spreads
   C's commas over three cells, and C would vanish, against rule 12. So where a cell with a line break
   both begins and ends with a comma or a line break, the commas in all its row's cells are counted.
+- **Should two ditto marks be refused however few commas they enclose?** If the second one's row is
+  also short of a comma, as `C,1200,3,,"` is below `B,800,2,,,"`, the cell is under the ticket's limit.
+  It's read as a note, as before, and C is lost.
 
 ## Rules that must always hold
 1. No accepted piece contains a detected splice.

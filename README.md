@@ -56,7 +56,8 @@ two wouldn't be 5 mm apart.
 CSV reads two ditto marks (`"`) as the quotes around one cell, which would swallow a row. So a list
 or a stock is refused if a cell has both a line break and enough commas for a whole row, which is
 one fewer than the file has columns, or more. That refuses an honest note of that shape too. If
-the cell runs from one ditto mark to another, the commas in its row's other cells count as well.
+the cell runs from one ditto mark to another, the commas in its row's other cells count as well. A
+swallowed row that was also typed with too few commas isn't noticed.
 
 ### Several wires, and a stock of spools
 A list may also have a column `wire`. The wires then run one after another, in the order of their
