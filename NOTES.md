@@ -1,32 +1,21 @@
 # Notes
 
-## Open questions about the spec
-- **Is it right to refuse ditto marks that the limit on one cell's commas would let through?** The
-  ticket has other quoted cells read as before. But `B,800,2,,,",","` above `C,1200,3,,,",","` spreads
-  C's commas over three cells, and C would vanish, against rule 12. So where a cell with a line break
-  both begins and ends with a comma or a line break, the commas in all its row's cells are counted.
-- **Should two ditto marks be refused however few commas they enclose?** If the second one's row is
-  also short of a comma, as `C,1200,3,,"` is below `B,800,2,,,"`, the cell is under the ticket's limit.
-  It's read as a note, as before, and C is lost.
-
 ## Rules that must always hold
-1. No accepted piece contains a detected splice.
-2. No accepted piece carries another piece's label.
-3. The blades close only while the feed is stopped.
-4. Measured wire fed equals good lengths plus scrap plus what remains in the machine, in whole
-   encoder counts. Wire that's wound back no longer counts as fed.
-5. Every accepted piece has the length, label and stripped ends that the list asks for, however the
-   rollers slip.
-6. I get as many pieces as I asked for and never more, or else I'm told which are missing and why.
-7. Every accepted piece is wholly of the wire that its row names.
-8. For each wire, what its spools lost equals its good lengths plus scrap plus what's in the
-   machine, in whole counts.
-9. A row is given up for want of wire only if no spool of its wire that's still unloaded can hold
+1. No accepted piece contains a detected splice or another piece's label.
+2. The blades close only while the feed is stopped.
+3. For each wire, and so for the whole run, the measured wire that its spools lost equals its good
+   lengths plus scrap plus what remains in the machine, in whole encoder counts. Wire that's wound
+   back no longer counts as fed.
+4. Every accepted piece is wholly of the wire that its row names, and has the length, label and
+   stripped ends that the row asks for, however the rollers slip.
+5. I get as many pieces as I asked for and never more, or else I'm told which are missing and why.
+6. Every row of my list is in the report, or the list is refused. The one limit is a row that stray
+   quotes swallow and that was also typed with too few commas, which isn't noticed.
+7. A row is given up for want of wire only if no spool of its wire that's still unloaded can hold
    its piece.
-10. With `--wind-back`, a run makes the same pieces as it would without.
-11. No wire that a run found scuffed is wound back.
-12. Every row of my list is in the report, or the list is refused.
-13. A run never overwrites the cutting list that it was given by name.
+8. With `--wind-back`, a run makes the same pieces as it would without.
+9. No wire that a run found scuffed is wound back.
+10. A run never overwrites the cutting list that it was given by name.
 
 ## Other rules
 - The wire within 5 mm of a splice or a scuff counts as part of it.
@@ -59,9 +48,9 @@
   blades. Any spoiled wire that's past the blades is scrap.
 - Nothing is wound back, and the machine is left or emptied as it is without the option, if:
   - the spool has run out, even at the very last cut, or a fault stopped the line.
-  - any of a scuff that the run found, or of the 5 mm around one, is on the stretch (rule 11). That
+  - any of a scuff that the run found, or of the 5 mm around one, is on the stretch (rule 9). That
     includes a jam that passed for a slip. A scuff on the spool before doesn't count.
-  - any of a label is on the stretch, since the next job's piece would carry it (rule 2).
+  - any of a label is on the stretch, since the next job's piece would carry it (rule 1).
   - the stretch starts in a detected splice or the 5 mm behind one, since the next job's detector
     might not see that splice (rule 1). One that's further in is wound back, to be detected again.
 - Positions, in the log and for defects, run on along all the wire that has passed the wheel, even
