@@ -10,8 +10,15 @@ const wire_header: Str = "label,wire,length_mm,quantity,lead_strip_mm,tail_strip
 
 const flawless: Str = "--splice-every-m 0 --slip-every-m 0"
 
+const red_list: Str = "label,wire,length_mm,quantity,lead_strip_mm,tail_strip_mm\nA,red,1000,2,,\n"
+
+const small_stock: Str = "spool,wire,length_m\nR1,red,10\n"
+
+const job_with_stock: Str = "red.csv {flawless} --stock stock.csv"
+
 fn with_tool(scene: fn()) {
-  scenarios.run(main, autostart: false, files: [("list.csv", list)], scene)
+  files = [("list.csv", list.bytes), ("red.csv", red_list.bytes), ("stock.csv", small_stock.bytes)]
+  scenarios.run(main, autostart: false, files: files, scene)
 }
 
 fn refused(message: Str) -> CommandResult {
@@ -602,17 +609,8 @@ test "the next job starts from the stock that the last one left" with scenarios 
   })
 }
 
-const small_stock: Str = "spool,wire,length_m\nR1,red,10\n"
-
-fn with_stock(scene: fn()) {
-  files = [("stock.csv", small_stock), ("list.csv", "{wire_header}A,red,1000,2,,\n")]
-  scenarios.run(main, autostart: false, files: files.map(x => (x.0, x.1.bytes)), scene)
-}
-
-const job_with_stock: Str = "list.csv {flawless} --stock stock.csv"
-
 test "the stock is written after a fault too, and only where it's asked for" with scenarios {
-  with_stock(() => {
+  with_tool(() => {
     expect run_command("{job_with_stock} --stock-out next.csv --jam-at-mm 2000.5").exit_code == 1
     expect read_file("next.csv") == "spool,wire,length_m\nR1,red,7.9995\n"
     expect read_file("stock.csv") == small_stock
@@ -620,14 +618,14 @@ test "the stock is written after a fault too, and only where it's asked for" wit
 }
 
 test "--stock-out needs --stock, and isn't written if the run is refused" with scenarios {
-  with_stock(() => {
-    result = run_command("{each("list.csv", "missing.csv --stock stock.csv")} --stock-out next.csv")
+  with_tool(() => {
+    result = run_command("{each("red.csv", "missing.csv --stock stock.csv")} --stock-out next.csv")
     expect result.exit_code == 2 and result.stdout == "" and read_file("next.csv") is none
   })
 }
 
 test "a stock that can't be written stays whole, and the report is still printed" with scenarios {
-  with_stock(() => {
+  with_tool(() => {
     command = "{job_with_stock}{each("", " --jam-at-mm 2000")}"
     report = run_command(command).stdout
     scenarios.main_host().edit_disk(disk => { disk.free_bytes = 0 })
@@ -639,12 +637,12 @@ test "a stock that can't be written stays whole, and the report is still printed
 }
 
 test "a kill, a power cut or a failing disk leaves the old stock or the new one" with scenarios {
-  with_stock(() => scenarios.check_all_or_nothing("{job_with_stock} --stock-out stock.csv"))
+  with_tool(() => scenarios.check_all_or_nothing("{job_with_stock} --stock-out stock.csv"))
 }
 
 test "the stock is written even if nobody reads the report or the log" with scenarios {
   (option, lost) = each(("", "report"), (" --log", "log"))
-  with_stock(() => {
+  with_tool(() => {
     command = "{flawless} --stock stock.csv --stock-out stock.csv{option}"
     tool =
       start_command(command, piped_input: "{wire_header}A,red,20,100,,\n", has_piped_output: true)
@@ -657,7 +655,7 @@ test "the stock is written even if nobody reads the report or the log" with scen
 }
 
 test "a log of several batches is the same with --stock-out as without" with scenarios {
-  with_stock(() => {
+  with_tool(() => {
     input = "{wire_header}A,red,20,300,,\n"
     plain = run_command("--log --stock stock.csv", input: input)
     expect plain.stdout.size > 2 * log_batch_bytes
@@ -923,7 +921,7 @@ test "--wind-back reports its total even if that's zero" with scenarios {
 }
 
 test "a spoiled piece's label doesn't go back on the shelf" with scenarios {
-  with_stock(() => {
+  with_tool(() => {
     command = "{job_with_stock} --log --tries 1 --splice-at-mm 1500 --stock-out next.csv"
     plain = run_command(command).stdout
     expect plain.contains("label   A at 1.0000 m\n") and plain.contains("spoil   A at 1.0000 m")
@@ -1121,16 +1119,16 @@ test "three ditto marks in each of two rows don't make the second vanish" with s
 }
 
 test "the stock isn't written over the cutting list" with scenarios {
-  with_stock(() => {
-    before = read_file("list.csv")
-    expect run_command("list.csv --log --stock stock.csv --stock-out {each("", "./")}list.csv")
+  with_tool(() => {
+    before = read_file("red.csv")
+    expect run_command("red.csv --log --stock stock.csv --stock-out {each("", "./")}red.csv")
       == refused("--stock-out is the same file as the cutting list")
-    expect read_file("list.csv") == before
+    expect read_file("red.csv") == before
   })
 }
 
 test "a second --stock or --jam-at-mm doesn't replace the first unseen" with scenarios {
-  with_stock(() => {
+  with_tool(() => {
     write_file("b.csv", "spool,wire,length_m\nS1,red,50\n")
     (options, name) = each(
       ("--stock b.csv --stock-out stock.csv", "--stock"),
@@ -1146,12 +1144,12 @@ test "a second --stock or --jam-at-mm doesn't replace the first unseen" with sce
 
 test "each option in the help that takes one value is refused twice, even with the same value"
     with scenarios {
-  with_stock(() => {
+  with_tool(() => {
     var refusals = 0
     for text in run_command("--help").stdout.lines() {
       [name, "N" | "FILE", ..] = text.words().list() else continue
       if name is "--splice-at-mm" | "--slip-at-mm" { continue }
-      expect run_command("list.csv {name} 500 --log {name}=500")
+      expect run_command("red.csv {name} 500 --log {name}=500")
         == refused("{name} was given twice (see --help)")
       refusals += 1
     }
@@ -1161,7 +1159,7 @@ test "each option in the help that takes one value is refused twice, even with t
 }
 
 test "splices and slips add up, and a repeated flag is harmless" with scenarios {
-  with_stock(() => {
+  with_tool(() => {
     flaws = "--splice-at-mm 100 --slip-at-mm 900 --splice-at-mm 1300 --slip-at-mm 2100"
     command = "{job_with_stock} {flaws} --log --wind-back"
     once = run_command(command)
