@@ -22,6 +22,25 @@ pub fn with_tool(scene: fn()) {
   scenarios.run(main, autostart: false, files: files, scene)
 }
 
+const transcripts = embed "command/transcripts/"
+
+// A test first expects the few lines that it's about. It then compares the whole run with this,
+// which has the output that's kept in command/transcripts/NAME.txt.
+pub fn transcript(name: Str, exit_code: Int = 0) -> CommandResult {
+  file = transcripts.first_where(file => file.0 == "{name}.txt") else panic("no transcript {name}")
+  CommandResult { exit_code, stdout: file.1.utf8_lossy() }
+}
+
+// The lines that a run printed, with one space between their words.
+pub fn printed(result: CommandResult) -> List<Text> {
+  result.stdout.lines().map(line => line.words().list().join(" "))
+}
+
+// What the log says of each action of one kind, such as "load".
+pub fn logged(result: CommandResult, action: Str) -> List<Text> {
+  printed(result).filter_map(line => Text(try line.cut_text(" m {action} ").1))
+}
+
 test "a list is read from a file or standard input, and reported" with scenarios {
   expected = """
     label  length mm  wanted  made  spoiled
@@ -592,387 +611,6 @@ test "a log of several batches is the same with --stock-out as without" with sce
     plain = run_command("--log --stock stock.csv", input: input)
     expect plain.stdout.size > 2 * log_batch_bytes
     expect run_command("--log --stock stock.csv --stock-out next.csv", input: input) == plain
-  })
-}
-
-test "--wind-back logs each stretch, and takes it off the ledgers" with scenarios {
-  expected = """
-        0.0000 m  load    0.5 red
-        0.4110 m  label   IGN at 0.0000 m
-        1.1950 m  label   IGN at 0.0000 m
-        1.2110 m  label   IGN at 0.8000 m
-        1.9950 m  label   IGN at 0.8000 m
-        2.0130 m  label   LAMP at 1.6000 m
-        2.3000 m  accept  IGN at 0.0000 m
-        2.5950 m  label   LAMP at 1.6000 m
-        3.1000 m  accept  IGN at 0.8000 m
-        3.7000 m  accept  LAMP at 1.6000 m
-        3.7000 m  wind    1500 mm at 2.2000 m
-        3.7000 m  load    2.5 black
-        4.1220 m  label   GND at 3.7050 m
-        5.2050 m  scrap   5 mm at 3.7000 m
-        5.2110 m  strip   GND at 3.7050 m
-        5.3005 m  label   GND at 3.7050 m
-        6.4055 m  accept  GND at 3.7050 m
-        6.4055 m  wind    1500 mm at 4.9055 m
-
-    label  wire       length mm  wanted  made  spoiled
-    IGN    0.5 red          800       2     2        0
-    GND    2.5 black     1200.5       1     1        0
-    LAMP   0.5 red          600       1     1        0
-
-    wire             counts  meters
-    good pieces       34005  3.4005
-    scrap                50  0.0050
-    in the machine        0  0.0000
-    measured in all   34055  3.4055
-
-    wire       good m  scrap m  in machine m  measured m
-    0.5 red    2.2000   0.0000        0.0000      2.2000
-    2.5 black  1.2005   0.0050        0.0000      1.2055
-
-    Wound back 3.0000 m of wire.
-    Made 4 of 4 pieces from 2 spools in 0:01:33 of line time.
-
-    """
-
-  with_tool(() => {
-    input = "{wire_header}IGN,0.5 red,800,2,,\nGND,2.5 black,1200.5,1,6,\nLAMP,0.5 red,600,1,,\n"
-    expect run_command("--log {flawless} --wind-back", input: input)
-      == CommandResult { stdout: expected }
-  })
-}
-
-test "the next job uses the wire that was wound back" with scenarios {
-  first = """
-    label  wire       length mm  wanted  made  spoiled
-    IGN    0.5 red         2000       4     4        2
-    GND    2.5 black       1200       2     2        0
-
-    wire             counts   meters
-    good pieces      104000  10.4000
-    scrap             25100   2.5100
-    in the machine        0   0.0000
-    measured in all  129100  12.9100
-
-    wire       good m  scrap m  in machine m  measured m
-    0.5 red    8.0000   2.5050        0.0000     10.5050
-    2.5 black  2.4000   0.0050        0.0000      2.4050
-
-    spool  wire        fed m   left m
-    R1     0.5 red    6.5000   0.0000
-    R2     0.5 red    4.0050  95.9950
-    K1     2.5 black  2.4050   3.5950
-
-    Pieces spoiled by spool changes: 2
-    Wound back 3.0000 m of wire.
-    Made 6 of 6 pieces from 3 spools in 0:03:07 of line time.
-
-    """
-
-  second = """
-    label  wire       length mm  wanted  made  spoiled
-    GND    2.5 black       2000       1     1        0
-    HORN   0.5 red         1500       3     3        0
-
-    wire             counts  meters
-    good pieces       65000  6.5000
-    scrap                50  0.0050
-    in the machine        0  0.0000
-    measured in all   65050  6.5050
-
-    wire       good m  scrap m  in machine m  measured m
-    2.5 black  2.0000   0.0000        0.0000      2.0000
-    0.5 red    4.5000   0.0050        0.0000      4.5050
-
-    spool  wire        fed m   left m
-    K1     2.5 black  2.0000   1.5950
-    R2     0.5 red    4.5050  91.4900
-
-    Wound back 3.0000 m of wire.
-    Made 4 of 4 pieces from 2 spools in 0:01:34 of line time.
-
-    """
-
-  with_tool(() => {
-    write_file(
-      "stock.csv",
-      "spool,wire,length_m\nK1,2.5 black,6.0000\nR1,0.5 red,6.5000\nB1,0.35 blue,12.0000\nR2,0.5 red,100.0000\n",
-    )
-    input = "{wire_header}IGN,0.5 red,2000,4,,\nGND,2.5 black,1200,2,,\n"
-    expect run_command(
-      "{flawless} --stock stock.csv --wind-back --stock-out stock.csv",
-      input: input,
-    ) == CommandResult { stdout: first }
-
-    expect read_file("stock.csv")
-      == "spool,wire,length_m\nK1,2.5 black,3.5950\nR1,0.5 red,0.0000\nB1,0.35 blue,12.0000\nR2,0.5 red,95.9950\n"
-
-    next = "{wire_header}GND,2.5 black,2000,1,,\nHORN,0.5 red,1500,3,6,6\n"
-    expect run_command("{flawless} --stock stock.csv --wind-back", input: next)
-      == CommandResult { stdout: second }
-  })
-}
-
-test "a list with no wire column is wound back too, from wherever the blades are" with scenarios {
-  expected = """
-        0.4120 m  label   A at 0.0000 m
-        0.9050 m  strip   A at 0.0000 m
-        1.3502 m  spoil   A at 1.0000 m (splice)
-        1.3900 m  label   A at 0.0000 m
-        1.7622 m  label   A at 1.3502 m
-        1.8950 m  strip   A at 0.0000 m
-        1.9000 m  accept  A at 0.0000 m
-        2.2502 m  scrap   350.2 mm at 1.0000 m
-        2.2552 m  strip   A at 1.3502 m
-        2.7402 m  label   A at 1.3502 m
-        2.7622 m  label   A at 2.3502 m
-        3.2452 m  strip   A at 1.3502 m
-        3.2502 m  accept  A at 1.3502 m
-        3.2552 m  strip   A at 2.3502 m
-        3.7402 m  label   A at 2.3502 m
-        4.2452 m  strip   A at 2.3502 m
-        4.2502 m  accept  A at 2.3502 m
-        4.2502 m  wind    900 mm at 3.3502 m
-
-    label  length mm  wanted  made  spoiled
-    A           1000       3     3        1
-
-    wire             counts  meters
-    good pieces       30000  3.0000
-    scrap              3502  0.3502
-    in the machine        0  0.0000
-    measured in all   33502  3.3502
-
-    Pieces spoiled by splices: 1
-    Wound back 0.9000 m of wire.
-    Made 3 of 3 pieces from 1 spool in 0:00:02 of line time.
-
-    """
-
-  with_tool(() => {
-    input = "{header}A,1000,3,5,5\n"
-    expect run_command(
-      "--log {flawless} --blades-mm 900 --wind-back --splice-at-mm 1200",
-      input: input,
-    ) == CommandResult { stdout: expected }
-  })
-}
-
-test "a spool that runs out at its wire's last cut isn't wound back" with scenarios {
-  expected = """
-    label  wire       length mm  wanted  made  spoiled
-    IGN    0.5 red         2000       1     1        0
-    GND    2.5 black       1000       2     2        0
-    CAN    0.35 blue        900       3     3        0
-
-    wire             counts  meters
-    good pieces       67000  6.7000
-    scrap             15100  1.5100
-    in the machine        0  0.0000
-    measured in all   82100  8.2100
-
-    wire       good m  scrap m  in machine m  measured m
-    0.5 red    2.0000   0.0000        0.0000      2.0000
-    2.5 black  2.0000   1.5050        0.0000      3.5050
-    0.35 blue  2.7000   0.0050        0.0000      2.7050
-
-    spool  wire        fed m   left m
-    R1     0.5 red    2.0000  18.0000
-    K1     2.5 black  3.5050   0.0000
-    B1     0.35 blue  2.7050  27.2950
-
-    Wound back 3.0000 m of wire.
-    Made 6 of 6 pieces from 3 spools in 0:03:05 of line time.
-
-    """
-
-  with_tool(() => {
-    write_file(
-      "stock.csv",
-      "spool,wire,length_m\nR1,0.5 red,20.0000\nK1,2.5 black,3.5050\nB1,0.35 blue,30.0000\n",
-    )
-    input = "{wire_header}IGN,0.5 red,2000,1,,\nGND,2.5 black,1000,2,,\nCAN,0.35 blue,900,3,,\n"
-    expect run_command("{flawless} --stock stock.csv --wind-back", input: input)
-      == CommandResult { stdout: expected }
-  })
-}
-
-test "a wire that a fault stopped isn't wound back" with scenarios {
-  expected = """
-    label  wire       length mm  wanted  made  spoiled
-    IGN    0.5 red          800       2     2        0
-    GND    2.5 black       1000       3     1        0
-
-    wire             counts  meters
-    good pieces       26000  2.6000
-    scrap                50  0.0050
-    in the machine    20950  2.0950
-    measured in all   47000  4.7000
-
-    wire       good m  scrap m  in machine m  measured m
-    0.5 red    1.6000   0.0000        0.0000      1.6000
-    2.5 black  1.0000   0.0050        2.0950      3.1000
-
-    Stopped early: the rollers turn but the wire doesn't move
-    Wound back 1.5000 m of wire.
-    Made 3 of 5 pieces from 2 spools in 0:01:33 of line time.
-
-    """
-
-  with_tool(() => {
-    input = "{wire_header}IGN,0.5 red,800,2,,\nGND,2.5 black,1000,3,,\n"
-    expect run_command("{flawless} --wind-back --jam-at-mm 6200", input: input)
-      == CommandResult { exit_code: 1, stdout: expected }
-  })
-}
-
-test "--wind-back reports its total even if that's zero" with scenarios {
-  expected = """
-    label  length mm  wanted  made  spoiled
-    A           2000       6     4        2
-
-    wire             counts   meters
-    good pieces       80000   8.0000
-    scrap             20000   2.0000
-    in the machine        0   0.0000
-    measured in all  100000  10.0000
-
-    Pieces spoiled by spool changes: 2
-    No spool left for A: 2 missing
-    Wound back 0.0000 m of wire.
-    Made 4 of 6 pieces from 1 spool in 0:00:04 of line time.
-
-    """
-
-  with_tool(() => {
-    input = "{header}A,2000,6,,\n"
-    expect run_command("{flawless} --spool-m 10 --wind-back --spools 1", input: input)
-      == CommandResult { exit_code: 1, stdout: expected }
-  })
-}
-
-test "a spoiled piece's label doesn't go back on the shelf" with scenarios {
-  with_tool(() => {
-    command = "{job_with_stock} --log --tries 1 --splice-at-mm 1500 --stock-out next.csv"
-    plain = run_command(command).stdout
-    expect plain.contains("label   A at 1.0000 m\n") and plain.contains("spoil   A at 1.0000 m")
-    expect run_command("{command} --wind-back").stdout
-      == plain.replace("Made 1 of 2", "Wound back 0.0000 m of wire.\nMade 1 of 2")
-    expect read_file("next.csv") == "spool,wire,length_m\nR1,red,7.5000\n"
-  })
-}
-
-test "a scuff that spoiled no piece doesn't go back on the shelf" with scenarios {
-  expected = """
-    label  wire  length mm  wanted  made  spoiled
-    A      red        1000       2     2        0
-
-    wire             counts  meters
-    good pieces       20000  2.0000
-    scrap                 0  0.0000
-    in the machine    15000  1.5000
-    measured in all   35000  3.5000
-
-    wire  good m  scrap m  in machine m  measured m
-    red   2.0000   0.0000        1.5000      3.5000
-
-    spool  wire   fed m   left m
-    R1     red   3.5000  96.5000
-
-    Wound back 0.0000 m of wire.
-    Made 2 of 2 pieces from 1 spool in 0:00:02 of line time.
-
-    """
-
-  with_tool(() => {
-    write_file("stock.csv", "spool,wire,length_m\nR1,red,100.0000\n")
-    options = "{flawless} --stock stock.csv --wind-back --slip-at-mm 2700 --stock-out stock.csv"
-    expect run_command(options, input: "{wire_header}A,red,1000,2,6,6\n")
-      == CommandResult { stdout: expected }
-    expect read_file("stock.csv") == "spool,wire,length_m\nR1,red,96.5000\n"
-  })
-}
-
-test "a scuff keeps its own stretch off the spool, and not one that's clear of it" with scenarios {
-  expected = """
-        0.0000 m  load    red from R1
-        0.4110 m  label   IGN at 0.0000 m
-        1.5950 m  label   IGN at 0.0000 m
-        2.7000 m  accept  IGN at 0.0000 m
-        2.7000 m  scrap   1500 mm at 1.2000 m
-        2.7000 m  load    black from K1
-        3.0000 m  spoil   GND at 2.7050 m (slip)
-        3.4185 m  label   GND at 3.0075 m
-        4.2025 m  label   GND at 3.0075 m
-        4.5075 m  scrap   307.5 mm at 2.7000 m
-        5.3075 m  accept  GND at 3.0075 m
-        5.3075 m  wind    1500 mm at 3.8075 m
-
-    label  wire   length mm  wanted  made  spoiled
-    IGN    red         1200       1     1        0
-    GND    black        800       1     1        1
-
-    wire             counts  meters
-    good pieces       20000  2.0000
-    scrap             18075  1.8075
-    in the machine        0  0.0000
-    measured in all   38075  3.8075
-
-    wire   good m  scrap m  in machine m  measured m
-    red    1.2000   1.5000        0.0000      2.7000
-    black  0.8000   0.3075        0.0000      1.1075
-
-    spool  wire    fed m   left m
-    R1     red    2.7000  17.3000
-    K1     black  1.1075  18.8925
-
-    Pieces spoiled by slips: 1
-    Wound back 1.5000 m of wire.
-    Made 2 of 2 pieces from 2 spools in 0:01:32 of line time.
-
-    """
-
-  with_tool(() => {
-    write_file("stock.csv", "spool,wire,length_m\nR1,red,20.0000\nK1,black,20.0000\n")
-    options = "{flawless} --log --stock stock.csv --wind-back --slip-at-mm 2000 --slip-at-mm 3000"
-    expect run_command(options, input: "{wire_header}IGN,red,1200,1,,\nGND,black,800,1,,\n")
-      == CommandResult { stdout: expected }
-  })
-}
-
-test "wire that jams on a last try doesn't go back on the shelf" with scenarios {
-  expected = """
-        0.0000 m  load    red from R1
-        0.3000 m  spoil   A at 0.0000 m (slip)
-
-    label  wire  length mm  wanted  made  spoiled
-    A      red        1200       1     0        1
-
-    wire             counts  meters
-    good pieces           0  0.0000
-    scrap                 0  0.0000
-    in the machine     3000  0.3000
-    measured in all    3000  0.3000
-
-    wire  good m  scrap m  in machine m  measured m
-    red   0.0000   0.0000        0.3000      0.3000
-
-    spool  wire   fed m   left m
-    R1     red   0.3000  19.7000
-
-    Pieces spoiled by slips: 1
-    Gave up on A after 1 try at one piece: 1 missing
-    Wound back 0.0000 m of wire.
-    Made 0 of 1 piece from 1 spool in 0:00:00 of line time.
-
-    """
-
-  with_tool(() => {
-    write_file("stock.csv", "spool,wire,length_m\nR1,red,20.0000\n")
-    options = "{flawless} --log --tries 1 --stock stock.csv --wind-back --jam-at-mm 300"
-    expect run_command(options, input: "{wire_header}A,red,1200,1,,\n")
-      == CommandResult { exit_code: 1, stdout: expected }
   })
 }
 
