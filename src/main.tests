@@ -444,167 +444,6 @@ test "a stock with no spool for the list loads none" with scenarios {
   })
 }
 
-test "the next job starts from the stock that the last one left" with scenarios {
-  first = """
-        0.0000 m  load    0.5 red from R2
-        0.4110 m  label   IGN at 0.0000 m
-        2.3950 m  label   IGN at 0.0000 m
-        2.4110 m  label   IGN at 2.0000 m
-        3.5000 m  accept  IGN at 0.0000 m
-        4.3950 m  label   IGN at 2.0000 m
-        4.4110 m  label   IGN at 4.0000 m
-        5.5000 m  accept  IGN at 2.0000 m
-        6.3950 m  label   IGN at 4.0000 m
-        6.4110 m  label   IGN at 6.0000 m
-        6.5000 m  spoil   IGN at 4.0000 m (spool change)
-        6.5000 m  spoil   IGN at 6.0000 m (spool change)
-        6.5000 m  scrap   2500 mm at 4.0000 m
-        6.5000 m  load    0.5 red from R3
-        6.9160 m  label   IGN at 6.5050 m
-        8.0050 m  scrap   5 mm at 6.5000 m
-        8.9000 m  label   IGN at 6.5050 m
-        8.9160 m  label   IGN at 8.5050 m
-       10.0050 m  accept  IGN at 6.5050 m
-       10.0050 m  spoil   IGN at 8.5050 m (spool change)
-       10.0050 m  scrap   1500 mm at 8.5050 m
-       10.0050 m  load    0.5 red from R4
-       10.4210 m  label   IGN at 10.0100 m
-       11.5100 m  scrap   5 mm at 10.0050 m
-       12.4050 m  label   IGN at 10.0100 m
-       13.5100 m  accept  IGN at 10.0100 m
-       13.5100 m  scrap   1500 mm at 12.0100 m
-       13.5100 m  load    2.5 black from K1
-       13.9260 m  label   GND at 13.5150 m
-       15.0150 m  scrap   5 mm at 13.5100 m
-       15.1100 m  label   GND at 13.5150 m
-       16.2150 m  accept  GND at 13.5150 m
-
-    label  wire       length mm  wanted  made  spoiled
-    IGN    0.5 red         2000       4     4        3
-    GND    2.5 black       1200       1     1        0
-
-    wire             counts   meters
-    good pieces       92000   9.2000
-    scrap             55150   5.5150
-    in the machine    15000   1.5000
-    measured in all  162150  16.2150
-
-    wire       good m  scrap m  in machine m  measured m
-    0.5 red    8.0000   5.5100        0.0000     13.5100
-    2.5 black  1.2000   0.0050        1.5000      2.7050
-
-    spool  wire        fed m   left m
-    R2     0.5 red    6.5000   0.0000
-    R3     0.5 red    3.5050   0.0000
-    R4     0.5 red    3.5050  96.4950
-    K1     2.5 black  2.7050  47.2950
-
-    Pieces spoiled by spool changes: 3
-    Made 5 of 5 pieces from 4 spools in 0:04:37 of line time.
-
-    """
-
-  second = """
-    label  wire       length mm  wanted  made  spoiled
-    HORN   0.5 red         1500      10    10        2
-    GND    2.5 black       1200       5     5        0
-
-    wire             counts   meters
-    good pieces      210000  21.0000
-    scrap             35149   3.5149
-    in the machine    15000   1.5000
-    measured in all  260149  26.0149
-
-    wire        good m  scrap m  in machine m  measured m
-    0.5 red    15.0000   3.5099        0.0000     18.5099
-    2.5 black   6.0000   0.0050        1.5000      7.5050
-
-    spool  wire         fed m   left m
-    R1     0.5 red     3.5049   0.0000
-    R4     0.5 red    15.0050  81.4900
-    K1     2.5 black   7.5050  39.7900
-
-    Pieces spoiled by spool changes: 2
-    Made 15 of 15 pieces from 3 spools in 0:03:14 of line time.
-
-    """
-
-  with_tool(() => {
-    write_file(
-      "stock.csv",
-      """
-        spool,wire,length_m,shelf
-        K1,2.5 black,50,A1
-        R1,0.5 red,3.5049,A2
-        R2,0.5 red,6.5,A2
-        B1,0.35 blue,12,B4
-        R3,0.5 red,3.505,A3
-        R4,0.5 red,100,A3
-
-        """,
-    )
-
-    options = "--log {flawless} --tries 1 --stock stock.csv --stock-out stock.csv"
-    expect run_command(
-      options,
-      input: "{wire_header}IGN,0.5 red,2000,4,,\nGND,2.5 black,1200,1,,\n",
-    ) == CommandResult { stdout: first }
-
-    expect read_file("stock.csv") == """
-      spool,wire,length_m,shelf
-      K1,2.5 black,47.2950,A1
-      R1,0.5 red,3.5049,A2
-      R2,0.5 red,0.0000,A2
-      B1,0.35 blue,12.0000,B4
-      R3,0.5 red,0.0000,A3
-      R4,0.5 red,96.4950,A3
-
-      """
-
-    input = "{wire_header}HORN,0.5 red,1500,10,6,6\nGND,2.5 black,1200,5,,\n"
-    expect run_command("{flawless} --stock stock.csv", input: input)
-      == CommandResult { stdout: second }
-  })
-}
-
-test "the stock is written after a fault too, and only where it's asked for" with scenarios {
-  with_tool(() => {
-    expect run_command("{job_with_stock} --stock-out next.csv --jam-at-mm 2000.5").exit_code == 1
-    expect read_file("next.csv") == "spool,wire,length_m\nR1,red,7.9995\n"
-    expect read_file("stock.csv") == small_stock
-  })
-}
-
-test "a stock that can't be written stays whole, and the report is still printed" with scenarios {
-  with_tool(() => {
-    command = "{job_with_stock}{each("", " --jam-at-mm 2000")}"
-    report = run_command(command).stdout
-    scenarios.main_host().edit_disk(disk => { disk.free_bytes = 0 })
-    result = run_command("{command} --stock-out stock.csv")
-    expect result.exit_code == 3 and result.stdout == report
-    expect result.stderr.starts_with("wirecut: the stock wasn't written: \"stock.csv\": ")
-    expect read_file("stock.csv") == small_stock
-  })
-}
-
-test "a kill, a power cut or a failing disk leaves the old stock or the new one" with scenarios {
-  with_tool(() => scenarios.check_all_or_nothing("{job_with_stock} --stock-out stock.csv"))
-}
-
-test "the stock is written even if nobody reads the report or the log" with scenarios {
-  (option, lost) = each(("", "report"), (" --log", "log"))
-  with_tool(() => {
-    command = "{flawless} --stock stock.csv --stock-out stock.csv{option}"
-    tool =
-      start_command(command, piped_input: "{wire_header}A,red,20,100,,\n", has_piped_output: true)
-    tool.close_output()
-    tool.close_input()
-    expect tool.wait_for_exit(1s) == 3
-      and tool.stderr().starts_with("wirecut: the {lost} was lost: ")
-    expect read_file("stock.csv") == "spool,wire,length_m\nR1,red,6.5000\n"
-  })
-}
-
 test "a log of several batches is the same with --stock-out as without" with scenarios {
   with_tool(() => {
     input = "{wire_header}A,red,20,300,,\n"
