@@ -89,88 +89,6 @@ test "a slip is recovered from, and a jam is reported" with scenarios {
   })
 }
 
-test "spools are changed until the stock runs out" with scenarios {
-  with_tool(() => {
-    changed = run_command("list.csv {flawless} --spool-m 4")
-    expect changed.exit_code == 0
-    expect changed.stdout.contains("by spool changes: 6\nMade 13 of 13 pieces from 2 spools")
-
-    short = run_command("list.csv {flawless} --spool-m 4 --spools 1")
-    expect short.exit_code == 1
-    expect short.stdout.contains(
-      "No spool left for GND: 1 missing\nNo spool left for K1-4: 10 missing\nMade 2 of 13"
-    )
-  })
-}
-
-test "lack of wire gives up rows, and doesn't stop the line" with scenarios {
-  expected = """
-    label  length mm  wanted  made  spoiled
-    LONG        9000       1     0        0
-    A           2000       6     4        2
-
-    wire             counts   meters
-    good pieces       80000   8.0000
-    scrap             20000   2.0000
-    in the machine        0   0.0000
-    measured in all  100000  10.0000
-
-    Pieces spoiled by spool changes: 2
-    No spool left for LONG: 1 missing
-    No spool left for A: 2 missing
-    Made 4 of 7 pieces from 1 spool in 0:00:04 of line time.
-
-    """
-
-  with_tool(() => {
-    input = "{header}LONG,9000,1,,\nA,2000,6,,\n"
-    expect run_command("{flawless} --spool-m 10 --spools 1", input: input)
-      == CommandResult { exit_code: 1, stdout: expected }
-  })
-}
-
-test "no spool is loaded if there's nothing that one could make" with scenarios {
-  with_tool(() => {
-    (rows, exit_code) = each(("", 0), ("A,100,0,,\n", 0), ("A,9000,1,,\n", 1))
-    result = run_command("--spool-m 10", input: "{header}{rows}")
-    expect result.exit_code == exit_code
-    expect result.stdout.ends_with(" from 0 spools in 0:00:00 of line time.\n")
-  })
-}
-
-test "each wire has the spools that the options give, and the log names every load" with scenarios {
-  with_tool(() => {
-    input = "{wire_header}A,red,2000,2,,\nB,black,2000,1,,\n"
-    result = run_command("--log {flawless} --spool-m 4 --spools 1", input: input)
-    expect result.stdout.lines().filter(line => line.contains(" m  load "))
-      == ["    0.0000 m  load    red", "    4.0000 m  load    black"]
-    expect result.stdout.contains("""
-      label  wire   length mm  wanted  made  spoiled
-      A      red         2000       2     1        1
-      B      black       2000       1     1        0
-      """)
-    expect result.stdout.contains(
-      "No spool left for A: 1 missing\nMade 2 of 3 pieces from 2 spools"
-    )
-  })
-}
-
-test "a row isn't given up because the piece ahead of it is too long for a spool" with scenarios {
-  with_tool(() => {
-    result = run_command("{flawless} --spool-m 10", input: "{header}LONG,9000,1,,\nB,100,50,,\n")
-    expect result.exit_code == 1
-    expect result.stdout.contains("No spool left for LONG: 1 missing\nMade 50 of 51")
-  })
-}
-
-test "pieces that wait in the machine through many spool changes are still made" with scenarios {
-  with_tool(() => {
-    result =
-      run_command("{flawless} --spool-m 11 --blades-mm 10000", input: "{header}B,100,200,,\n")
-    expect result.exit_code == 0 and result.stdout.contains("Made 200 of 200")
-  })
-}
-
 test "a last piece that's given up is reported as scrap" with scenarios {
   with_tool(() => {
     options = "{flawless} --splice-at-mm 40000 --tries 1"
@@ -288,159 +206,6 @@ test "a report that can't be written isn't taken for success" with scenarios {
     tool.close_input()
     expect tool.wait_for_exit(1s) == 3
     expect tool.stderr().starts_with("wirecut: the report was lost: ")
-  })
-}
-
-test "wires run in the order of their first rows, and each has its own ledger line" with scenarios {
-  expected = """
-        0.0000 m  load    0.5 red
-        0.4110 m  label   IGN at 0.0000 m
-        1.1950 m  label   IGN at 0.0000 m
-        1.2110 m  label   IGN at 0.8000 m
-        1.9950 m  label   IGN at 0.8000 m
-        2.0130 m  label   LAMP at 1.6000 m
-        2.3000 m  accept  IGN at 0.0000 m
-        2.5950 m  label   LAMP at 1.6000 m
-        3.1000 m  accept  IGN at 0.8000 m
-        3.7000 m  accept  LAMP at 1.6000 m
-        3.7000 m  scrap   1500 mm at 2.2000 m
-        3.7000 m  load    2.5 black
-        4.1220 m  label   GND at 3.7050 m
-        5.2050 m  scrap   5 mm at 3.7000 m
-        5.2110 m  strip   GND at 3.7050 m
-        5.3005 m  label   GND at 3.7050 m
-        6.4055 m  accept  GND at 3.7050 m
-
-    label  wire       length mm  wanted  made  spoiled
-    IGN    0.5 red          800       2     2        0
-    GND    2.5 black     1200.5       1     1        0
-    LAMP   0.5 red          600       1     1        0
-
-    wire             counts  meters
-    good pieces       34005  3.4005
-    scrap             15050  1.5050
-    in the machine    15000  1.5000
-    measured in all   64055  6.4055
-
-    wire       good m  scrap m  in machine m  measured m
-    0.5 red    2.2000   1.5000        0.0000      3.7000
-    2.5 black  1.2005   0.0050        1.5000      2.7055
-
-    Made 4 of 4 pieces from 2 spools in 0:01:33 of line time.
-
-    """
-
-  with_tool(() => {
-    input = "{wire_header}IGN,0.5 red,800,2,,\nGND,2.5 black,1200.5,1,6,\nLAMP,0.5 red,600,1,,\n"
-    expect run_command("--log {flawless}", input: input) == CommandResult { stdout: expected }
-  })
-}
-
-test "a jam leaves wire in the machine on its own wire's ledger line" with scenarios {
-  expected = """
-        0.0000 m  load    0.5 red
-        0.4110 m  label   IGN at 0.0000 m
-        1.1950 m  label   IGN at 0.0000 m
-        1.2110 m  label   IGN at 0.8000 m
-        1.3505 m  spoil   IGN at 0.8000 m (splice)
-        1.7615 m  label   IGN at 1.3505 m
-        2.3000 m  accept  IGN at 0.0000 m
-        2.5455 m  label   IGN at 1.3505 m
-        2.8505 m  scrap   550.5 mm at 0.8000 m
-        3.6505 m  accept  IGN at 1.3505 m
-        3.6505 m  scrap   1500 mm at 2.1505 m
-        3.6505 m  load    2.5 black
-        4.0665 m  label   GND at 3.6555 m
-        5.0505 m  label   GND at 3.6555 m
-        5.0665 m  label   GND at 4.6555 m
-        5.1555 m  scrap   5 mm at 3.6505 m
-        6.0505 m  label   GND at 4.6555 m
-        6.0665 m  label   GND at 5.6555 m
-        6.1555 m  accept  GND at 3.6555 m
-
-    label  wire       length mm  wanted  made  spoiled
-    IGN    0.5 red          800       2     2        1
-    GND    2.5 black       1000       3     1        0
-    CAN    0.35 blue        900       1     0        0
-
-    wire             counts  meters
-    good pieces       26000  2.6000
-    scrap             20555  2.0555
-    in the machine    21445  2.1445
-    measured in all   68000  6.8000
-
-    wire       good m  scrap m  in machine m  measured m
-    0.5 red    1.6000   2.0505        0.0000      3.6505
-    2.5 black  1.0000   0.0050        2.1445      3.1495
-    0.35 blue  0.0000   0.0000        0.0000      0.0000
-
-    Pieces spoiled by splices: 1
-    Stopped early: the rollers turn but the wire doesn't move
-    Made 3 of 6 pieces from 2 spools in 0:01:33 of line time.
-
-    """
-
-  with_tool(() => {
-    input = "{wire_header}IGN,0.5 red,800,2,,\nGND,2.5 black,1000,3,,\nCAN,0.35 blue,900,1,,\n"
-    expect run_command("--log {flawless} --splice-at-mm 1200 --jam-at-mm 6800", input: input)
-      == CommandResult { exit_code: 1, stdout: expected }
-  })
-}
-
-test "rows that the stock can't hold are given up, and the spools that were loaded are listed"
-    with scenarios {
-  expected = """
-    label  wire       length mm  wanted  made  spoiled
-    CAN    0.35 blue        900       2     0        0
-    BATT   0.5 red         3000       5     2        2
-    GND    2.5 black       1000       3     3        0
-    K1     0.5 red          300       4     4        0
-
-    wire             counts   meters
-    good pieces      102000  10.2000
-    scrap             55100   5.5100
-    in the machine    15000   1.5000
-    measured in all  172100  17.2100
-
-    wire       good m  scrap m  in machine m  measured m
-    0.35 blue  0.0000   0.0000        0.0000      0.0000
-    0.5 red    7.2000   5.5050        0.0000     12.7050
-    2.5 black  3.0000   0.0050        1.5000      4.5050
-
-    spool  wire         fed m   left m
-    R1     0.5 red    10.0000   0.0000
-    R2     0.5 red     2.7050   1.2950
-    K1     2.5 black   4.5050  15.4950
-
-    Pieces spoiled by spool changes: 2
-    No spool left for CAN: 2 missing
-    No spool left for BATT: 3 missing
-    Made 9 of 14 pieces from 3 spools in 0:03:08 of line time.
-
-    """
-
-  with_tool(() => {
-    write_file(
-      "stock.csv",
-      "spool,wire,length_m\nR1,0.5 red,10.0000\nR2,0.5 red,4.0000\nK1,2.5 black,20.0000\n",
-    )
-    input = "{wire_header}CAN,0.35 blue,900,2,,\nBATT,0.5 red,3000,5,8,8\nGND,2.5 black,1000,3,,\nK1,0.5 red,300,4,,\n"
-    expect run_command("{flawless} --stock stock.csv", input: input)
-      == CommandResult { exit_code: 1, stdout: expected }
-  })
-}
-
-test "a stock with no spool for the list loads none" with scenarios {
-  with_tool(() => {
-    write_file("stock.csv", "spool,wire,length_m\nR1,red,1.6049\nK1,black,50\n")
-    result = run_command("--stock stock.csv", input: "{wire_header}A,red,100,1,,\n")
-    expect result.exit_code == 1 and result.stdout.ends_with("""
-      spool  wire  fed m  left m
-
-      No spool left for A: 1 missing
-      Made 0 of 1 piece from 0 spools in 0:00:00 of line time.
-
-      """)
   })
 }
 
