@@ -18,7 +18,7 @@ import ./stock_file { StockFile }
 import ./units { Millimeters, counts, counts_per_meter, counts_per_mm }
 
 const default_spool_m = 1000
-const log_batch_bytes = 8192
+pub const log_batch_bytes = 8192
 
 type StationMm = Int
   where line.min_distance / counts_per_mm <= it <= line.max_distance / counts_per_mm
