@@ -39,5 +39,6 @@ pub fn printed(result: CommandResult) -> List<Text> {
 
 // What the log says of each action of one kind, such as "load".
 pub fn logged(result: CommandResult, action: Str) -> List<Text> {
-  printed(result).filter_map(line => Text(try line.cut_text(" m {action} ").1))
+  log = printed(result).filter(line => line.get(0)?.is_digit() == true)
+  log.filter_map(line => Text(try line.cut_text(" m {action} ").1))
 }

@@ -1,6 +1,6 @@
 // Splices, slips and jams, and the tries that they use up.
 import server/scenarios { run_command }
-import ../main { flawless, header, job_with_stock, with_tool }
+import ../main { flawless, header, job_with_stock, logged, printed, transcript, with_tool }
 
 test "a spliced piece is remade, or reported missing once it's out of tries" with scenarios {
   with_tool(() => {
@@ -13,6 +13,17 @@ test "a spliced piece is remade, or reported missing once it's out of tries" wit
     expect short.stdout.contains(
       "Gave up on GND after 1 try at one piece: 2 missing\nMade 11 of 13"
     )
+  })
+}
+
+test "labeled pieces behind a spliced one keep their places, and it's remade after them"
+    with scenarios {
+  with_tool(() => {
+    stations = "--detector-mm 700 --marker-mm 200 --blades-mm 900"
+    input = "{header}A,300,1,,\nB,200,1,4,\nC,250,1,,\n"
+    result = run_command("--log {flawless} {stations} --splice-at-mm 100", input: input)
+    expect logged(result, "accept") == ["B at 0.3000 m", "C at 0.5000 m", "A at 0.8015 m"]
+    expect result == transcript("late_detector")
   })
 }
 
@@ -54,6 +65,16 @@ test "a piece has 10 tries by default" with scenarios {
     expect result.stdout.contains(
       "splices: 10\nGave up on A after 10 tries at one piece: 1 missing"
     )
+  })
+}
+
+test "after a piece's last try, its row is given up and the next row is made" with scenarios {
+  with_tool(() => {
+    options = "--log {flawless} --tries 2 --splice-at-mm 2500 --splice-at-mm 3500"
+    result = run_command(options, input: "{header}LONG,2000,3,,\nB,500,1,,\n")
+    expect logged(result, "accept") == ["LONG at 0.0000 m", "B at 3.6515 m"]
+    expect printed(result).has("Gave up on LONG after 2 tries at one piece: 2 missing")
+    expect result == transcript("out_of_tries", exit_code: 1)
   })
 }
 

@@ -1,7 +1,7 @@
 // The lists and lines that the command accepts, and the report and the log that it prints.
-import server/scenarios { CommandResult, run_command, start_command }
+import server/scenarios { CommandResult, run_command, start_command, write_file }
 import ../main {
-  flawless, header, list, log_batch_bytes, printed, transcript, wire_header, with_tool,
+  flawless, header, list, log_batch_bytes, logged, printed, transcript, wire_header, with_tool,
 }
 
 test "a list is read from a file or standard input, and reported" with scenarios {
@@ -23,6 +23,18 @@ test "a list is read from a file or standard input, and reported" with scenarios
   with_tool(() => {
     expect run_command("list.csv {flawless}") == CommandResult { stdout: expected }
     expect run_command(flawless, input: list) == CommandResult { stdout: expected }
+  })
+}
+
+test "a spreadsheet's list is read, and a piece has two labels only if they fit" with scenarios {
+  with_tool(() => {
+    columns = "\u{feff}Quantity, Label ,note,TAIL_STRIP_MM,lead_strip_mm,length_mm\r\n"
+    rows = "1,\"A,1\",one label,,,26\r\n0,SPARE,,,,500\r\n,,,,,\r\n1,\"A,1\",two labels,,,27\r\n1, GND ,shortest,6,6,28\r\n"
+    write_file("list.csv", "{columns}{rows}")
+    result = run_command("list.csv --log {flawless}")
+    expect logged(result, "label")
+      == ["A,1 at 0.0000 m", "A,1 at 0.0260 m", "A,1 at 0.0260 m", "GND at 0.0530 m"]
+    expect result == transcript("shortest_pieces")
   })
 }
 

@@ -67,6 +67,18 @@ test "a stock that can't be written stays whole, and the report is still printed
   })
 }
 
+test "a --stock-out in a missing folder exits with 3, after the whole report" with scenarios {
+  with_tool(() => {
+    write_file("stock.csv", "spool,wire,length_m\nR1,red,10.0000\n")
+    options = "{flawless} --stock stock.csv --stock-out missing/next.csv"
+    result = run_command(options, input: "{wire_header}A,red,1000,2,,\n")
+    expect result.exit_code == 3
+    expect result.stderr
+      == "wirecut: the stock wasn't written: \"missing/next.csv\": no such file or folder\n"
+    expect result.stdout == transcript("stock_not_written").stdout
+  })
+}
+
 test "a kill, a power cut or a failing disk leaves the old stock or the new one" with scenarios {
   with_tool(() => scenarios.check_all_or_nothing("{job_with_stock} --stock-out stock.csv"))
 }

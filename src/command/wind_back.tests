@@ -89,6 +89,28 @@ test "a spoiled piece's label doesn't go back on the shelf" with scenarios {
   })
 }
 
+test "a label keeps its own wire off the shelf, and a whole splice in the next goes back"
+    with scenarios {
+  with_tool(() => {
+    write_file("stock.csv", "spool,wire,length_m\nR1,red,10.0000\nK1,black,10.0000\n")
+    options = "--log {flawless} --tries 1 --stock stock.csv --wind-back --stock-out next.csv"
+    input = "{wire_header}A,red,1000,2,,\nB,black,800,1,,\n"
+    result = run_command("{options} --splice-at-mm 1500 --splice-at-mm 4200", input: input)
+    expect logged(result, "wind") == ["1500 mm at 3.3050 m"]
+    expect read_file("next.csv") == "spool,wire,length_m\nR1,red,7.5000\nK1,black,9.1950\n"
+    expect result == transcript("label_not_wound_back", exit_code: 1)
+  })
+}
+
+test "a stretch that starts in a splice isn't wound back" with scenarios {
+  with_tool(() => {
+    options = "--log {flawless} --detector-mm 1465 --tries 1 --wind-back --splice-at-mm 3000"
+    result = run_command(options, input: "{header}A,5000,1,,\n")
+    expect logged(result, "scrap") == ["3009 mm at 0.0000 m"] and logged(result, "wind") == []
+    expect result == transcript("splice_at_blades", exit_code: 1)
+  })
+}
+
 test "a scuff that spoiled no piece doesn't go back on the shelf" with scenarios {
   with_tool(() => {
     write_file("stock.csv", "spool,wire,length_m\nR1,red,100.0000\n")
@@ -108,6 +130,17 @@ test "a scuff keeps its own stretch off the spool, and not one that's clear of i
     expect logged(result, "scrap")[0] == "1500 mm at 1.2000 m"
     expect logged(result, "wind") == ["1500 mm at 3.8075 m"]
     expect result == transcript("scuff_on_each_wire")
+  })
+}
+
+test "a scuff at the end of one spool adds to the next one's trim, but doesn't keep it off"
+    with scenarios {
+  with_tool(() => {
+    input = "{wire_header}A,red,1000,1,,\nB,black,800,1,,\n"
+    result = run_command("--log {flawless} --wind-back --slip-at-mm 2499", input: input)
+    expect logged(result, "scrap") == ["1500 mm at 1.0000 m", "6 mm at 2.5000 m"]
+    expect logged(result, "wind") == ["1500 mm at 3.3060 m"]
+    expect result == transcript("scuff_at_change_of_wire")
   })
 }
 
