@@ -1,9 +1,6 @@
-const header: Str = "label,length_mm,quantity,lead_strip_mm,tail_strip_mm\n"
+import ./sheet { refusal }
 
-fn refusal(text: Str) -> Text {
-  _ = parse(text) catch e { return e.message }
-  "accepted"
-}
+const header: Str = "label,length_mm,quantity,lead_strip_mm,tail_strip_mm\n"
 
 test "lengths are read as whole counts, and an empty strip cell means no strip" {
   expect parse("{header}GND,250.5,3,6,\n,,,,\n , ,,,\n\"A,1\", 90 ,0,,4.5\n").rows == [
@@ -51,7 +48,7 @@ test "any heading that mentions wire keeps the wires apart, or the list is refus
   if [before, after].all(affix => affixes[affix] is "" | " " | "\t") {
     expect parse(text).wire_names == ["red", "black"]
   } else {
-    expect refusal(text) == "there's no column named wire, but one is headed \"{heading}\""
+    expect refusal(parse, text) == "there's no column named wire, but one is headed \"{heading}\""
   }
 }
 
@@ -61,46 +58,47 @@ test "a heading is ignored beside a real wire column, or if it doesn't mention w
 }
 
 test "a wire that's blank or can't be printed is refused" {
-  expect refusal("wire,{header}red,A,50,1,,\n{each("", " ", "\u{a0}", "\u{ad}")},B,50,0,,")
+  expect refusal(parse, "wire,{header}red,A,50,1,,\n{each("", " ", "\u{a0}", "\u{ad}")},B,50,0,,")
     == "line 3: the wire is blank"
-  expect refusal("wire,{header}{each("r\u{1b}d", "r\td", "\"red\n\"")},A,50,1,,")
+  expect refusal(parse, "wire,{header}{each("r\u{1b}d", "r\td", "\"red\n\"")},A,50,1,,")
     == "line 2: the wire has a character that can't be printed"
 }
 
 test "a piece must have room for its label and stripped ends" {
-  expect refusal("{header}GND,28,1,6,6") == "accepted"
-  expect refusal("{header}GND,27.9,1,6,6")
+  expect refusal(parse, "{header}GND,28,1,6,6") == "accepted"
+  expect refusal(parse, "{header}GND,27.9,1,6,6")
     == "line 2: the label and stripped ends need a length of at least 28 mm"
 }
 
 test "a label takes 2 mm a character, however many bytes that is" {
-  expect refusal("{header}Ω-ü,16,1,,") == "accepted"
-  expect refusal("{header}Ω-ü,15.9,1,,").ends_with("at least 16 mm")
+  expect refusal(parse, "{header}Ω-ü,16,1,,") == "accepted"
+  expect refusal(parse, "{header}Ω-ü,15.9,1,,").ends_with("at least 16 mm")
 }
 
 test "a length may be 100 km, and a quantity may fill 32 bits" {
   [row] = parse("{header}A,100000000,4294967295,,").rows else panic("there's one row")
   expect row.length == 1_000_000_000 and row.quantity == 4_294_967_295
-  expect refusal("{header}{each("A,100000000.1,1,,", "A,100,4294967296,,")}").contains("line 2")
+  expect refusal(parse, "{header}{each("A,100000000.1,1,,", "A,100,4294967296,,")}")
+    .contains("line 2")
 }
 
 test "a list that can't be cut as written is refused" {
-  expect refusal("") == "there's no column named label"
-  expect refusal("label,length_mm,quantity,lead_strip,tail_strip_mm\n")
+  expect refusal(parse, "") == "there's no column named label"
+  expect refusal(parse, "label,length_mm,quantity,lead_strip,tail_strip_mm\n")
     == "there's no column named lead_strip_mm"
-  expect refusal("{header}{each(" ", "\u{a0}")},100,1,,") == "line 2: the label is blank"
-  expect refusal("{header}A{each("\u{1b}", "\t")}B,100,1,,")
+  expect refusal(parse, "{header}{each(" ", "\u{a0}")},100,1,,") == "line 2: the label is blank"
+  expect refusal(parse, "{header}A{each("\u{1b}", "\t")}B,100,1,,")
     == "line 2: the label has a character that can't be printed"
 
   row = each("A,100.05,1,,", "A,-100,1,,", "A,100,-1,,", "A,100,1,-1,", "A,100000001,1,,", "A,100")
-  expect refusal("{header}{row}").contains("line 2")
+  expect refusal(parse, "{header}{row}").contains("line 2")
 }
 
 test "a label with nothing visible in it is blank" {
   // These are a soft hyphen, a Hangul filler, a variation selector and a mixture with spaces.
   invisible = each("\u{ad}", "\u{3164}", "\u{fe0f}", "\u{ad} \u{a0}\u{200b}\u{ad}")
-  expect refusal("{header}{invisible},100,1,,") == "line 2: the label is blank"
-  expect refusal("{header}A{invisible},100,1,,") == "accepted"
+  expect refusal(parse, "{header}{invisible},100,1,,") == "line 2: the label is blank"
+  expect refusal(parse, "{header}A{invisible},100,1,,") == "accepted"
 }
 
 test "labels stay clear of the stripped ends and of each other" (length: u16, lead: u8, tail: u8) {

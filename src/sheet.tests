@@ -1,3 +1,9 @@
+// Why a kind of sheet refuses a text, or else "accepted".
+pub fn refusal<T>(parse: fn(Str) -> T fails Mistake, text: Str) -> Text {
+  _ = parse(text) catch e { return e.message }
+  "accepted"
+}
+
 const hidden_row: Str = "quotes here enclose a line break and enough commas to hide a whole row"
 
 // The cells of the column `id`, with spaces between them, or else why the sheet was refused.

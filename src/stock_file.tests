@@ -1,9 +1,6 @@
-const header: Str = "spool,wire,length_m\n"
+import ./sheet { refusal }
 
-fn refusal(text: Str) -> Text {
-  _ = parse(text) catch e { return e.message }
-  "accepted"
-}
+const header: Str = "spool,wire,length_m\n"
 
 test "a stock is read like the list, with lengths in whole counts" {
   expect parse(
@@ -17,19 +14,21 @@ test "a stock is read like the list, with lengths in whole counts" {
 
 test "a spool has 0 to 100,000 m, to four decimal places" {
   expect parse("{header}R1,red,100000").entries[0].length == 1_000_000_000
-  expect refusal("{header}R1,red,{each("100000.0001", "-0.0001", "1.00001", "", "ten")}")
+  expect refusal(parse, "{header}R1,red,{each("100000.0001", "-0.0001", "1.00001", "", "ten")}")
     .contains("line 2")
 }
 
 test "a stock with a mistake is refused, even in a wire that no list may use" {
-  expect refusal("spool,wire,length\n") == "there's no column named length_m"
-  expect refusal("{header}R1,red,1\n R1,blue,1") == "line 3: there's already a spool named R1"
-  expect refusal("{header}\u{ad},red,1") == "line 2: the spool is blank"
-  expect refusal("{header}R1,,1") == "line 2: the wire is blank"
-  expect refusal("{header}R\t1,red,1") == "line 2: the spool has a character that can't be printed"
-  expect refusal("{header}R1,r\u{1b}d,1")
+  expect refusal(parse, "spool,wire,length\n") == "there's no column named length_m"
+  expect refusal(parse, "{header}R1,red,1\n R1,blue,1")
+    == "line 3: there's already a spool named R1"
+  expect refusal(parse, "{header}\u{ad},red,1") == "line 2: the spool is blank"
+  expect refusal(parse, "{header}R1,,1") == "line 2: the wire is blank"
+  expect refusal(parse, "{header}R\t1,red,1")
+    == "line 2: the spool has a character that can't be printed"
+  expect refusal(parse, "{header}R1,r\u{1b}d,1")
     == "line 2: the wire has a character that can't be printed"
-  expect refusal("{header}R1,red").contains("line 2")
+  expect refusal(parse, "{header}R1,red").contains("line 2")
 }
 
 test "only the spools of the list's wires go on the shelves" {
