@@ -1,6 +1,7 @@
 import ./bench { Run, Tally, compare_winding, run_checked, spools }
 import ./cutting_list { Row }
 import ./defects { Defect, Scatter }
+import ./orders { Extra, Few, FineOrder, rows_of }
 import ./stock { Lot }
 
 const short_line = Geometry { detector: 500, marker: 1000, blades: 3000 }
@@ -326,25 +327,7 @@ test "a long job on bad wire is made in full, with the detector on either side o
   expect Cause.all.all(cause => run.outcome.job.spoiled_by.has(cause))
 }
 
-// Generated jobs are small, so that pieces, stations and faults often meet at the same count.
-type Extra = Int where 0 <= it <= 2500
-type Few = Int where 0 <= it <= 4
-data Order { spare: Extra, quantity: Few, lead: Few, tail: Few }
 data Layout { detector: Extra, marker: Extra, gap: Extra }
-
-fn rows_of(orders: [Order]) -> List<Row> {
-  List.filled_by(min(orders.size, 6), index => {
-    order = orders[index]
-    length = 140 + 25 * (order.lead + order.tail) + order.spare
-    Row {
-      label: "W{index}",
-      length,
-      quantity: order.quantity,
-      lead_strip: 25 * order.lead,
-      tail_strip: 25 * order.tail,
-    }
-  })
-}
 
 fn Layout.geometry(self) -> Geometry {
   blades = max(550 + @detector, 501 + @marker) + @gap
@@ -373,7 +356,7 @@ fn defects_of(troubles: [Trouble]) -> List<Defect> {
 }
 
 test "with enough tries, any list is made in full on any line" (
-  orders: [Order],
+  orders: [FineOrder],
   layout: Layout,
   troubles: [Trouble],
   spool_spare: Position,
@@ -390,7 +373,7 @@ test "with enough tries, any list is made in full on any line" (
 // A flaw spoils a piece at most once, so only a row that no spool can hold has cause to be given
 // up.
 test "with a try for each flaw and one more, every row that fits on a spool is made in full" (
-  orders: [Order],
+  orders: [FineOrder],
   layout: Layout,
   troubles: [Trouble],
   spare: Extra,
@@ -408,7 +391,7 @@ test "with a try for each flaw and one more, every row that fits on a spool is m
 }
 
 test "with few tries, what's made is sound and what's missing is reported" (
-  orders: [Order],
+  orders: [FineOrder],
   layout: Layout,
   troubles: [Trouble],
   retries: Few,
@@ -437,7 +420,7 @@ test "with few tries, what's made is sound and what's missing is reported" (
 }
 
 test "winding back makes the same pieces on any line, whatever goes wrong" (
-  orders: [Order],
+  orders: [FineOrder],
   layout: Layout,
   troubles: [Trouble],
   jam_at: Position?,
@@ -494,7 +477,7 @@ FlickeringLine is Line {
 }
 
 test "sensors that flicker trip no run-time check, and the list is still made" (
-  orders: [Order],
+  orders: [FineOrder],
   layout: Layout,
   glitches: [Glitch],
 ) {

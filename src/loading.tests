@@ -1,10 +1,11 @@
-// Compares the driver's choice of spools with a slow model, which is written from the ticket's
-// words and shares no code with it. The model knows only flawless wire, where pieces lie end to
-// end.
+// Compares the driver's choice of spools with a slow model, which is written from the rules for
+// loading in NOTES.md and shares no code with the driver. The model knows only flawless wire, where
+// pieces lie end to end.
 import ./bench { compare_winding, run_checked, wire_count }
 import ./cutting_list { Row }
 import ./defects { Scatter }
 import ./line { Geometry }
+import ./orders { Few, SteppedOrder, Wire, rows_of, step }
 import ./stock { Lot, Spool }
 
 const geometry = Geometry { detector: 500, marker: 600, blades: 1000 }
@@ -68,38 +69,21 @@ fn model(rows: [Row], spools: [Spool], winds_back: Bool) -> Result {
   }
 }
 
-// Lengths come in a few steps, so that a spool often just holds a piece, or just doesn't.
-type Wire = Size where it < wire_count
-type Few = Size where it <= 4
+// A spool's length comes in the same steps as a piece's, give or take a count.
 type Steps = Size where it <= 12
 type Nudge = Int where -1 <= it <= 1
-data Order { wire: Wire, steps: Few, quantity: Few }
 data Shelved { wire: Wire, steps: Steps, is_trimmed: Bool, nudge: Nudge }
-
-fn rows_of(orders: [Order; 5]) -> List<Row> {
-  List.filled_by(orders.size, index => {
-    Order { wire, steps, quantity } = orders[index]
-    Row {
-      label: "W{index}",
-      wire,
-      length: 300 * (1 + steps),
-      quantity,
-      lead_strip: 0,
-      tail_strip: 0,
-    }
-  })
-}
 
 fn spools_of(stock: [Shelved]) -> List<Spool> {
   List.filled_by(stock.size, entry => {
     Shelved { wire, steps, is_trimmed, nudge } = stock[entry]
     trim = if is_trimmed { 50 } else { 0 }
-    Spool { wire, length: trim + 300 * (1 + steps) + geometry.blades + nudge, entry }
+    Spool { wire, length: trim + step * (1 + steps) + geometry.blades + nudge, entry }
   })
 }
 
 test "on flawless wire, spools are loaded and rows given up as the model says" (
-  orders: [Order; 5],
+  orders: [SteppedOrder; 5],
   stock: [Shelved; 9],
   more_stock: [Shelved],
 ) {
@@ -117,7 +101,7 @@ test "on flawless wire, spools are loaded and rows given up as the model says" (
 
 // The bench checks each piece's wire, each wire's ledger and each row that lacked wire.
 test "on bad wire, each wire is finished before the next is loaded" (
-  orders: [Order; 5],
+  orders: [SteppedOrder; 5],
   stock: [Shelved; 12],
   retries: Few,
   seed: Int,
@@ -129,7 +113,7 @@ test "on bad wire, each wire is finished before the next is loaded" (
 }
 
 test "on bad wire, winding back changes no piece and no load" (
-  orders: [Order; 5],
+  orders: [SteppedOrder; 5],
   stock: [Shelved; 12],
   retries: Few,
   seed: Int,
