@@ -6,7 +6,7 @@ import ./defects { Defect, Defects, Scatter }
 import ./driver { Outcome }
 import ./job { Job, Tries }
 import ./journal { Event, Journal }
-import ./line { Geometry, Line, Reading, Speed, Stroke }
+import ./line { Bin, Geometry, Line, Reading, Speed, Stroke }
 import ./report { Inputs }
 import ./simulator { Feature, Mark, Offcut, Simulator }
 import ./stock { Count, Lot, Spool, Stock }
@@ -98,7 +98,7 @@ fn label_spans(row: Row) -> List<(Int, Int)> {
 }
 
 // Returns the row that a piece in the good bin was made for. Tests give each row its own label.
-fn inspect(offcut: Offcut, rows: [Row]) -> Int {
+fn inspect_piece(offcut: Offcut, rows: [Row]) -> Int {
   var texts = Set<Text>(), labels = List<(Int, Int)>(), strips = List<Int>()
   for feature in offcut.features {
     match feature.mark {
@@ -167,7 +167,12 @@ fn Bench.inspect_margins(self) {
 // Each spool gets back its wire between the wheel and the blades, unless it ran out, a fault
 // stopped the line, or the next job's piece could carry a label, a scuff or the end of a splice
 // from this one.
-fn Bench.inspect_windings(self, outcome: Outcome, geometry: Geometry) {
+fn Bench.inspect_windings(self, outcome: Outcome, geometry: Geometry, winds_back: Bool) {
+  if not winds_back {
+    expect @windings == []
+    return
+  }
+
   labels = @spans_of(mark => mark is :label(_))
   splices = @spans_of(mark => mark is :splice)
   var expected = List<Span>()
@@ -203,6 +208,24 @@ fn Bench.wire_of(self, span: Span) -> Size {
   load.spool.wire
 }
 
+// Returns how many pieces of each row are in the good bin. Each has to be of its row's wire.
+fn Bench.inspect_good_bin(self, rows: [Row]) -> List<Int> {
+  var made = List.filled(rows.size, 0)
+  for (place, offcut) in @placed_offcuts() {
+    if offcut.bin is :good {
+      index = inspect_piece(offcut, rows)
+      expect rows[index].wire == @wire_of(place)
+      made[index] += 1
+    }
+  }
+
+  made
+}
+
+fn Bench.length_in(self, bin: Bin) -> Int {
+  @offcuts.sum(offcut => if offcut.bin == bin { offcut.length } else { 0 })
+}
+
 // Measures each wire in the bins and in the machine, and what was fed between one load and the
 // next and not wound back.
 fn Bench.ledgers(self) -> List<Ledger> {
@@ -233,6 +256,26 @@ fn Bench.ledgers(self) -> List<Ledger> {
   ledgers
 }
 
+// The whole ledger, and each wire's, has to agree with the wire itself.
+fn Bench.inspect_ledgers(self, outcome: Outcome) {
+  track = outcome.track
+  expect track.fed == @machine.fed
+  expect (track.good, track.scrap) == (@length_in(:good), @length_in(:scrap))
+  expect track.wound == @windings.sum(span => span.length())
+  expect track.in_machine == @machine.fed - @machine.lead_end
+
+  expect outcome.accounts.by_wire == @ledgers()
+  for wire, ledger in outcome.accounts.by_wire {
+    draws = outcome.accounts.draws.filter(draw => draw.spool.wire == wire)
+    expect draws.sum(draw => draw.fed) == ledger.fed
+  }
+}
+
+// So does what the driver said as it went.
+fn Bench.inspect_tally(self, tally: Tally) {
+  expect tally == Tally { good: @length_in(:good), scrap: @length_in(:scrap), windings: @windings }
+}
+
 // Each spool that was loaded has to be one from the stock, and no row that lacked wire may fit on
 // one that's left.
 fn Bench.inspect_stock(self, lots: [Lot], outcome: Outcome, geometry: Geometry) {
@@ -254,6 +297,17 @@ fn Bench.inspect_stock(self, lots: [Lot], outcome: Outcome, geometry: Geometry) 
   for progress in outcome.job.rows.filter(progress => progress.given_up == :no_spool) {
     needed = 50 + progress.row.length + geometry.blades
     expect not left.any(lot => lot.spool.wire == progress.row.wire and lot.spool.length >= needed)
+  }
+}
+
+// No row is over its quantity. Unless a fault stopped the line, the short ones were given up.
+fn inspect_quantities(outcome: Outcome, rows: [Row], made: [Int]) {
+  for index, row in rows {
+    expect outcome.job.rows[index].made == made[index]
+    expect made[index] <= row.quantity
+    if outcome.fault is none {
+      expect (made[index] < row.quantity) == outcome.job.rows[index].is_given_up()
+    }
   }
 }
 
@@ -310,53 +364,22 @@ pub fn run_checked(
     driver.run(Job.new(rows, wire_count, tries), Stock.new(wire_count, lots), geometry, winds_back)
   }
 
+  made = bench.inspect_good_bin(rows)
   bench.inspect_margins()
   bench.inspect_stock(lots, outcome, geometry)
-  if winds_back { bench.inspect_windings(outcome, geometry) } else { expect bench.windings == [] }
-
-  var made = List.filled(rows.size, 0), good = 0, scrap = 0
-  for (place, offcut) in bench.placed_offcuts() {
-    wire = bench.wire_of(place)
-    match offcut.bin {
-      :good => {
-        index = inspect(offcut, rows)
-        expect rows[index].wire == wire
-        made[index] += 1
-        good += offcut.length
-      }
-      :scrap => scrap += offcut.length
-    }
-  }
-
-  for index, row in rows {
-    expect outcome.job.rows[index].made == made[index]
-    expect made[index] <= row.quantity
-    if outcome.fault is none {
-      expect (made[index] < row.quantity) == outcome.job.rows[index].is_given_up()
-    }
-  }
-
+  bench.inspect_windings(outcome, geometry, winds_back)
+  bench.inspect_ledgers(outcome)
+  bench.inspect_tally(tally)
+  inspect_quantities(outcome, rows, made)
   inspect_report(outcome, rows, made)
 
-  track = outcome.track
-  machine = bench.machine
-  expect (track.fed, track.good, track.scrap) == (machine.fed, good, scrap)
-  expect outcome.accounts.by_wire == bench.ledgers()
-  for wire, ledger in outcome.accounts.by_wire {
-    draws = outcome.accounts.draws.filter(draw => draw.spool.wire == wire)
-    expect draws.sum(draw => draw.fed) == ledger.fed
-  }
-
-  expect tally == Tally { good, scrap, windings: bench.windings }
-  expect track.wound == bench.windings.sum(span => span.length())
-  expect track.in_machine == machine.fed - machine.lead_end
   Run {
     outcome,
     offcuts: bench.offcuts,
     loads: bench.loads,
     windings: bench.windings,
     made,
-    cycles: machine.cycles,
+    cycles: bench.machine.cycles,
   }
 }
 
