@@ -7,7 +7,7 @@ import ./track { Piece }
 
 pub type Step = trim | stamp | strip | cut
 
-// `due` is how much wire has been fed when the right point of the piece is at the right station.
+// `due` is the position at the wheel when the right point of the piece is at the right station.
 pub data Action { due: Int, step: Step, piece: Piece }
 
 pub type Queue { pub readonly actions: Deque<Action> = Deque() }
@@ -121,9 +121,9 @@ pub fn Queue.next_due(self) -> Int? {
 }
 
 // Removes and returns the next action, if it's due at exactly this position.
-pub fn Queue.take_due(edit self, fed: Int) -> Action? {
-  claim if result is some(action) { action.due == fed }
-  claim (result is not none) == ((old @actions).first()?.due == fed)
+pub fn Queue.take_due(edit self, at_wheel: Int) -> Action? {
+  claim if result is some(action) { action.due == at_wheel }
+  claim (result is not none) == ((old @actions).first()?.due == at_wheel)
 
   // No other action leaves the queue.
   claim if result is some(action) {
@@ -134,7 +134,7 @@ pub fn Queue.take_due(edit self, fed: Int) -> Action? {
 
   claim every action in old @actions { result == action or @actions.has(action) }
 
-  if @next_due() != fed { return none }
+  if @next_due() != at_wheel { return none }
 
   action = @actions.pop_front()
   prove every i in 0..@actions.size { @actions[i] == (old @actions)[i + 1] }

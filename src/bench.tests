@@ -29,12 +29,12 @@ pub data Bench {
 
 pub Bench is Line {
   fn feed(edit self, speed: Speed) -> Reading {
-    start = @machine.fed
+    start = @machine.at_wheel
     reading = @machine.feed(speed)
-    lost = speed - (@machine.fed - start)
+    lost = speed - (@machine.at_wheel - start)
     if not reading.has_wire or (speed > 0 and lost == 0) { @slip = 0 } else { @slip += lost }
     if lost > 0 and @slip > 20 {
-      @loads[@loads.size - 1].scuffs.push(Span { start: start - 20, end: @machine.fed + 20 })
+      @loads[@loads.size - 1].scuffs.push(Span { start: start - 20, end: @machine.at_wheel + 20 })
     }
 
     reading
@@ -50,7 +50,7 @@ pub Bench is Line {
   }
 
   fn pull_out(edit self, wound: Size) {
-    stretch = Span { start: @machine.fed - wound, end: @machine.fed }
+    stretch = Span { start: @machine.at_wheel - wound, end: @machine.at_wheel }
     if wound > 0 {
       @windings.push(stretch)
 
@@ -70,7 +70,7 @@ pub Bench is Line {
 
   fn load(edit self, spool: Spool) {
     @machine.load(spool)
-    @loads.push(Load { spool, start: @machine.fed })
+    @loads.push(Load { spool, start: @machine.at_wheel })
   }
 }
 
@@ -79,7 +79,7 @@ pub Bench is Line {
 pub data Tally { good: Int = 0, scrap: Int = 0, windings: List<Span> = [] }
 
 pub Tally is Journal {
-  fn note(edit self, _fed: Int, event: Event) -> Journal.note {
+  fn note(edit self, _at_wheel: Int, event: Event) -> Journal.note {
     if event is :accepted(piece) { @good += piece.span.length() }
     if event is :scrapped(span) { @scrap += span.length() }
     if event is :wound(span) { @windings.push(span) }
@@ -177,7 +177,7 @@ fn Bench.inspect_windings(self, outcome: Outcome, geometry: Geometry, winds_back
   splices = @spans_of(mark => mark is :splice)
   var expected = List<Span>()
   for at, load in @loads {
-    end = @loads.get(at + 1)?.start else @machine.fed
+    end = @loads.get(at + 1)?.start else @machine.at_wheel
     start = max(load.start, end - geometry.blades)
     has_run_out = end - load.start == load.spool.length
     is_stopped = at == @loads.size - 1 and outcome.fault is not none
@@ -245,12 +245,13 @@ fn Bench.ledgers(self) -> List<Ledger> {
     lead = max(lead, winding.end)
   }
 
-  if lead < @machine.fed {
-    ledgers[@wire_of(Span { start: lead, end: @machine.fed })].in_machine = @machine.fed - lead
+  if lead < @machine.at_wheel {
+    ledgers[@wire_of(Span { start: lead, end: @machine.at_wheel })].in_machine =
+      @machine.at_wheel - lead
   }
 
   for at, load in @loads {
-    ledgers[load.spool.wire].fed += (@loads.get(at + 1)?.start else @machine.fed) - load.start
+    ledgers[load.spool.wire].fed += (@loads.get(at + 1)?.start else @machine.at_wheel) - load.start
   }
 
   ledgers
@@ -259,10 +260,10 @@ fn Bench.ledgers(self) -> List<Ledger> {
 // The whole ledger, and each wire's, has to agree with the wire itself.
 fn Bench.inspect_ledgers(self, outcome: Outcome) {
   track = outcome.track
-  expect track.fed == @machine.fed
+  expect track.at_wheel == @machine.at_wheel
   expect (track.good, track.scrap) == (@length_in(:good), @length_in(:scrap))
   expect track.wound == @windings.sum(span => span.length())
-  expect track.in_machine == @machine.fed - @machine.lead_end
+  expect track.in_machine == @machine.at_wheel - @machine.lead_end
 
   expect outcome.accounts.by_wire == @ledgers()
   for wire, ledger in outcome.accounts.by_wire {
@@ -399,5 +400,5 @@ pub fn compare_winding(
   expect wound.outcome.job.rows == plain.outcome.job.rows
   expect wound.outcome.fault == plain.outcome.fault
   expect wound.loads == plain.loads and wound.cycles == plain.cycles
-  expect wound.outcome.track.fed == plain.outcome.track.fed
+  expect wound.outcome.track.at_wheel == plain.outcome.track.at_wheel
 }

@@ -50,7 +50,7 @@ type Driver {
   claim @track.good == length_made(@job)
 
   // Each has reached the wheel, and is of the wire that's loaded.
-  claim every piece in @track.pieces { piece.span.start <= @track.fed }
+  claim every piece in @track.pieces { piece.span.start <= @track.at_wheel }
   claim every piece in @track.pieces {
     @spool is some(spool) and @job.rows.get(piece.ticket.row)?.row.wire == spool.wire
   }
@@ -74,7 +74,7 @@ type Driver {
   }
 
   // Each method changes no more than it should.
-  claim every method except [observe] { @track.fed == old @track.fed }
+  claim every method except [observe] { @track.at_wheel == old @track.at_wheel }
   claim every method except [observe, change_spool, pull_out] { @scuffed_to == old @scuffed_to }
   claim every method except [cut, trim, do_due_actions] {
     pieces_made(@job) == pieces_made(old @job)
@@ -99,17 +99,17 @@ spec fn Driver.has_every_cut_queued(self) -> Bool {
 }
 
 // The line goes on whether or not anyone is still watching.
-fn Driver.note(self, event: Event) { _ = Journal.note(@track.fed, event) }
+fn Driver.note(self, event: Event) { _ = Journal.note(@track.at_wheel, event) }
 
 // Whether a piece is waiting that can be started on this spool. The next wire's pieces can't be.
-fn Driver.has_tickets(self) -> Bool {
+fn Driver.can_start_piece(self) -> Bool {
   @spool is some(spool) and @job.upcoming_row()?.wire == spool.wire
 }
 
 // A piece is planned as its lead end reaches the wheel, so the queue covers only the wire that's in
 // the machine.
 fn Driver.plan_pieces(edit self) {
-  while @track.next_start() <= @track.fed and @has_tickets() {
+  while @track.next_start() <= @track.at_wheel and @can_start_piece() {
     ticket = @job.next_ticket() else panic("the job has tickets")
     row = @job.row_of(ticket)
     @queue.plan(@track.lay_out(ticket, row.length), row, @geometry)
@@ -133,34 +133,40 @@ fn Driver.spoil(edit self, flaw: Span, cause: Cause) {
 
     @queue.cancel(piece)
     @job.spoil(piece.ticket, cause)
-    _ = Journal.note(@track.fed, :spoiled(piece, cause))
+    _ = Journal.note(@track.at_wheel, :spoiled(piece, cause))
   }
 }
 
 fn Driver.observe(edit self, measurement: Measurement, is_spliced: Bool) {
   require @spool is not none or measurement.counts == 0
 
-  claim @track.fed == old @track.fed + measurement.counts
+  claim @track.at_wheel == old @track.at_wheel + measurement.counts
   claim (@fault is none) == (old @fault is none and measurement.fault is none)
 
   // When the detector sees a splice, all the wire that passed it in that cycle is reported, with
   // 5 mm either side.
   claim if is_spliced {
-    @track.has_flaw(old @track.fed - @geometry.detector - 50, @track.fed - @geometry.detector + 50)
+    @track.has_flaw(
+      old @track.at_wheel - @geometry.detector - 50,
+      @track.at_wheel - @geometry.detector + 50,
+    )
   }
 
   // So is all that passed the rollers in a cycle that scuffed it, with the scuff's 2 mm and 5 more.
-  claim if measurement.is_scuffed { @track.has_flaw(old @track.fed - 70, @track.fed + 70) }
-  claim @scuffed_to >= old @scuffed_to
-  claim if measurement.is_scuffed { @scuffed_to >= @track.fed + 70 }
+  claim if measurement.is_scuffed {
+    @track.has_flaw(old @track.at_wheel - 70, @track.at_wheel + 70)
+  }
 
-  fed_before = @track.fed
+  claim @scuffed_to >= old @scuffed_to
+  claim if measurement.is_scuffed { @scuffed_to >= @track.at_wheel + 70 }
+
+  was_at_wheel = @track.at_wheel
   @track.advance(measurement.counts)
   if @fault is none { @fault = measurement.fault }
   @plan_pieces()
 
   if measurement.is_scuffed {
-    scuff = Span { start: fed_before - scuff_reach, end: @track.fed + scuff_reach }
+    scuff = Span { start: was_at_wheel - scuff_reach, end: @track.at_wheel + scuff_reach }
     @spoil(scuff, :slip)
     @scuffed_to = max(@scuffed_to, scuff.end + flaw_margin)
   }
@@ -168,7 +174,7 @@ fn Driver.observe(edit self, measurement: Measurement, is_spliced: Bool) {
   // The detector doesn't say when in the cycle it saw the splice, so all that passed it is suspect.
   if is_spliced {
     detector = @geometry.detector
-    suspect = Span { start: fed_before - detector, end: @track.fed - detector }
+    suspect = Span { start: was_at_wheel - detector, end: @track.at_wheel - detector }
     @spoil(suspect, :splice)
     while @splices.first() is some(splice) and splice.end <= @at_blades() { @splices.pop_front() }
     @splices.push_back(Span { ..suspect, end: suspect.end + flaw_margin })
@@ -181,7 +187,7 @@ fn Driver.stamp(edit self, action: Action) {
     and (old @track).labels + [Label { span, owner }] == @track.labels
 
   label = @job.row_of(action.piece.ticket).label
-  end = @track.fed - @geometry.marker
+  end = @track.at_wheel - @geometry.marker
 
   // allow(slow-guard): it looks only at the pieces in the machine, once for each label
   @track.note_label(action.piece, Span { start: end - label_width(label), end })
@@ -196,12 +202,13 @@ fn Driver.strip(self, action: Action) {
   @note(:stripped(action.piece))
 }
 
-fn Driver.at_blades(self) -> Int { @track.fed - @geometry.blades }
+fn Driver.at_blades(self) -> Int { @track.at_wheel - @geometry.blades }
 
 fn Driver.cut(edit self) {
   // There's one stroke, and the ledger has the wire past the blades in the bin that it fell into.
-  spec dropped =
-    old @track.fed - old @geometry.blades - (old @track.good + old @track.scrap + old @track.wound)
+  spec dropped = old @track.at_wheel
+    - old @geometry.blades
+    - (old @track.good + old @track.scrap + old @track.wound)
   claim Line.close_blades.calls.size == 1
   claim last Line.close_blades(stroke) returned _ and match stroke {
     :cut(:good) => @track.good == old @track.good + dropped and @track.scrap == old @track.scrap
@@ -234,15 +241,15 @@ fn Driver.do_due_actions(edit self) {
   claim before Line.close_blades(stroke) {
     if stroke == :cut(:good) {
       last Track.cut returned :good(piece)
-        and piece.span.end == old @track.fed - old @geometry.blades
+        and piece.span.end == old @track.at_wheel - old @geometry.blades
         and old @spool is some(spool)
         and (old @job).rows.get(piece.ticket.row)?.row.wire == spool.wire
         and every flaw in (old @track).flaws { not flaw.overlaps(piece.span) }
     }
   }
 
-  while @queue.take_due(@track.fed) is some(action) {
-    invariant @track.fed == old @track.fed and @geometry == old @geometry
+  while @queue.take_due(@track.at_wheel) is some(action) {
+    invariant @track.at_wheel == old @track.at_wheel and @geometry == old @geometry
     invariant has_every_label(@track) and old @track.labeled_to <= @track.labeled_to
     invariant pieces_made(@job) == pieces_made(old @job) + good_cuts()
     invariant if (old self).has_every_cut_queued() { @has_every_cut_queued() }
@@ -251,7 +258,7 @@ fn Driver.do_due_actions(edit self) {
     prove if (old self).has_every_cut_queued() {
       every piece in @track.pieces {
         @queue.has_cut_of(piece, @geometry)
-          or (action.step == :cut and piece.span.end == @track.fed - @geometry.blades)
+          or (action.step == :cut and piece.span.end == @track.at_wheel - @geometry.blades)
       }
     }
 
@@ -270,8 +277,8 @@ fn Driver.do_due_actions(edit self) {
 // How much of a finished wire goes back on its spool: the stretch between the wheel and the blades,
 // or none of it.
 fn Driver.length_to_wind_back(self) -> Size {
-  claim @track.labeled_to <= @track.fed - result
-  claim if result > 0 { @scuffed_to <= @track.fed - result }
+  claim @track.labeled_to <= @track.at_wheel - result
+  claim if result > 0 { @scuffed_to <= @track.at_wheel - result }
 
   if not @winds_back { return 0 }
   start = max(@track.lead_end(), @at_blades())
@@ -283,7 +290,7 @@ fn Driver.length_to_wind_back(self) -> Size {
   // or the end of a splice, which its detector might not see. It will see a whole one again.
   if start < @track.labeled_to { return 0 }
   if @splices.any(splice => splice.start < start < splice.end) { return 0 }
-  @track.fed - start
+  @track.at_wheel - start
 }
 
 // Empties the machine, with its last `wound` counts going back on the spool. The rollers can't push
@@ -303,10 +310,10 @@ fn Driver.pull_out(edit self, wound: Size) {
   claim if wound > 0 { @job.rows == (old @job).rows }
 
   Line.pull_out(wound)
-  @spoil(Span { start: @track.lead_end(), end: @track.fed }, :spool_change)
+  @spoil(Span { start: @track.lead_end(), end: @track.at_wheel }, :spool_change)
   if @track.in_machine > wound {
     :scrap(span) =
-      @track.cut(@track.fed - wound) else panic("every piece in the machine was spoiled")
+      @track.cut(@track.at_wheel - wound) else panic("every piece in the machine was spoiled")
     @note(:scrapped(span))
   }
 
@@ -360,7 +367,7 @@ fn Driver.change_spool(edit self, wound: Size = 0) {
 fn Driver.is_wire_finished(self) -> Bool {
   claim if result and @has_every_cut_queued() { @track.pieces.is_empty() }
 
-  @queue.actions.is_empty() and not @has_tickets()
+  @queue.actions.is_empty() and not @can_start_piece()
 }
 
 fn Driver.is_finished(self) -> Bool {
@@ -376,8 +383,8 @@ fn Driver.is_finished(self) -> Bool {
 
 fn Driver.next_speed(self, speed: Speed, has_wire: Bool) -> Speed {
   if @fault is not none or @spool is none or not has_wire { return motion.slower(speed) }
-  if @queue.next_due() is some(due) { return motion.approach(speed, due - @track.fed) }
-  if @has_tickets() { motion.faster(speed) } else { motion.slower(speed) }
+  if @queue.next_due() is some(due) { return motion.approach(speed, due - @track.at_wheel) }
+  if @can_start_piece() { motion.faster(speed) } else { motion.slower(speed) }
 }
 
 spec fn good_cuts() -> Int {
@@ -389,7 +396,9 @@ spec fn wound_back() -> Int { Line.pull_out.calls.sum(call => call.args.wound) }
 // Whether each scuff so far is 7 mm short of a position, or has left the line with its spool.
 spec fn has_no_scuff_past(position: Int) -> Bool {
   after Driver.observe(driver, measurement, _) returned _ {
-    if measurement.is_scuffed { Line.pull_out called or driver.track.fed + 70 <= position }
+    if measurement.is_scuffed {
+      Line.pull_out called or driver.track.at_wheel + 70 <= position
+    }
   }
 }
 
@@ -428,7 +437,7 @@ pub fn run(
   claim never uses Line.close_blades except [Driver.do_due_actions]
 
   // **The ledger's total is what the wheel measured,** less what the operator wound back.
-  claim result.track.fed == measured(Line.feed.calls)
+  claim result.track.at_wheel == measured(Line.feed.calls)
   claim result.track.wound == wound_back()
   claim result.accounts.total.fed == measured(Line.feed.calls) - wound_back()
 
@@ -459,7 +468,7 @@ pub fn run(
   claim before Driver.observe(driver, measurement, _) {
     last Monitor.measure returned found
       and measurement == found
-      and driver.track.fed + measurement.counts == measured(Line.feed.calls)
+      and driver.track.at_wheel + measurement.counts == measured(Line.feed.calls)
   }
 
   // **The wires' ledgers add up to it,** and each wire's good length is that of the pieces that
@@ -585,7 +594,7 @@ pub fn run(
     invariant has_every_splice(driver.track, Line.feed.calls, geometry.detector)
     invariant has_every_scuff(driver.track, Line.feed.calls, Monitor.measure.calls)
     invariant (driver.fault is none) == has_had_no_fault()
-    invariant driver.track.fed == measured(Line.feed.calls)
+    invariant driver.track.at_wheel == measured(Line.feed.calls)
     invariant driver.track.wound == wound_back() and driver.winds_back == winds_back
     invariant has_every_label(driver.track)
     invariant has_no_scuff_past(driver.scuffed_to)
@@ -618,7 +627,7 @@ pub fn run(
     if speed == 0 and driver.fault is not none { break }
     if speed == 0 and reading.is_still {
       // The claims about where a piece is cut are far quicker to prove with this step.
-      prove driver.track.fed == measured(Line.feed.calls) and driver.geometry == geometry
+      prove driver.track.at_wheel == measured(Line.feed.calls) and driver.geometry == geometry
       driver.do_due_actions()
       if not reading.has_wire or driver.is_wire_finished() {
         wound = if reading.has_wire { driver.length_to_wind_back() } else { 0 }

@@ -18,7 +18,9 @@ test "flawless wire is cut in the list's order, with no scrap" {
   expect run.outcome.track.in_machine == 3000
 }
 
-test "an empty list feeds no wire" { expect run_checked([], short_line).outcome.track.fed == 0 }
+test "an empty list feeds no wire" {
+  expect run_checked([], short_line).outcome.track.at_wheel == 0
+}
 
 fn splice(position: Int) -> Defect { Defect { position, kind: :splice } }
 
@@ -92,7 +94,7 @@ test "a long slip spoils a piece that's under 5 mm from the scuff, and not one t
 test "a jam stops the line, with the pieces so far in the bin" {
   run = run_checked([row("A", 1000, 9)], short_line, [Defect { position: 5500, kind: :jam }])
   expect run.outcome.fault == :jammed and run.made == [2]
-  expect run.outcome.track.fed == 5500 and run.outcome.track.in_machine == 3500
+  expect run.outcome.track.at_wheel == 5500 and run.outcome.track.in_machine == 3500
 }
 
 test "a jam that takes the last piece's last try ends the job before it can be told from a slip" {
@@ -216,7 +218,7 @@ test "a spoiled piece is scrap as far as it's past the blades, and the rest is w
 test "wire that hasn't reached the blades is all wound back" {
   geometry = Geometry { detector: 500, marker: 2900, blades: 3000 }
   run = run_checked([row("A", 5000)], geometry, [splice(100)], tries: 1, winds_back: true)
-  expect run.offcuts.is_empty() and run.wound() == [(0, run.outcome.track.fed)]
+  expect run.offcuts.is_empty() and run.wound() == [(0, run.outcome.track.at_wheel)]
   expect run.outcome.track.ledger().fed == 0
 }
 
@@ -264,7 +266,7 @@ test "a scuff at the end of one spool doesn't keep the next spool's first wire o
   rows = [row("A", 1000), row("B", 5000, wire: 1)]
   defects = [slip(3990, 100), splice(4200)]
   run = run_checked(rows, geometry, defects, tries: 1, lots: two_wires, winds_back: true)
-  expect run.made == [1, 0] and run.wound() == [(4000, run.outcome.track.fed - 4000)]
+  expect run.made == [1, 0] and run.wound() == [(4000, run.outcome.track.at_wheel - 4000)]
 }
 
 test "a stretch may start 5 mm behind a scuff, and no nearer" {
@@ -407,14 +409,14 @@ test "with few tries, what's made is sound and what's missing is reported" (
   lots = spools(length, count: 1 + spare_spools)
   run = run_checked(rows_of(orders), layout.geometry(), defects, tries: 1 + retries, lots: lots)
   if run.outcome.fault is some(fault) {
-    expect fault == :jammed and run.outcome.track.fed == jam_at
+    expect fault == :jammed and run.outcome.track.at_wheel == jam_at
   }
 
   // A row whose piece fits on a spool lacks wire only once they have all been used up.
   for progress in run.outcome.job.rows {
     if progress.given_up == :no_spool
         and 50 + progress.row.length + layout.geometry().blades <= length {
-      expect run.outcome.track.fed == length * (1 + spare_spools)
+      expect run.outcome.track.at_wheel == length * (1 + spare_spools)
     }
   }
 }

@@ -14,6 +14,6 @@ pub type Event =
   | loaded(Spool, is_first: Bool)
 
 pub port Journal {
-  // `fed` is the wire that had been measured by then.
-  note(fed: Int, event: Event) within forever -> noted
+  // `at_wheel` is the position that was under the wheel then.
+  note(at_wheel: Int, event: Event) within forever -> noted
 }

@@ -120,8 +120,8 @@ fn Printer.flush(edit self) {
 }
 
 Printer is Journal {
-  fn note(edit self, fed: Int, event: Event) -> Journal.note {
-    if @is_on and report.event_line(fed, event, @inputs) is some(text) { @print(text) }
+  fn note(edit self, at_wheel: Int, event: Event) -> Journal.note {
+    if @is_on and report.event_line(at_wheel, event, @inputs) is some(text) { @print(text) }
     :noted
   }
 }

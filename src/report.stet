@@ -165,7 +165,7 @@ fn load_text(spool: Spool, is_first: Bool, inputs: Inputs) -> Text? {
 }
 
 // Returns none for an event that the log leaves out.
-pub fn event_line(fed: Int, event: Event, inputs: Inputs) -> Text? {
+pub fn event_line(at_wheel: Int, event: Event, inputs: Inputs) -> Text? {
   rows = inputs.list.rows
   what = match event {
     :labeled(piece) => "label   {piece_text(piece, rows)}"
@@ -177,5 +177,5 @@ pub fn event_line(fed: Int, event: Event, inputs: Inputs) -> Text? {
     :loaded(spool, is_first) => "load    {try load_text(spool, is_first, inputs)}"
   }
 
-  "{meters_text(fed).pad_start(10)} m  {what}"
+  "{meters_text(at_wheel).pad_start(10)} m  {what}"
 }

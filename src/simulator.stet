@@ -33,7 +33,7 @@ pub type Simulator {
   defects: Defects,
   pub readonly spools_used: Int = 0,
   pub readonly cycles: Int = 0,
-  pub readonly fed: Int = 0,
+  pub readonly at_wheel: Int = 0,
   pub readonly lead_end: Int = 0,
   pub readonly last_offcut: Offcut? = none,
   pub readonly features: List<Feature> = [],  // on the wire that's in the machine
@@ -51,19 +51,19 @@ pub fn Simulator.new(geometry: Geometry, take defects: Defects) -> Simulator {
 
 fn Simulator.is_still(self) -> Bool { @speed == 0 and @cycles >= @still_from }
 
-fn Simulator.left_on_spool(self) -> Int { @spool_end - @fed }
+fn Simulator.left_on_spool(self) -> Int { @spool_end - @at_wheel }
 
 fn Simulator.meet_defects(edit self) {
-  while @defects.take_at(@fed) is some(kind) {
+  while @defects.take_at(@at_wheel) is some(kind) {
     match kind {
       :splice => {
-        span = Span { start: @fed, end: @fed + splice_length }
+        span = Span { start: @at_wheel, end: @at_wheel + splice_length }
         @features.push(Feature { span, mark: :splice })
         @undetected.push_back(span)
       }
       :slip(counts) => {
         @slip_left += counts
-        span = Span { start: @fed - scuff_reach, end: @fed + scuff_reach }
+        span = Span { start: @at_wheel - scuff_reach, end: @at_wheel + scuff_reach }
         if counts > scuffing_slip { @features.push(Feature { span, mark: :scuff }) }
       }
       :jam => @is_jammed = true
@@ -82,15 +82,15 @@ fn Simulator.turn_rollers(edit self, counts: Int) {
     left -= slipped
 
     var moved = min(left, @left_on_spool())
-    if @defects.next_position() is some(next) { moved = min(moved, next - @fed) }
-    @fed += moved
+    if @defects.next_position() is some(next) { moved = min(moved, next - @at_wheel) }
+    @at_wheel += moved
     left -= moved
   }
 }
 
-// Returns whether some of a splice has passed the detector since `fed_before`.
-fn Simulator.detect_splice(edit self, fed_before: Int) -> Bool {
-  passed = Span { start: fed_before - @geometry.detector, end: @fed - @geometry.detector }
+// Returns whether some of a splice has passed the detector since `was_at_wheel`.
+fn Simulator.detect_splice(edit self, was_at_wheel: Int) -> Bool {
+  passed = Span { start: was_at_wheel - @geometry.detector, end: @at_wheel - @geometry.detector }
   while @undetected.first() is some(splice) and splice.end <= passed.start {
     @undetected.pop_front()
   }
@@ -100,7 +100,7 @@ fn Simulator.detect_splice(edit self, fed_before: Int) -> Bool {
 
 // Leaves a mark on the `width` counts of wire that have just passed a station.
 fn Simulator.leave_mark(edit self, station: Int, width: Int, take mark: Mark) {
-  end = @fed - station
+  end = @at_wheel - station
   if end - width < @lead_end { panic("a tool was used where there's no wire") }
   @features.push(Feature { span: Span { start: end - width, end }, mark })
 }
@@ -128,12 +128,12 @@ pub Simulator is Line {
     @cycles += 1
     if speed > 0 { @still_from = @cycles + settling_time }
 
-    fed_before = @fed
+    was_at_wheel = @at_wheel
     @turn_rollers(speed)
     Reading {
-      wheel: u16.wrap(first_count + @fed),
+      wheel: u16.wrap(first_count + @at_wheel),
       is_still: @is_still(),
-      saw_splice: @detect_splice(fed_before),
+      saw_splice: @detect_splice(was_at_wheel),
       has_wire: @left_on_spool() > 0,
     }
   }
@@ -149,19 +149,19 @@ pub Simulator is Line {
     @cycles += stroke_time
     match stroke {
       :strip => @leave_mark(@geometry.blades, 0, :strip)
-      :cut(bin) => @drop_wire(@fed - @geometry.blades, bin)
+      :cut(bin) => @drop_wire(@at_wheel - @geometry.blades, bin)
     }
   }
 
   pub fn pull_out(edit self, wound: Size) {
     if not @is_still() { panic("the operator reached into a running feed") }
     if wound > 0 and @left_on_spool() == 0 { panic("wire was wound onto a spool that had run out") }
-    if @fed - wound < @lead_end { panic("more wire was wound back than the machine held") }
-    if @lead_end < @fed - wound { @drop_wire(@fed - wound, :scrap) }
-    @lead_end = @fed
+    if @at_wheel - wound < @lead_end { panic("more wire was wound back than the machine held") }
+    if @lead_end < @at_wheel - wound { @drop_wire(@at_wheel - wound, :scrap) }
+    @lead_end = @at_wheel
     @features.clear()
     @undetected.clear()
-    @spool_end = @fed
+    @spool_end = @at_wheel
   }
 
   pub fn load(edit self, spool: Spool) {
@@ -171,6 +171,6 @@ pub Simulator is Line {
     // The first spool is loaded before the clock starts.
     if @spools_used > 0 { @cycles += spool_change_time }
     @spools_used += 1
-    @spool_end = @fed + spool.length
+    @spool_end = @at_wheel + spool.length
   }
 }

@@ -57,17 +57,17 @@ test "the detector sees each count of a splice as it passes" {
 
 test "each spool runs out at its length, and one that's taken off feeds no more"
     with Line = machine() {
-  expect creep(4999).has_wire and not creep(50).has_wire and Line.fed == 5000
+  expect creep(4999).has_wire and not creep(50).has_wire and Line.at_wheel == 5000
   Line.pull_out(0)
   expect Line.last_offcut?.length == 5000
   Line.load(spool)
-  expect creep(0).has_wire and not creep(6000).has_wire and Line.fed == 10_000
+  expect creep(0).has_wire and not creep(6000).has_wire and Line.at_wheel == 10_000
 
   Line.pull_out(0)
   Line.load(spool)
   expect creep(100).has_wire
   Line.pull_out(0)
-  expect not creep(100).has_wire and Line.fed == 10_100 and Line.lead_end == 10_100
+  expect not creep(100).has_wire and Line.at_wheel == 10_100 and Line.lead_end == 10_100
 }
 
 test "wire that's wound back goes in no bin, and takes no time" with Line = machine() {
@@ -75,7 +75,7 @@ test "wire that's wound back goes in no bin, and takes no time" with Line = mach
   cycles = Line.cycles
   Line.pull_out(1000)
   expect Line.last_offcut == Offcut { bin: :scrap, length: 300, features: [] }
-  expect Line.cycles == cycles and Line.fed == 1300 and Line.lead_end == 1300
+  expect Line.cycles == cycles and Line.at_wheel == 1300 and Line.lead_end == 1300
 }
 
 type Abuse =

@@ -8,14 +8,15 @@ import ./units { Span }
 
 pub data Piece { span: Span, ticket: Ticket }
 
-pub type Offcut = good(Piece) | scrap(Span)
+// What the track makes of the wire that a cut drops.
+pub type Verdict = good(Piece) | scrap(Span)
 
 // A label that was printed, and the piece that it was printed for.
 pub data Label { span: Span, owner: Piece }
 
 pub type Track {
-  // The position at the wheel. Unlike the ledger's total, it includes wire that was wound back.
-  pub readonly fed: Int = 0,
+  // The position that's under the wheel. Positions run on when wire is wound back.
+  pub readonly at_wheel: Int = 0,
   pub readonly wound: Int = 0,
   pub readonly good: Int = 0,
   pub readonly scrap: Int = 0,
@@ -30,7 +31,7 @@ pub type Track {
   pub readonly flaws: ProofOnly<List<Span>> = proof_only([]),
 }
   // **The ledger balances.**
-  claim @fed - @wound == @good + @scrap + @in_machine
+  claim @at_wheel - @wound == @good + @scrap + @in_machine
   claim @good >= 0 and @scrap >= 0 and @in_machine >= 0 and @wound >= 0
 
   // **A piece contains no flaw that has been reported.**
@@ -53,11 +54,11 @@ pub type Track {
   }
 
   claim every label in @labels {
-    label.span.end <= @fed and label.span.end <= free_from(@pieces, @clean_from)
+    label.span.end <= @at_wheel and label.span.end <= free_from(@pieces, @clean_from)
   }
 
   claim @good + @scrap + @wound <= free_from(@pieces, @clean_from)
-  claim @labeled_to <= @fed and every label in @labels { label.span.end <= @labeled_to }
+  claim @labeled_to <= @at_wheel and every label in @labels { label.span.end <= @labeled_to }
 
   // No label or flaw is ever forgotten.
   claim every method {
@@ -75,7 +76,7 @@ fn free_from(pieces: Deque<Piece>, clean_from: Int) -> Int {
 pub fn Track.new() -> Track { Track {} }
 
 pub fn Track.ledger(self) -> Ledger {
-  Ledger { fed: @fed - @wound, good: @good, scrap: @scrap, in_machine: @in_machine }
+  Ledger { fed: @at_wheel - @wound, good: @good, scrap: @scrap, in_machine: @in_machine }
 }
 
 // The position of the wire's free end, where it was last cut or loaded.
@@ -99,9 +100,9 @@ pub proof fn flaw_stays(earlier: Track, later: Track, start: Int, end: Int) {
 pub fn Track.next_start(self) -> Int { free_from(@pieces, @clean_from) }
 
 pub fn Track.advance(edit self, measured: Size) {
-  claim @fed == old @fed + measured and @good == old @good and @scrap == old @scrap
+  claim @at_wheel == old @at_wheel + measured and @good == old @good and @scrap == old @scrap
 
-  @fed += measured
+  @at_wheel += measured
   @in_machine += measured
 }
 
@@ -119,7 +120,7 @@ pub fn Track.lay_out(edit self, ticket: Ticket, length: Int) -> Piece {
 
 // Call this before a label is printed. It panics unless the label lies on its own piece.
 pub fn Track.note_label(edit self, owner: Piece, span: Span) {
-  require @pieces.has(owner), owner.span.contains(span), span.end <= @fed
+  require @pieces.has(owner), owner.span.contains(span), span.end <= @at_wheel
   claim @labels == old @labels + [Label { span, owner }]
 
   @labels = proof_only(@labels + [Label { span, owner }])
@@ -150,14 +151,14 @@ pub fn Track.spoil(edit self, flaw: Span) -> List<Piece> {
 
   // What's left of a long piece needn't be wasted, but any wire that has been measured may carry
   // that piece's label.
-  @clean_from = max(@clean_from, max(flaw.end, @fed))
+  @clean_from = max(@clean_from, max(flaw.end, @at_wheel))
   spoiled
 }
 
 // Accounts for a cut at a position, and says whether the wire that drops is a good piece.
-pub fn Track.cut(edit self, position: Int) -> Offcut {
-  require @lead_end() < position <= @fed
-  claim @fed == old @fed and @lead_end() == position
+pub fn Track.cut(edit self, position: Int) -> Verdict {
+  require @lead_end() < position <= @at_wheel
+  claim @at_wheel == old @at_wheel and @lead_end() == position
 
   claim if result is :scrap(span) { @good == old @good and @scrap == old @scrap + span.length() }
 
@@ -206,12 +207,12 @@ pub fn Track.cut(edit self, position: Int) -> Offcut {
 // Accounts for all the wire in the machine going back on its spool, and returns that stretch.
 pub fn Track.wind_back(edit self) -> Span {
   require @pieces.is_empty(), @labeled_to <= @lead_end()
-  claim result == Span { start: old @lead_end(), end: @fed } and @fed == old @fed
+  claim result == Span { start: old @lead_end(), end: @at_wheel } and @at_wheel == old @at_wheel
   claim @wound == old @wound + old @in_machine and @in_machine == 0
 
-  span = Span { start: @lead_end(), end: @fed }
+  span = Span { start: @lead_end(), end: @at_wheel }
   @wound += @in_machine
   @in_machine = 0
-  @clean_from = max(@clean_from, @fed)
+  @clean_from = max(@clean_from, @at_wheel)
   span
 }
