@@ -1,6 +1,6 @@
 // Reads the cutting list, and says where a piece's labels go.
 import csv
-import ./sheet { Mistake }
+import ./sheet { Column, Mistake }
 import ./units { Millimeters, counts, counts_per_mm }
 
 const character_width = 2 * counts_per_mm
@@ -67,9 +67,20 @@ fn Row.problem(self) -> Text? {
   none
 }
 
+type WireColumn = present | misnamed(heading: Text) | absent
+
+// A misnamed wire column mustn't be ignored as others are, or every row would be cut from one wire.
+fn find_wire_column(columns: [Column]) -> WireColumn {
+  mentions = columns.filter(column => column.name.contains("wire"))
+  if mentions.any(column => column.name == "wire") { return :present }
+  if mentions.first() is some(column) { :misnamed(column.heading) } else { :absent }
+}
+
 pub fn parse(text: Str) -> CuttingList {
+  var file = sheet.open(text, csv.column_names<Columns>())
+  wire_column = find_wire_column(file.columns)
   var rows = List<Row>(), wires = Map<Text, Size>()
-  header = sheet.read_rows(text, csv.column_names<Columns>(), reader => {
+  file.read_rows(reader => {
     columns = reader.decode<Columns>(csv.RecordOptions { trim_cells: true })
     var row = Row {
       label: sheet.read_name(reader, "label"),
@@ -79,7 +90,7 @@ pub fn parse(text: Str) -> CuttingList {
       tail_strip: counts(columns.tail_strip_mm else 0),
     }
 
-    if reader.names.has("wire") {
+    if wire_column is :present {
       row.wire = wires.get_or_insert(sheet.read_name(reader, "wire"), wires.size)
     }
 
@@ -87,13 +98,11 @@ pub fn parse(text: Str) -> CuttingList {
     rows.push(row)
   })
 
-  if header.names.has("wire") { return CuttingList { rows, wire_names: wires.keys() } }
-
-  // A misnamed wire column would otherwise be ignored, and every row cut from one wire.
-  if header.names.find_where(name => name.contains("wire")) is some(column) {
-    heading = header.headings[column]
-    fail Mistake { message: "there's no column named wire, but one is headed \"{heading}\"" }
+  match wire_column {
+    :present => CuttingList { rows, wire_names: wires.keys() }
+    :absent => CuttingList { rows }
+    :misnamed(heading) => fail Mistake {
+      message: "there's no column named wire, but one is headed \"{heading}\"",
+    }
   }
-
-  CuttingList { rows }
 }

@@ -57,6 +57,10 @@ test "a heading is ignored beside a real wire column, or if it doesn't mention w
   expect parse("color,{header}red wire,A,50,1,,\n").wire_names is none
 }
 
+test "a mistake in a row is reported ahead of a misnamed wire column" {
+  expect refusal(parse, "wires,{header}red,,50,1,,\n") == "line 2: the label is blank"
+}
+
 test "a wire that's blank or can't be printed is refused" {
   expect refusal(parse, "wire,{header}red,A,50,1,,\n{each("", " ", "\u{a0}", "\u{ad}")},B,50,0,,")
     == "line 3: the wire is blank"

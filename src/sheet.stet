@@ -7,8 +7,11 @@ const padding = ascii_set(" \t")
 
 pub data Mistake { message: Text }
 
-// Each column's heading as it was typed, and its name, which is trimmed and in lower case.
-pub data Header { headings: List<Text>, names: List<Text> }
+// A column's heading as it was typed, and its name, which is trimmed and in lower case.
+pub data Column { heading: Text, name: Text }
+
+// A file whose header has been read.
+pub type Sheet { pub readonly columns: List<Column>, reader: csv.Reader }
 
 pub fn mistake_at(reader: csv.Reader, problem: Str) -> Mistake {
   Mistake { message: "line {reader.line}: {problem}" }
@@ -38,12 +41,18 @@ fn refuse_hidden_row(reader: csv.Reader, cells: [Text]) {
 }
 
 // Two stray quotes, such as ditto marks, make one cell of all that's between them, and so one row
-// of several.
+// of several. The hidden row's line break and commas are then inside quotes.
 fn may_hide_row(cells: [Text]) -> Bool {
   row_commas = cells.size - 1
-  if cells.any(cell => has_line_break(cell) and cell.count(",") >= row_commas) { return true }
+  has_row_in_one_cell(cells, row_commas) or has_row_across_dittos(cells, row_commas)
+}
 
-  // More ditto marks on the same lines spread the hidden row's commas over several cells.
+fn has_row_in_one_cell(cells: [Text], row_commas: Int) -> Bool {
+  cells.any(cell => has_line_break(cell) and cell.count(",") >= row_commas)
+}
+
+// More ditto marks on the same lines spread the hidden row's commas over several cells.
+fn has_row_across_dittos(cells: [Text], row_commas: Int) -> Bool {
   cells.any(cell => has_line_break(cell) and is_between_dittos(cell))
     and cells.sum(cell => cell.count(",")) >= row_commas
 }
@@ -56,29 +65,37 @@ fn is_between_dittos(cell: Str) -> Bool {
   [inside.first(), inside.last()].all(edge => edge is some(',' | '\n' | '\r'))
 }
 
-// Passes on each row that isn't blank.
-pub fn read_rows(
-  text: Str,
-  required: [Text],
-  handle: fn(csv.Reader) fails Mistake | csv.RecordError,
-) -> Header {
+pub fn open(text: Str, required: [Text]) -> Sheet {
   {
     var reader = csv.named_reader(text, ',')
-    headings = reader.names
-    refuse_hidden_row(reader, headings)
-    reader.rename_columns(name => name.trim().lower_ascii())
+    refuse_hidden_row(reader, reader.names)
+    columns = reader.names.map(heading => Column { heading, name: name_of(heading) })
+    reader.rename_columns(name_of)
 
     // A misspelled strip column would otherwise be ignored, and leave every end unstripped.
     for name in required {
       if not reader.names.has(name) { fail Mistake { message: "there's no column named {name}" } }
     }
 
-    while reader.next() {
-      refuse_hidden_row(reader, reader.row)
-      if not reader.row.all(cell => cell.is_blank()) { handle(reader) }
-    }
+    Sheet { columns, reader }
+  } catch csv.ParseError(error) {
+    fail Mistake { message: "{error}" }
+  }
+}
 
-    Header { headings, names: reader.names }
+fn name_of(heading: Str) -> Text { heading.trim().lower_ascii() }
+
+pub fn Sheet.find_column(self, name: Str) -> Size? {
+  @columns.find_where(column => column.name == name)
+}
+
+// Passes on each row that isn't blank.
+pub fn Sheet.read_rows(edit self, handle: fn(csv.Reader) fails Mistake | csv.RecordError) {
+  {
+    while @reader.next() {
+      refuse_hidden_row(@reader, @reader.row)
+      if not @reader.row.all(cell => cell.is_blank()) { handle(@reader) }
+    }
   } catch e {
     fail match e {
       Mistake(mistake) => mistake

@@ -9,7 +9,10 @@ const hidden_row: Str = "quotes here enclose a line break and enough commas to h
 // The cells of the column `id`, with spaces between them, or else why the sheet was refused.
 fn ids_or_refusal(text: Str) -> Text {
   var ids = List<Text>()
-  _ = read_rows(text, ["id"], reader => ids.push(reader.get("id") else "?")) catch e {
+  {
+    var file = open(text, ["id"])
+    file.read_rows(reader => ids.push(reader.get("id") else "?"))
+  } catch e {
     return "refused: {e.message}"
   }
 

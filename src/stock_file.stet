@@ -17,8 +17,9 @@ pub data Entry { name: Text, wire_name: Text, length: Int, row_number: Size }
 pub data StockFile { text: Text, length_column: Size, entries: List<Entry> }
 
 pub fn parse(text: Str) -> StockFile {
+  var file = sheet.open(text, csv.column_names<Columns>())
   var entries = List<Entry>(), names = Set<Text>()
-  header = sheet.read_rows(text, csv.column_names<Columns>(), reader => {
+  file.read_rows(reader => {
     columns = reader.decode<Columns>(csv.RecordOptions { trim_cells: true })
     name = sheet.read_name(reader, "spool")
     wire_name = sheet.read_name(reader, "wire")
@@ -35,7 +36,7 @@ pub fn parse(text: Str) -> StockFile {
     })
   })
 
-  length_column = header.names.find("length_m") else panic("the column was found")
+  length_column = file.find_column("length_m") else panic("the column was found")
   StockFile { text, length_column, entries }
 }
 
