@@ -1,13 +1,13 @@
 // Runs the driver on the simulator, and inspects the bins as a person at the line would. The
 // inspection is written from the README's words, and calls none of the driver's code.
 import ./accounts { Ledger }
-import ./cutting_list { CuttingList, Row }
+import ./cutting_list { Row }
 import ./defects { Defect, Defects, Scatter }
 import ./driver { Outcome }
 import ./job { Job, Tries }
 import ./journal { Event, Journal }
 import ./line { Bin, Geometry, Line, Reading, Speed, Stroke }
-import ./report { Inputs }
+import ./report
 import ./simulator { Feature, Mark, Offcut, Simulator }
 import ./stock { Count, Lot, Spool, Stock }
 import ./units { Span }
@@ -314,7 +314,7 @@ fn inspect_quantities(outcome: Outcome, rows: [Row], made: [Int]) {
 
 // The report has to give each row's count in the good bin, and a reason if that's short.
 fn inspect_report(outcome: Outcome, rows: [Row], made: [Int]) {
-  lines = report.text(outcome, Inputs { list: CuttingList { rows } }, 0s, 1)
+  lines = report.text(outcome, :unnamed, 0s, 1, winds_back: false)
     .lines()
     .map(line => line.words().list().join(" "))
   is_stopped = lines.any(line => line.starts_with("Stopped early: "))

@@ -22,8 +22,6 @@ pub data Row {
 // with no name.
 pub data CuttingList { rows: List<Row>, wire_names: List<Text>? = none }
 
-pub fn CuttingList.wire_count(self) -> Size { @wire_names?.size else 1 }
-
 data Columns {
   label: Text,
   length_mm: Millimeters,

@@ -18,12 +18,12 @@ test "columns may come in any order and case, beside others" {
 test "wires are trimmed, compared exactly, and numbered in the order of their first rows" {
   list = parse(" Wire ,{header}red,A,50,0,,\nRed,B,50,1,,\n,,,,,\n red\t,C,50,1,,\nblue,D,50,1,,\n")
   expect list.rows.map(row => row.wire) == [0, 1, 0, 2]
-  expect list.wire_names == ["red", "Red", "blue"] and list.wire_count() == 3
+  expect list.wire_names == ["red", "Red", "blue"]
 }
 
-test "a list with no wire column has one wire, and an empty list with one has none" {
-  expect parse(header).wire_names is none and parse(header).wire_count() == 1
-  expect parse("wire,{header}").wire_names == [] and parse("wire,{header}").wire_count() == 0
+test "only a list with a wire column has wire names, even if it has no rows" {
+  expect parse(header).wire_names is none
+  expect parse("wire,{header}").wire_names == []
 }
 
 // What a person might put around a word in a heading.

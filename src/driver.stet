@@ -411,12 +411,7 @@ spec fn has_had_no_fault() -> Bool {
   every Monitor.measure returned measurement { measurement.fault is none }
 }
 
-pub fn run(
-  take job: Job,
-  take stock: Stock,
-  geometry: Geometry,
-  winds_back: Bool = false,
-) -> Outcome {
+pub fn run(take job: Job, take stock: Stock, geometry: Geometry, winds_back: Bool) -> Outcome {
   proved require every progress in job.rows { progress.made == 0 and progress.in_making == 0 }
 
   // **Each row gets as many pieces as it asks for and never more,** unless it was given up or a

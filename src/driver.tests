@@ -315,7 +315,8 @@ test "a wheel that runs ahead or a drive that won't settle stops the line, with 
   )
 
   with Line = take broken, Journal = (Tally {}) {
-    expect run(Job.new([row("A", 300)], 1, 10), Stock.new(1, spools()), short_line).fault == fault
+    job = Job.new([row("A", 300)], 1, 10)
+    expect run(job, Stock.new(1, spools()), short_line, winds_back: false).fault == fault
     expect Line.close_blades never called and Line.stamp never called
   }
 }

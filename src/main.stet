@@ -4,17 +4,16 @@
 import cli
 import io
 import system
-import ./cutting_list { CuttingList }
 import ./defects { Defect, Defects, Scatter }
 import ./driver
+import ./inputs { Inputs, Wires }
 import ./job { Job, Tries }
 import ./journal { Event, Journal }
 import ./line { Geometry, Line }
-import ./report { Inputs }
+import ./report
 import ./sheet { Mistake }
 import ./simulator { Simulator }
 import ./stock { Count, Stock }
-import ./stock_file { StockFile }
 import ./units { Millimeters, counts, counts_per_meter, counts_per_mm }
 
 const default_spool_m = 1000
@@ -83,16 +82,9 @@ fn Options.defects(self) -> Defects {
   Defects.new(listed, scatter)
 }
 
-fn Options.spools_for(self, inputs: Inputs) -> Stock {
-  list = inputs.list
-  if inputs.stock_file is some(file) {
-    return Stock.new(
-      list.wire_count(),
-      file.lots(list.wire_names else panic("a stock needs a wire column")),
-    )
-  }
-
-  Stock.uniform(list.wire_count(), (@spool_m else default_spool_m) * counts_per_meter, @spools)
+fn Options.spools_for(self, wires: Wires) -> Stock {
+  if wires is :stocked(names, file) { return Stock.new(wires.count(), file.lots(names)) }
+  Stock.uniform(wires.count(), (@spool_m else default_spool_m) * counts_per_meter, @spools)
 }
 
 // An ordinary print ends the program if its reader has gone. A run that has a stock to save has to
@@ -126,22 +118,6 @@ Printer is Journal {
   }
 }
 
-fn read_list(file: cli.FileOrDash?) -> CuttingList {
-  bytes = io.reader_or_stdin(file?.path()).read_all()
-  text = bytes.utf8() else fail Mistake { message: "the list isn't UTF-8" }
-  cutting_list.parse(text)
-}
-
-fn read_stock(file: cli.File) -> StockFile {
-  bytes = io.read(file.path()) catch e { fail Mistake { message: "the stock {e}" } }
-  {
-    text = bytes.utf8() else fail Mistake { message: "it isn't UTF-8" }
-    stock_file.parse(text)
-  } catch e {
-    fail Mistake { message: "the stock \"{file.text()}\": {e.message}" }
-  }
-}
-
 // Fails if --stock-out leads to the file that was named as the list, or if that can't be told.
 fn protect_list(options: Options) {
   list = options.list?.path() else return
@@ -155,19 +131,13 @@ fn read_inputs(options: Options) -> Inputs {
   // A --stock-out that can't be looked up doesn't stop the run. `save_stock` asks again.
   protect_list(options) catch io.Error(_) {}
 
-  list = read_list(options.list)
-  file = options.stock else return Inputs { list }
-  if list.wire_names is none {
-    fail Mistake { message: "--stock needs a list with a column named wire" }
-  }
-
-  Inputs { list, stock_file: read_stock(file) }
+  inputs.read(options.list?.path(), options.stock)
 }
 
 // Writes the stock for the next job, if that was asked for. Returns false if it couldn't.
-fn save_stock(options: Options, inputs: Inputs, outcome: driver.Outcome) -> Bool {
+fn save_stock(options: Options, wires: Wires, outcome: driver.Outcome) -> Bool {
   out = options.stock_out else return true
-  file = inputs.stock_file else panic("--stock-out needs --stock")
+  :stocked(_, file) = wires else panic("--stock-out needs --stock")
   {
     protect_list(options)
     io.save_or_print(out.path(), add => add(file.text_after(outcome.accounts.draws)))
@@ -188,7 +158,7 @@ fn main() -> u8 {
   // The line runs once, on the list that was read.
   claim driver.run.calls.size <= 1
   claim before driver.run(job, _, _) {
-    last read_list returned list and job.rows.map(progress => progress.row) == list.rows
+    last inputs.read_list returned list and job.rows.map(progress => progress.row) == list.rows
   }
 
   // **After a run, the exit code is 0 only if every piece was made,** and 1 only if some are
@@ -226,22 +196,22 @@ fn main() -> u8 {
     }
   }
 
-  job = Job.new(inputs.list.rows, inputs.list.wire_count(), options.tries)
+  job = Job.new(inputs.rows, inputs.wires.count(), options.tries)
   var machine = Simulator.new(options.geometry(), options.defects())
   var printer = Printer { is_on: options.log, must_finish: options.stock_out is not none, inputs }
   outcome = with Line = edit machine, Journal = edit printer {
-    driver.run(job, options.spools_for(inputs), options.geometry(), options.wind_back)
+    driver.run(job, options.spools_for(inputs.wires), options.geometry(), options.wind_back)
   }
 
   if options.log { printer.print("") }
   printer.flush()
 
   // The stock is saved whether or not the log and the report reach anyone.
-  is_stock_saved = save_stock(options, inputs, outcome)
+  is_stock_saved = save_stock(options, inputs.wires, outcome)
   if printer.failure is some(e) { return io.report(3, "wirecut: the log was lost: {e}") }
 
   line_time = Duration.from_ms(machine.cycles)
-  text = report.text(outcome, inputs, line_time, machine.spools_used, options.wind_back)
+  text = report.text(outcome, inputs.wires, line_time, machine.spools_used, options.wind_back)
   io.write_stdout(text) catch e { return io.report(3, "wirecut: the report was lost: {e}") }
 
   if not is_stock_saved { return 3 }

@@ -1,8 +1,9 @@
 // Words the events and the result of a run.
 import unicode
 import ./accounts { Accounts, Ledger }
-import ./cutting_list { CuttingList, Row }
+import ./cutting_list { Row }
 import ./driver { Outcome }
+import ./inputs { Inputs, Wires }
 import ./job { Cause, Job }
 import ./journal { Event }
 import ./line { Fault }
@@ -11,10 +12,7 @@ import ./stock_file { StockFile }
 import ./track { Piece }
 import ./units { Span, meters_text, mm_text }
 
-// The files that give the run's rows, wires and spools their names.
-pub data Inputs { list: CuttingList, stock_file: StockFile? = none }
-
-fn pieces_table(job: Job, wire_names: List<Text>?) -> Text {
+fn pieces_table(job: Job, wire_names: [Text]?) -> Text {
   var lines: List<List<Text>> = [["label", "length mm", "wanted", "made", "spoiled"]]
   var alignments: List<unicode.Align> = [:left, :right, :right, :right, :right]
   if wire_names is not none {
@@ -130,19 +128,22 @@ fn troubles(job: Job, fault: Fault?) -> Text {
 
 pub fn text(
   outcome: Outcome,
-  inputs: Inputs,
+  wires: Wires,
   line_time: Duration,
   spools_used: Int,
-  winds_back: Bool = false,
+  winds_back: Bool,
 ) -> Text {
-  job = outcome.job
-  var parts: List<Text> = [
-    pieces_table(job, inputs.list.wire_names),
-    ledger_table(outcome.track.ledger()),
-  ]
-  if inputs.list.wire_names is some(names) {
-    parts.push(wires_table(outcome.accounts, names))
-    if inputs.stock_file is some(file) { parts.push(spools_table(outcome.accounts, names, file)) }
+  Outcome { job, accounts, .. } = outcome
+  ledger = ledger_table(outcome.track.ledger())
+  var parts: List<Text> = match wires {
+    :unnamed => [pieces_table(job, none), ledger]
+    :named(names) => [pieces_table(job, names), ledger, wires_table(accounts, names)]
+    :stocked(names, file) => [
+      pieces_table(job, names),
+      ledger,
+      wires_table(accounts, names),
+      spools_table(accounts, names, file),
+    ]
   }
 
   wound = if winds_back { "Wound back {meters_text(outcome.track.wound)} m of wire.\n" } else { "" }
@@ -158,15 +159,17 @@ fn piece_text(piece: Piece, rows: [Row]) -> Text {
 fn span_text(span: Span) -> Text { "{mm_text(span.length())} mm at {meters_text(span.start)} m" }
 
 // A list with no wire column has only its spool changes logged.
-fn load_text(spool: Spool, is_first: Bool, inputs: Inputs) -> Text? {
-  names = inputs.list.wire_names else return if is_first { none } else { "a new spool" }
-  file = inputs.stock_file else return names[spool.wire]
-  "{names[spool.wire]} from {file.name_of(spool)}"
+fn load_text(spool: Spool, is_first: Bool, wires: Wires) -> Text? {
+  match wires {
+    :unnamed => if is_first { none } else { "a new spool" }
+    :named(names) => names[spool.wire]
+    :stocked(names, file) => "{names[spool.wire]} from {file.name_of(spool)}"
+  }
 }
 
 // Returns none for an event that the log leaves out.
 pub fn event_line(at_wheel: Int, event: Event, inputs: Inputs) -> Text? {
-  rows = inputs.list.rows
+  rows = inputs.rows
   what = match event {
     :labeled(piece) => "label   {piece_text(piece, rows)}"
     :stripped(piece) => "strip   {piece_text(piece, rows)}"
@@ -174,7 +177,7 @@ pub fn event_line(at_wheel: Int, event: Event, inputs: Inputs) -> Text? {
     :spoiled(piece, cause) => "spoil   {piece_text(piece, rows)} ({cause.name.replace("_", " ")})"
     :scrapped(span) => "scrap   {span_text(span)}"
     :wound(span) => "wind    {span_text(span)}"
-    :loaded(spool, is_first) => "load    {try load_text(spool, is_first, inputs)}"
+    :loaded(spool, is_first) => "load    {try load_text(spool, is_first, inputs.wires)}"
   }
 
   "{meters_text(at_wheel).pad_start(10)} m  {what}"

@@ -3,7 +3,7 @@ import ./track { Track }
 fn empty_report(fault: Fault? = none, line_time: Duration = 0s) -> Text {
   job = Job.new([], 1, 10)
   outcome = Outcome { job, track: Track.new(), accounts: Accounts.new(1), fault }
-  text(outcome, Inputs { list: CuttingList { rows: [] } }, line_time, 1)
+  text(outcome, :unnamed, line_time, 1, winds_back: false)
 }
 
 test "each fault is reported with its own reason" {
