@@ -8,8 +8,9 @@ import ./defects { Defect, Defects, Scatter }
 import ./driver
 import ./inputs { Inputs, Wires }
 import ./job { Job, Tries }
-import ./journal { Event, Journal }
+import ./journal { Journal }
 import ./line { Geometry, Line }
+import ./printer { Printer }
 import ./report
 import ./sheet { Mistake }
 import ./simulator { Simulator }
@@ -17,7 +18,6 @@ import ./stock { Count, Stock }
 import ./units { Millimeters, counts, counts_per_meter, counts_per_mm }
 
 const default_spool_m = 1000
-pub const log_batch_bytes = 8192
 
 type StationMm = Int
   where line.min_distance / counts_per_mm <= it <= line.max_distance / counts_per_mm
@@ -85,37 +85,6 @@ fn Options.defects(self) -> Defects {
 fn Options.spools_for(self, wires: Wires) -> Stock {
   if wires is :stocked(names, file) { return Stock.new(wires.count(), file.lots(names)) }
   Stock.uniform(wires.count(), (@spool_m else default_spool_m) * counts_per_meter, @spools)
-}
-
-// An ordinary print ends the program if its reader has gone. A run that has a stock to save has to
-// finish, so it writes its log in batches, and goes on if one is lost.
-type Printer {
-  is_on: Bool,
-  must_finish: Bool,
-  inputs: Inputs,
-  batch: Text = "",
-  failure: io.Error? = none,
-}
-
-fn Printer.print(edit self, text: Str) {
-  if not @must_finish { return Console.print(text) }
-  @batch.add("{text}\n")
-  if @batch.size >= log_batch_bytes { @flush() }
-}
-
-fn Printer.flush(edit self) {
-  if @failure is none and not @batch.is_empty() {
-    io.write_stdout(@batch) catch e { @failure = e }
-  }
-
-  @batch.clear()
-}
-
-Printer is Journal {
-  fn note(edit self, at_wheel: Int, event: Event) -> Journal.note {
-    if @is_on and report.event_line(at_wheel, event, @inputs) is some(text) { @print(text) }
-    :noted
-  }
 }
 
 // Fails if --stock-out leads to the file that was named as the list, or if that can't be told.
@@ -198,13 +167,12 @@ fn main() -> u8 {
 
   job = Job.new(inputs.rows, inputs.wires.count(), options.tries)
   var machine = Simulator.new(options.geometry(), options.defects())
-  var printer = Printer { is_on: options.log, must_finish: options.stock_out is not none, inputs }
+  var printer = Printer(inputs, is_on: options.log, must_finish: options.stock_out is not none)
   outcome = with Line = edit machine, Journal = edit printer {
     driver.run(job, options.spools_for(inputs.wires), options.geometry(), options.wind_back)
   }
 
-  if options.log { printer.print("") }
-  printer.flush()
+  printer.finish()
 
   // The stock is saved whether or not the log and the report reach anyone.
   is_stock_saved = save_stock(options, inputs.wires, outcome)

@@ -1,8 +1,7 @@
 // The lists and lines that the command accepts, and the report and the log that it prints.
 import server/scenarios { CommandResult, run_command, start_command, write_file }
-import ../main {
-  flawless, header, list, log_batch_bytes, logged, printed, transcript, wire_header, with_tool,
-}
+import ../main { flawless, header, list, logged, printed, transcript, wire_header, with_tool }
+import ../printer
 
 test "a list is read from a file or standard input, and reported" with scenarios {
   expected = """
@@ -104,7 +103,7 @@ test "a log of several batches is the same with --stock-out as without" with sce
   with_tool(() => {
     input = "{wire_header}A,red,20,300,,\n"
     plain = run_command("--log --stock stock.csv", input: input)
-    expect plain.stdout.size > 2 * log_batch_bytes
+    expect plain.stdout.size > 2 * printer.batch_bytes
     expect run_command("--log --stock stock.csv --stock-out next.csv", input: input) == plain
   })
 }
