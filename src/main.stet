@@ -3,7 +3,6 @@
 // Reads a cutting list, runs it on a simulated line, and prints a report.
 import cli
 import io
-import system
 import ./defects { Defect, Defects, Scatter }
 import ./driver
 import ./inputs { Inputs, Wires }
@@ -111,12 +110,7 @@ fn save_stock(options: Options, wires: Wires, outcome: driver.Outcome) -> Bool {
     protect_list(options)
     io.save_or_print(out.path(), add => add(file.text_after(outcome.accounts.draws)))
   } catch e {
-    reason = match e {
-      Mistake(mistake) => mistake.message
-      io.Error(error) => "{error}"
-    }
-
-    io.print_error("wirecut: the stock wasn't written: {reason}")
+    io.print_error("wirecut: the stock wasn't written: {e}")
     return false
   }
 
@@ -158,12 +152,7 @@ fn main() -> u8 {
   }
 
   options = cli.read<Options>("wirecut", reject_repeats: true) catch e { return cli.report(e) }
-  inputs = read_inputs(options) catch e {
-    return match e {
-      Mistake(mistake) => io.report(2, "wirecut: {system.unquoted_line(mistake.message)}")
-      io.Error(error) => io.report(2, "wirecut: {error}")
-    }
-  }
+  inputs = read_inputs(options) catch e { return io.report(2, "wirecut: {e}") }
 
   job = Job.new(inputs.rows, inputs.wires.count(), options.tries)
   var machine = Simulator.new(options.geometry(), options.defects())

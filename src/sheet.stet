@@ -1,11 +1,16 @@
 // Reads a CSV file that a person keeps, such as the cutting list.
 import csv
+import system
 import unicode
 
 // What `trim_cells` takes off a cell.
 const padding = ascii_set(" \t")
 
 pub data Mistake { message: Text }
+
+pub Mistake is Shown {
+  fn text(self) -> LogLine { system.unquoted_line(@message) }
+}
 
 // A column's heading as it was typed, and its name, which is trimmed and in lower case.
 pub data Column { heading: Text, name: Text }
