@@ -31,11 +31,6 @@ type Driver {
   accounts: Accounts,  // these leave out the spool that's loaded
   queue: Queue = Queue.new(),
   fault: Fault? = none,
-  // What passed the detector in each cycle that saw a splice, with the margin behind it. One is
-  // kept at least until it has passed the blades.
-  splices: Deque<Span> = Deque(),
-  // No scuff that was found on the loaded spool reaches past this position, even with its margin.
-  scuffed_to: Int = 0,
 }
   // The pieces that the job is waiting for are the ones on the track.
   claim every index, progress in @job.rows {
@@ -75,15 +70,15 @@ type Driver {
 
   // Each method changes no more than it should.
   claim every method except [observe] { @track.at_wheel == old @track.at_wheel }
-  claim every method except [observe, change_spool, pull_out] { @scuffed_to == old @scuffed_to }
   claim every method except [cut, trim, do_due_actions] {
     pieces_made(@job) == pieces_made(old @job)
   }
   claim every method { (old @track).labels.is_prefix_of(@track.labels) }
   claim every method { (old @track).flaws.is_prefix_of(@track.flaws) }
   claim every method { has_same_list(old @job, @job) and @geometry == old @geometry }
-  claim every method {
-    @winds_back == old @winds_back and old @track.labeled_to <= @track.labeled_to
+  claim every method { @winds_back == old @winds_back }
+  claim every method except [change_spool, pull_out] {
+    old @track.blemishes.marked_to <= @track.blemishes.marked_to
   }
   claim every method {
     if (old self).has_every_cut_queued() { @has_every_cut_queued() }
@@ -119,9 +114,18 @@ fn Driver.plan_pieces(edit self) {
 // Scraps the pieces on or near a stretch of bad wire, and has them made again.
 fn Driver.spoil(edit self, flaw: Span, cause: Cause) {
   claim @track.has_flaw(flaw.start - 50, flaw.end + 50)
+  claim if cause == :slip { flaw.end + 50 <= @track.blemishes.marked_to }
   claim if (old @track).pieces.is_empty() { @job.rows == (old @job).rows }
 
-  spoiled = @track.spoil(Span { start: flaw.start - flaw_margin, end: flaw.end + flaw_margin })
+  bad_wire = Span { start: flaw.start - flaw_margin, end: flaw.end + flaw_margin }
+  match cause {
+    :slip => @track.note_blemish(:scuff, bad_wire)
+    // A stretch that starts in the margin ahead of a splice has all of it, and may be wound back.
+    :splice => @track.note_blemish(:splice, Span { ..bad_wire, start: flaw.start })
+    :spool_change => {}
+  }
+
+  spoiled = @track.spoil(bad_wire)
   for done, piece in spoiled {
     invariant if (old self).has_every_cut_queued() { @has_every_cut_queued() }
     invariant has_same_list(old @job, @job)
@@ -157,8 +161,7 @@ fn Driver.observe(edit self, measurement: Measurement, is_spliced: Bool) {
     @track.has_flaw(old @track.at_wheel - 70, @track.at_wheel + 70)
   }
 
-  claim @scuffed_to >= old @scuffed_to
-  claim if measurement.is_scuffed { @scuffed_to >= @track.at_wheel + 70 }
+  claim if measurement.is_scuffed { @track.at_wheel + 70 <= @track.blemishes.marked_to }
 
   was_at_wheel = @track.at_wheel
   @track.advance(measurement.counts)
@@ -166,18 +169,13 @@ fn Driver.observe(edit self, measurement: Measurement, is_spliced: Bool) {
   @plan_pieces()
 
   if measurement.is_scuffed {
-    scuff = Span { start: was_at_wheel - scuff_reach, end: @track.at_wheel + scuff_reach }
-    @spoil(scuff, :slip)
-    @scuffed_to = max(@scuffed_to, scuff.end + flaw_margin)
+    @spoil(Span { start: was_at_wheel - scuff_reach, end: @track.at_wheel + scuff_reach }, :slip)
   }
 
   // The detector doesn't say when in the cycle it saw the splice, so all that passed it is suspect.
   if is_spliced {
     detector = @geometry.detector
-    suspect = Span { start: was_at_wheel - detector, end: @track.at_wheel - detector }
-    @spoil(suspect, :splice)
-    while @splices.first() is some(splice) and splice.end <= @at_blades() { @splices.pop_front() }
-    @splices.push_back(Span { ..suspect, end: suspect.end + flaw_margin })
+    @spoil(Span { start: was_at_wheel - detector, end: @track.at_wheel - detector }, :splice)
   }
 }
 
@@ -231,6 +229,8 @@ fn Driver.cut(edit self) {
 
 // Cuts off any wire that's past the blades.
 inline fn Driver.trim(edit self) {
+  claim @track.in_machine <= @geometry.blades
+
   if @track.lead_end() < @at_blades() { @cut() }
 }
 
@@ -250,7 +250,8 @@ fn Driver.do_due_actions(edit self) {
 
   while @queue.take_due(@track.at_wheel) is some(action) {
     invariant @track.at_wheel == old @track.at_wheel and @geometry == old @geometry
-    invariant has_every_label(@track) and old @track.labeled_to <= @track.labeled_to
+    invariant has_every_label(@track)
+    invariant old @track.blemishes.marked_to <= @track.blemishes.marked_to
     invariant pieces_made(@job) == pieces_made(old @job) + good_cuts()
     invariant if (old self).has_every_cut_queued() { @has_every_cut_queued() }
 
@@ -277,20 +278,14 @@ fn Driver.do_due_actions(edit self) {
 // How much of a finished wire goes back on its spool: the stretch between the wheel and the blades,
 // or none of it.
 fn Driver.length_to_wind_back(self) -> Size {
-  claim @track.labeled_to <= @track.at_wheel - result
-  claim if result > 0 { @scuffed_to <= @track.at_wheel - result }
+  claim if result > 0 { @track.blemishes.marked_to <= @track.at_wheel - result }
 
-  if not @winds_back { return 0 }
   start = max(@track.lead_end(), @at_blades())
-
-  // No sensor would find a scuff again, so the next job could put it in a good piece.
-  if start < @scuffed_to { return 0 }
-
-  // A row that was given up may have left a label there, which the next job's piece would carry,
-  // or the end of a splice, which its detector might not see. It will see a whole one again.
-  if start < @track.labeled_to { return 0 }
-  if @splices.any(splice => splice.start < start < splice.end) { return 0 }
-  @track.at_wheel - start
+  if @winds_back and @track.blemishes.allow_winding_from(start) {
+    @track.at_wheel - start
+  } else {
+    0
+  }
 }
 
 // Empties the machine, with its last `wound` counts going back on the spool. The rollers can't push
@@ -306,6 +301,9 @@ fn Driver.pull_out(edit self, wound: Size) {
   claim @track.scrap == old @track.scrap + old @track.in_machine - wound and @track.in_machine == 0
   claim @track.wound == old @track.wound + wound and wound_back() == wound
 
+  // The next spool starts with no blemish.
+  claim @track.blemishes.marked_to == @track.at_wheel
+
   // Winding back costs no piece.
   claim if wound > 0 { @job.rows == (old @job).rows }
 
@@ -318,12 +316,13 @@ fn Driver.pull_out(edit self, wound: Size) {
   }
 
   if wound > 0 {
+    // allow(slow-guard): it looks only at the splices in the machine, once for each wire
     span = @track.wind_back()
     @note(:wound(span))
   }
 
   if @spool.take() is some(spool) { @accounts.enter(spool, @track.ledger()) }
-  @scuffed_to = 0
+  @track.forget_blemishes()
 }
 
 // Empties the machine, gives up the rows that no spool is left for, and loads a spool for the next
@@ -340,7 +339,8 @@ fn Driver.change_spool(edit self, wound: Size = 0) {
   claim before Line.load(spool) { last Stock.take_spool returned taken and taken == spool }
   claim @track.in_machine == 0 and @track.wound == old @track.wound + wound_back()
   claim Line.pull_out.calls.size == if old @spool is none { 0 } else { 1 }
-  claim Line.pull_out called or @scuffed_to == old @scuffed_to
+  claim @track.blemishes.marked_to
+    == if old @spool is none { old @track.blemishes.marked_to } else { @track.at_wheel }
   claim Line.load.calls.size == if @spool is none { 0 } else { 1 }
   claim if @spool is some(spool) { last Line.load(loaded) returned _ and loaded == spool }
 
@@ -404,7 +404,9 @@ spec fn has_no_scuff_past(position: Int) -> Bool {
 
 // Whether a track knows how far the labels reach.
 spec fn has_every_label(track: Track) -> Bool {
-  every Track.note_label(_, _, span) returned _ { span.end <= track.labeled_to }
+  every Track.note_label(_, _, span) returned _ {
+    span.end <= min(track.blemishes.marked_to, track.at_wheel)
+  }
 }
 
 spec fn has_had_no_fault() -> Bool {
@@ -592,7 +594,7 @@ pub fn run(take job: Job, take stock: Stock, geometry: Geometry, winds_back: Boo
     invariant driver.track.at_wheel == measured(Line.feed.calls)
     invariant driver.track.wound == wound_back() and driver.winds_back == winds_back
     invariant has_every_label(driver.track)
-    invariant has_no_scuff_past(driver.scuffed_to)
+    invariant has_no_scuff_past(driver.track.blemishes.marked_to)
     invariant Driver.observe.calls.size == Monitor.measure.calls.size
     invariant driver.spool is not none or speed == 0
     invariant Line.load.calls.size

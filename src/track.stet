@@ -2,6 +2,7 @@
 // count that's measured. Only `cut` can accept a piece. Wire that's in no piece is scrap,
 // unless it's wound back.
 import ./accounts { Ledger }
+import ./blemishes { Blemishes }
 import ./job { Ticket }
 import ./lemmas { filter_keeps_order }
 import ./units { Span }
@@ -25,8 +26,8 @@ pub type Track {
   pub readonly pieces: Deque<Piece> = Deque(),
   // No new piece may start before this position.
   clean_from: Int = 0,
-  // No label reaches past this one.
-  pub readonly labeled_to: Int = 0,
+  // What would keep the loaded spool's wire from being wound back. Nothing else depends on these.
+  pub readonly blemishes: Blemishes = Blemishes.new(0),
   pub readonly labels: ProofOnly<List<Label>> = proof_only([]),
   pub readonly flaws: ProofOnly<List<Span>> = proof_only([]),
 }
@@ -58,7 +59,9 @@ pub type Track {
   }
 
   claim @good + @scrap + @wound <= free_from(@pieces, @clean_from)
-  claim @labeled_to <= @at_wheel and every label in @labels { label.span.end <= @labeled_to }
+
+  // Every label counts against winding back.
+  claim every label in @labels { label.span.end <= @blemishes.marked_to }
 
   // No label or flaw is ever forgotten.
   claim every method {
@@ -124,8 +127,15 @@ pub fn Track.note_label(edit self, owner: Piece, span: Span) {
   claim @labels == old @labels + [Label { span, owner }]
 
   @labels = proof_only(@labels + [Label { span, owner }])
-  @labeled_to = max(@labeled_to, span.end)
+  @blemishes.add(:label, span)
 }
+
+pub fn Track.note_blemish(edit self, kind: blemishes.Kind, span: Span) {
+  @blemishes.add(kind, span)
+}
+
+// A spool's blemishes leave with it, even a scuff that reaches past the wheel.
+pub fn Track.forget_blemishes(edit self) { @blemishes = Blemishes.new(@at_wheel) }
 
 // Turns every piece that a flaw touches into scrap, and returns those pieces. The others keep their
 // places, since they may be labeled already.
@@ -193,6 +203,7 @@ pub fn Track.cut(edit self, position: Int) -> Verdict {
   span = Span { start: @lead_end(), end: position }
   @in_machine -= span.length()
   @clean_from = max(@clean_from, position)
+  @blemishes.forget_before(position)
   if @pieces.first() is some(piece) and piece.span.overlaps(span) {
     if piece.span != span { panic("the blades missed the end of a piece") }
     @pieces.pop_front()
@@ -206,7 +217,7 @@ pub fn Track.cut(edit self, position: Int) -> Verdict {
 
 // Accounts for all the wire in the machine going back on its spool, and returns that stretch.
 pub fn Track.wind_back(edit self) -> Span {
-  require @pieces.is_empty(), @labeled_to <= @lead_end()
+  require @pieces.is_empty(), @blemishes.allow_winding_from(@lead_end())
   claim result == Span { start: old @lead_end(), end: @at_wheel } and @at_wheel == old @at_wheel
   claim @wound == old @wound + old @in_machine and @in_machine == 0
 
