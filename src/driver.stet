@@ -53,10 +53,7 @@ type Driver {
   // A spool is loaded into an empty machine, and the accounts have all that was fed before it.
   claim @accounts.total.in_machine == 0
   claim if @spool is none { @accounts.total == @track.ledger() }
-  claim every wire, ledger in @accounts.by_wire {
-    from_this_spool = if @spool?.wire == wire { @track.good - @accounts.total.good } else { 0 }
-    ledger.good + from_this_spool == length_made_of(@job, wire)
-  }
+  claim has_each_good_length(@accounts, @job, @track, @spool)
 
   // Only a spool change touches the spools, or gives a row up for want of wire.
   claim every method except [change_spool, pull_out] {
@@ -86,6 +83,14 @@ type Driver {
 
 spec fn pieces_of(row: Int, pieces: [Piece]) -> Int {
   pieces.count(piece => piece.ticket.row == row)
+}
+
+// Whether each wire's good length, with what's come from the loaded spool, is that of its pieces.
+spec fn has_each_good_length(accounts: Accounts, job: Job, track: Track, spool: Spool?) -> Bool {
+  every wire, ledger in accounts.by_wire {
+    from_this_spool = if spool?.wire == wire { track.good - accounts.total.good } else { 0 }
+    ledger.good + from_this_spool == length_made_of(job, wire)
+  }
 }
 
 // No piece is forgotten: its cut is in the queue until it's accepted or spoiled.
@@ -276,16 +281,13 @@ fn Driver.do_due_actions(edit self) {
 }
 
 // How much of a finished wire goes back on its spool: the stretch between the wheel and the blades,
-// or none of it.
-fn Driver.length_to_wind_back(self) -> Size {
+// or none of it. Nothing goes back on a spool that has run out.
+fn Driver.length_to_wind_back(self, has_wire: Bool) -> Size {
   claim if result > 0 { @track.blemishes.marked_to <= @track.at_wheel - result }
 
+  if not @winds_back or not has_wire { return 0 }
   start = max(@track.lead_end(), @at_blades())
-  if @winds_back and @track.blemishes.allow_winding_from(start) {
-    @track.at_wheel - start
-  } else {
-    0
-  }
+  if @track.blemishes.allow_winding_from(start) { @track.at_wheel - start } else { 0 }
 }
 
 // Empties the machine, with its last `wound` counts going back on the spool. The rollers can't push
@@ -604,11 +606,7 @@ pub fn run(take job: Job, take stock: Stock, geometry: Geometry, winds_back: Boo
     }
 
     // The driver's own claim about this takes a long search to carry round the loop.
-    invariant every wire, ledger in driver.accounts.by_wire {
-      unentered = driver.track.good - driver.accounts.total.good
-      from_this_spool = if driver.spool?.wire == wire { unentered } else { 0 }
-      ledger.good + from_this_spool == length_made_of(driver.job, wire)
-    }
+    invariant has_each_good_length(driver.accounts, driver.job, driver.track, driver.spool)
 
     invariant Line.feed.calls.last()?.result is some(latest) and latest.wheel == monitor.wheel
 
@@ -626,14 +624,16 @@ pub fn run(take job: Job, take stock: Stock, geometry: Geometry, winds_back: Boo
       // The claims about where a piece is cut are far quicker to prove with this step.
       prove driver.track.at_wheel == measured(Line.feed.calls) and driver.geometry == geometry
       driver.do_due_actions()
-      if not reading.has_wire or driver.is_wire_finished() {
-        wound = if reading.has_wire { driver.length_to_wind_back() } else { 0 }
-        if driver.is_finished() {
-          if wound > 0 { driver.pull_out(wound) }
-          break
-        }
 
-        driver.change_spool(wound)
+      // The last wire stays in the machine, unless it's wound back.
+      if driver.is_finished() {
+        wound = driver.length_to_wind_back(reading.has_wire)
+        if wound > 0 { driver.pull_out(wound) }
+        break
+      }
+
+      if not reading.has_wire or driver.is_wire_finished() {
+        driver.change_spool(driver.length_to_wind_back(reading.has_wire))
       }
     }
 
