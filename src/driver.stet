@@ -1,5 +1,11 @@
-// Runs the line. Each cycle it turns the rollers, reads the sensors and updates its plan, and once
-// the wire is at rest it does whatever is due there.
+// The driver's state, and what it does in one cycle or at one stop. run.stet has the loop that
+// calls these, and what a whole run promises.
+//
+// Claims give lengths as bare counts: 20 is a character's 2 mm, 50 is the 5 mm margin, and 70 is a
+// scuff's 2 mm with that margin. If they used the code's constants, a slip in one would change both
+// the code and the claim that should catch it.
+part run
+
 import ./accounts { Accounts }
 import ./actions { Action, Queue }
 import ./cutting_list { label_width }
@@ -346,6 +352,9 @@ fn Driver.change_spool(edit self, wound: Size = 0) {
   claim Line.load.calls.size == if @spool is none { 0 } else { 1 }
   claim if @spool is some(spool) { last Line.load(loaded) returned _ and loaded == spool }
 
+  // The type says this too, but `run` would need a long search to carry it over a spool change.
+  claim has_each_good_length(@accounts, @job, @track, @spool)
+
   // Besides a piece, a spool has to hold the trim and the wire that pushes the piece to the blades.
   overhead = flaw_margin + @geometry.blades
   is_first = @spool is none
@@ -387,260 +396,4 @@ fn Driver.next_speed(self, speed: Speed, has_wire: Bool) -> Speed {
   if @fault is not none or @spool is none or not has_wire { return motion.slower(speed) }
   if @queue.next_due() is some(due) { return motion.approach(speed, due - @track.at_wheel) }
   if @can_start_piece() { motion.faster(speed) } else { motion.slower(speed) }
-}
-
-spec fn good_cuts() -> Int {
-  Line.close_blades.calls.count(call => call.args.stroke == :cut(:good))
-}
-
-spec fn wound_back() -> Int { Line.pull_out.calls.sum(call => call.args.wound) }
-
-// Whether each scuff so far is 7 mm short of a position, or has left the line with its spool.
-spec fn has_no_scuff_past(position: Int) -> Bool {
-  after Driver.observe(driver, measurement, _) returned _ {
-    if measurement.is_scuffed {
-      Line.pull_out called or driver.track.at_wheel + 70 <= position
-    }
-  }
-}
-
-// Whether a track knows how far the labels reach.
-spec fn has_every_label(track: Track) -> Bool {
-  every Track.note_label(_, _, span) returned _ {
-    span.end <= min(track.blemishes.marked_to, track.at_wheel)
-  }
-}
-
-spec fn has_had_no_fault() -> Bool {
-  every Monitor.measure returned measurement { measurement.fault is none }
-}
-
-pub fn run(take job: Job, take stock: Stock, geometry: Geometry, winds_back: Bool) -> Outcome {
-  proved require every progress in job.rows { progress.made == 0 and progress.in_making == 0 }
-
-  // **Each row gets as many pieces as it asks for and never more,** unless it was given up or a
-  // fault stopped the line.
-  claim has_same_list(job, result.job)
-  claim every progress in result.job.rows {
-    progress.made == progress.row.quantity
-      or (progress.made < progress.row.quantity
-        and (progress.is_given_up() or result.fault is not none))
-  }
-
-  // A fault is reported if the monitor found one, and not otherwise.
-  claim (result.fault is none) == has_had_no_fault()
-
-  // After one, no tool is used again.
-  claim before Driver.do_due_actions(_) { has_had_no_fault() }
-  claim never uses Line.stamp except [Driver.do_due_actions]
-  claim never uses Line.close_blades except [Driver.do_due_actions]
-
-  // **The ledger's total is what the wheel measured,** less what the operator wound back.
-  claim result.track.at_wheel == measured(Line.feed.calls)
-  claim result.track.wound == wound_back()
-  claim result.accounts.total.fed == measured(Line.feed.calls) - wound_back()
-
-  // Wire is wound back only if that was asked for, from behind the blades, onto a spool that hasn't
-  // run out, and never after a fault.
-  claim before Line.pull_out(wound) {
-    if wound > 0 {
-      last Line.feed(_) returned reading
-        and reading.has_wire
-        and winds_back
-        and wound <= geometry.blades
-        and has_had_no_fault()
-    }
-  }
-
-  // **No label goes back on a spool,** where it would end up on a piece of the next job.
-  claim before Line.pull_out(wound) {
-    every Track.note_label(_, _, span) returned _ { span.end <= measured(Line.feed.calls) - wound }
-  }
-
-  // **Nor does any wire within 7 mm of a scuff that was found on that spool.**
-  claim before Line.pull_out(wound) {
-    if wound > 0 { has_no_scuff_past(measured(Line.feed.calls) - wound) }
-  }
-
-  // The driver is told all that the monitor finds, and knows where the wire is.
-  claim before Line.pull_out(_) { Driver.observe.calls.size == Monitor.measure.calls.size }
-  claim before Driver.observe(driver, measurement, _) {
-    last Monitor.measure returned found
-      and measurement == found
-      and driver.track.at_wheel + measurement.counts == measured(Line.feed.calls)
-  }
-
-  // **The wires' ledgers add up to it,** and each wire's good length is that of the pieces that
-  // were made for its rows.
-  claim result.accounts.total == result.track.ledger()
-  claim every wire, ledger in result.accounts.by_wire {
-    ledger.good == length_made_of(result.job, wire)
-  }
-
-  // **Each accepted piece is of the wire that its row names.** That's the wire that was loaded
-  // last, and every spool before that one was pulled out first.
-  claim before Line.close_blades(stroke) {
-    if stroke == :cut(:good) {
-      last Track.cut returned :good(piece)
-        and last Line.load(spool) returned _
-        and job.rows.get(piece.ticket.row)?.row.wire == spool.wire
-    }
-  }
-
-  claim before Line.load(_) { Line.pull_out.calls.size == Line.load.calls.size }
-  claim never uses Line.load except [Driver.change_spool]
-
-  // Unless a fault stopped the line, all the wire that has passed the blades ends in a bin.
-  claim if result.fault is none { result.track.in_machine <= geometry.blades }
-
-  // **Each piece that's counted as made is one stroke into the good bin,** and the good wire is the
-  // lengths that the list gives for those.
-  claim pieces_made(result.job) == good_cuts()
-  claim result.track.good == length_made(result.job)
-
-  // Wire goes in a bin, on the line or in the ledger, only in functions that claim to do both.
-  claim never uses Line.close_blades except [Driver.cut, Driver.strip]
-  claim never uses Line.pull_out except [Driver.pull_out]
-  claim never uses Track.cut except [Driver.cut, Driver.pull_out]
-  claim never uses Track.wind_back except [Driver.pull_out]
-
-  // **Each label is recorded as it's printed:** all of it, at 2 mm a character, ending at the
-  // marker. Its text is that of the piece that it's recorded for.
-  claim before Line.stamp(text) {
-    last Track.note_label(_, owner, span) returned _
-      and span.end == measured(Line.feed.calls) - geometry.marker
-      and span.start == span.end - 20 * text.char_count()
-      and job.rows.get(owner.ticket.row)?.row.label == text
-  }
-
-  // **The blades close only while the feed is stopped,** and the same goes for the marker
-  // and for a spool change.
-  claim before Line.close_blades(_) {
-    last Line.feed(speed) returned reading and speed == 0 and reading.is_still
-  }
-
-  claim before Line.stamp(_) {
-    last Line.feed(speed) returned reading and speed == 0 and reading.is_still
-  }
-
-  claim before Line.pull_out(_) {
-    last Line.feed(speed) returned reading and speed == 0 and reading.is_still
-  }
-
-  claim before Line.load(_) {
-    last Line.feed(speed) returned reading and speed == 0 and reading.is_still
-  }
-
-  // Nothing goes in the good bin unless the track accepted it. **By then it has wholly passed the
-  // detector,** and so has the 5 mm behind it.
-  claim before Line.close_blades(stroke) {
-    if stroke == :cut(:good) {
-      last Track.cut returned :good(piece)
-        and piece.span.end == measured(Line.feed.calls) - geometry.blades
-        and piece.span.end + 50 <= measured(Line.feed.calls) - geometry.detector
-    }
-  }
-
-  // **No accepted piece is within 5 mm of wire that passed the detector as it saw a splice.**
-  claim before Line.close_blades(stroke) {
-    if stroke == :cut(:good) {
-      last Track.cut returned :good(piece) and every at in 1..Line.feed.calls.size {
-        if saw_splice(Line.feed.calls[at]) {
-          piece.span.end + 50 <= measured(Line.feed.calls[..at]) - geometry.detector
-            or measured(Line.feed.calls[..at + 1]) - geometry.detector + 50 <= piece.span.start
-        }
-      }
-    }
-  }
-
-  // **Every scuff that the monitor finds is recorded as a flaw,** and the monitor is shown each
-  // cycle as it was.
-  claim has_every_scuff(result.track, Line.feed.calls, Monitor.measure.calls)
-  claim before Monitor.measure(_, speed, reading) {
-    last Line.feed(turned) returned sensed and speed == turned and reading == sensed
-  }
-
-  // No accepted piece is within 7 mm of wire that passed the rollers in such a cycle.
-  claim before Line.close_blades(stroke) {
-    if stroke == :cut(:good) {
-      last Track.cut returned :good(piece)
-        and Monitor.measure.calls.size == Line.feed.calls.size - 1
-        and every at in 1..Line.feed.calls.size {
-          if found_scuff(Monitor.measure.calls[at - 1]) {
-            piece.span.end + 70 <= measured(Line.feed.calls[..at])
-              or measured(Line.feed.calls[..at + 1]) + 70 <= piece.span.start
-          }
-        }
-    }
-  }
-
-  first = Line.feed(0)
-  var monitor = Monitor.new(first.wheel)
-  var driver = Driver {
-    geometry,
-    winds_back,
-    job,
-    accounts: Accounts.new(stock.shelves.size),
-    stock,
-  }
-
-  if first.is_still { driver.change_spool() }
-
-  var speed: Speed = 0
-  loop {
-    invariant driver.has_every_cut_queued() and has_same_list(old job, driver.job)
-    invariant driver.geometry == geometry and pieces_made(driver.job) == good_cuts()
-    invariant has_every_splice(driver.track, Line.feed.calls, geometry.detector)
-    invariant has_every_scuff(driver.track, Line.feed.calls, Monitor.measure.calls)
-    invariant (driver.fault is none) == has_had_no_fault()
-    invariant driver.track.at_wheel == measured(Line.feed.calls)
-    invariant driver.track.wound == wound_back() and driver.winds_back == winds_back
-    invariant has_every_label(driver.track)
-    invariant has_no_scuff_past(driver.track.blemishes.marked_to)
-    invariant Driver.observe.calls.size == Monitor.measure.calls.size
-    invariant driver.spool is not none or speed == 0
-    invariant Line.load.calls.size
-      == Line.pull_out.calls.size + if driver.spool is none { 0 } else { 1 }
-    invariant if driver.spool is some(spool) {
-      last Line.load(loaded) returned _ and loaded == spool
-    }
-
-    // The driver's own claim about this takes a long search to carry round the loop.
-    invariant has_each_good_length(driver.accounts, driver.job, driver.track, driver.spool)
-
-    invariant Line.feed.calls.last()?.result is some(latest) and latest.wheel == monitor.wheel
-
-    reading = Line.feed(speed)
-    spec earlier = driver.track
-    driver.observe(monitor.measure(speed, reading), reading.saw_splice)
-
-    // Without these steps, the invariants about splices and scuffs take a long search.
-    proof keeps_every_splice(earlier, driver.track, Line.feed.calls, geometry.detector)
-    proof keeps_every_scuff(earlier, driver.track, Line.feed.calls, Monitor.measure.calls)
-
-    // After a fault the wire may not be where the driver thinks, so no tool is used again.
-    if speed == 0 and driver.fault is not none { break }
-    if speed == 0 and reading.is_still {
-      // The claims about where a piece is cut are far quicker to prove with this step.
-      prove driver.track.at_wheel == measured(Line.feed.calls) and driver.geometry == geometry
-      driver.do_due_actions()
-
-      // The last wire stays in the machine, unless it's wound back.
-      if driver.is_finished() {
-        wound = driver.length_to_wind_back(reading.has_wire)
-        if wound > 0 { driver.pull_out(wound) }
-        break
-      }
-
-      if not reading.has_wire or driver.is_wire_finished() {
-        driver.change_spool(driver.length_to_wind_back(reading.has_wire))
-      }
-    }
-
-    speed = driver.next_speed(speed, reading.has_wire)
-  }
-
-  var accounts = copy driver.accounts
-  if driver.spool is some(spool) { accounts.enter(spool, driver.track.ledger()) }
-  Outcome { job: driver.job, track: driver.track, accounts, fault: driver.fault }
 }
