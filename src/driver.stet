@@ -388,7 +388,6 @@ fn Driver.is_finished(self) -> Bool {
     }
   }
 
-  prove if @queue.actions.is_empty() and @has_every_cut_queued() { @track.pieces.first() is none }
   @queue.actions.is_empty() and not @job.has_tickets()
 }
 
