@@ -23,14 +23,9 @@
   and 2 mm either side, and spoils the pieces there.
 - The line stops for good if the rollers turn more than 100 mm with no wire moving, if the wheel
   outruns them or turns backward, or if they take over a second to come to rest. What's in the
-  machine stays there, and is reported there even if it's spoiled or past the blades. A cycle in
-  which the wheel can't be believed isn't counted as wire fed.
-- A jam looks like a slip for its first 100 mm. If that takes the last piece's last try, the job is
-  over, and the report names the slip and no jam.
-- A lasting failure that spoils no piece doesn't stop the line. Rollers that never stop slipping, or
-  a wire sensor that's stuck at "no wire", use one spool after another until the stock ends.
-- Wires run in the order of their first rows, even a row that wants no pieces. The next wire waits
-  until all of this one's pieces, remakes included, are cut or given up.
+  machine stays there, and is reported there even if it's spoiled or past the blades.
+- A wire takes its place in the order from its first row, even if that row wants no pieces. The next
+  wire waits until all of this one's pieces, remakes included, are cut or given up.
 - Within a wire, pieces are made in the list's order, except that remakes go ahead of pieces not yet
   started.
 - A spool can hold a piece if it's at least 5 mm plus the piece plus the distance to the blades.
@@ -42,17 +37,10 @@
      loaded can hold its piece. So lack of wire never stops the line.
   3. If work remains, the first listed such spool that can hold the next piece is loaded. Each load
      but the run's first takes 90 s and a 5 mm trim.
-- Without `--stock`, each wire has the spools that `--spool-m` and `--spools` give.
-- With `--wind-back`, when a wire is finished, the last one too, the stretch between the wheel and
-  the blades goes back on its spool, in no line time. That's shorter if the wire hasn't reached the
-  blades. Any spoiled wire that's past the blades is scrap.
-- Nothing is wound back, and the machine is left or emptied as it is without the option, if:
-  - the spool has run out, even at the very last cut, or a fault stopped the line.
-  - any of a scuff that the run found, or of the 5 mm around one, is on the stretch (rule 9). That
-    includes a jam that passed for a slip. A scuff on the spool before doesn't count.
-  - any of a label is on the stretch, since the next job's piece would carry it (rule 1).
-  - the stretch starts in a detected splice or the 5 mm behind one, since the next job's detector
-    might not see that splice (rule 1). One that's further in is wound back, to be detected again.
+- The stretch that's wound back is shorter if the wire hasn't reached the blades, and any spoiled
+  wire that's past the blades is scrap. A whole splice is wound back, to be detected again.
+- A spool that runs out at the very last cut isn't wound back. A jam that passed for a slip keeps a
+  stretch off its spool as a scuff does, but a scuff on the spool before doesn't.
 - Positions, in the log and for defects, run on along all the wire that has passed the wheel, even
   if it's wound back. So a scuff in the last 2 mm of one spool adds up to 2 mm to the next one's
   trim, and a jam outlasts a spool change.
@@ -60,25 +48,20 @@
 - A piece uses a try each time that a splice or a slip spoils it. A spool change never uses one.
 - After a piece's last try (10 by default), no more of its row is started. The row's pieces in the
   machine are finished, and later rows go on.
-- A list or a stock with a mistake is refused whole, before any wire is fed. That includes a missing
-  column, a label or a name that's unprintable or has nothing visible in it, a piece too short for
-  its stripped ends and one label with 5 mm either side, and two spools with the same name.
+- The mistakes that get a list or a stock refused include a missing column, a label or a name that's
+  unprintable or has nothing visible in it, a piece too short for its stripped ends and one label
+  with 5 mm either side, and two spools with the same name.
 - The limit on a cell with a line break and a whole row's commas applies to headings too, and a
-  lone CR counts as a line break. The refusal names the line where that cell's row starts.
+  lone CR counts as a line break. A cell runs from one ditto mark to another if it both begins and
+  ends with a comma or a line break. The refusal names the line where that cell's row starts.
 - Labels and the names of wires and spools lose the spaces and tabs around them, and are then
   compared exactly.
-- Column names may be in any order and case, but no two may be the same. Other columns are ignored,
-  unless a list has no `wire` column and one's heading contains `wire`. Then the list is refused,
-  with the first such heading.
+- Column names may be in any case, but no two may be the same. Other columns are ignored. The
+  refusal of a misnamed wire column gives the first heading that contains `wire`.
 - A quantity may be 0, and rows may share a label.
-- A length is at most 100 km, and a quantity fits in 32 bits. Stations are 50 mm to 10 m past the
-  wheel, with the blades last, and the detector at least 5 mm ahead of them.
-- A run ends at its last cut, and the wire between the wheel and the blades stays in the machine,
-  unless it's wound back. If the last row runs out of tries, that cut takes what has passed the
-  blades off as scrap. If the last rows are given up for want of wire, the machine has been emptied
-  already.
-- `--stock-out` is written after any run, even one that a fault stopped or whose output nobody
-  reads, but not one that's killed. Each `length_m` gets four decimal places, whether or not its
-  spool was loaded, and the rest of the file stays as it was.
+- A run ends at its last cut. If the last row runs out of tries, that cut takes what has passed the
+  blades off as scrap. If the last rows are given up for want of wire, the machine ends empty.
+- `--stock-out` is written even if a fault stopped the line. Each `length_m` gets four decimal
+  places, whether or not its spool was loaded, and the rest of the file stays as it was.
 - `--stock-out` is compared with the list before the run, and again before it's written. If it can't
   be looked up, or has come to be the list, the stock isn't written and the exit code is 3.
