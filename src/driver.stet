@@ -194,6 +194,7 @@ fn Driver.stamp(edit self, action: Action) {
   // The record is kept on the track that will judge the pieces.
   claim last Track.note_label(_, owner, span) returned _
     and (old @track).labels + [Label { span, owner }] == @track.labels
+  claim has_every_label(@track)
 
   label = @job.row_of(action.piece.ticket).label
   end = @track.at_wheel - @geometry.marker
@@ -223,6 +224,11 @@ fn Driver.cut(edit self) {
     :cut(:good) => @track.good == old @track.good + dropped and @track.scrap == old @track.scrap
     :cut(:scrap) => @track.good == old @track.good and @track.scrap == old @track.scrap + dropped
     :strip => false
+  }
+
+  // The pieces that are left were there before, and none of them ends at the blades.
+  claim every piece in @track.pieces {
+    (old @track).pieces.has(piece) and piece.span.end > @track.at_wheel - @geometry.blades
   }
 
   match @track.cut(@at_blades()) {
